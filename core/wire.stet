@@ -1,0 +1,96 @@
+// The format on the air, and how to recognize its parts when they're damaged. A copy is sent as:
+//
+//     ZCZCZCZC #0417 #0417 #0417
+//     The text, on any number of lines.
+//     QXQXQXQX
+
+pub const start_marker: List<Char> = "ZCZCZCZC".char_list()
+pub const end_marker: List<Char> = "QXQXQXQX".char_list()
+
+// How many of a marker's characters may be wrong, missing or spurious. Allowing more would find
+// markers in plain static.
+const max_marker_errors = 2
+
+pub type Serial = Int where 0 <= it <= 9999
+
+// A tag is one sending of the serial number, such as "#0417".
+const tag_size = 5
+
+// How far a header can reach past the point where its marker was recognized. That covers the rest
+// of the marker, three tags with their spaces, the line break and two spurious characters.
+pub const header_span = max_marker_errors + 3 * (1 + tag_size) + 1 + 2
+
+// The numbers of the tags that arrived in a valid form. Any one of them may have a wrong digit.
+pub data Header { tags: List<Serial> = [] }
+
+// A serial number is readable when two tags agree on it.
+pub fn Header.serial(self) -> Serial? {
+  claim if result is some(serial) { @tags.count(tag => tag == serial) >= 2 }
+
+  @tags.first_where(serial => @tags.count(tag => tag == serial) >= 2)
+}
+
+// Splits what followed a start marker into its header and its text. If the line break between them
+// was lost, whatever follows the last tag counts as text, since a vote can remove stray characters
+// but can't restore ones that were thrown away.
+pub fn split_header(heard: [Char]) -> (Header, [Char]) {
+  window = heard.first_items(header_span)
+  var header = Header {}, end = 0
+  for at in 0..window.size {
+    if tag_at(window, at) is some(tag) {
+      header.tags.push(tag)
+      end = at + tag_size
+    }
+  }
+
+  if window[end..].find('\n') is some(offset) { end += offset + 1 }
+  (header, heard[end..])
+}
+
+fn tag_at(heard: [Char], at: Int) -> Serial? {
+  if not 0 <= at <= heard.size - tag_size or heard[at] != '#' { return none }
+
+  var number = 0
+  for c in heard[at + 1..at + tag_size] { number = number * 10 + (try c.to_digit(10)) }
+  Serial.of(number)
+}
+
+// If `heard` ends with the second of two matching tags, returns their number and where the first
+// one begins. That shows a header even when its marker was destroyed.
+pub fn repeated_tag(heard: [Char]) -> (Serial, Int)? {
+  last = heard.size - tag_size
+  serial = try tag_at(heard, last)
+  for at in max(0, heard.size - header_span)..last {
+    if tag_at(heard, at) == serial { return (serial, at) }
+  }
+
+  none
+}
+
+// If `heard` ends with a marker, perhaps a damaged one, returns what came before it and its line
+// break. Where it's unclear whether a character belongs to the marker, it's left in the text.
+pub fn before_marker(heard: [Char], marker: [Char]) -> [Char]? {
+  tail = heard.last_items(1 + marker.size + max_marker_errors)
+  if suffix_distances(tail, marker).all(errors => errors > max_marker_errors) { return none }
+
+  line_break: List<Char> = ['\n']
+  distances = suffix_distances(tail, line_break + marker)
+  size = distances.find_min_by(errors => errors) else panic("the empty suffix has a distance")
+  heard[..heard.size - size]
+}
+
+// Item n of the result is the edit distance between `pattern` and the last n characters of `text`.
+fn suffix_distances(text: [Char], pattern: [Char]) -> List<Int> {
+  var distances = List.filled_by(text.size + 1, size => size)
+  for wanted in reverse pattern {
+    var diagonal = distances[0]
+    distances[0] += 1
+    for size in 1..=text.size {
+      paired = diagonal + (if text[text.size - size] == wanted { 0 } else { 1 })
+      diagonal = distances[size]
+      distances[size] = min(paired, min(distances[size], distances[size - 1]) + 1)
+    }
+  }
+
+  distances
+}

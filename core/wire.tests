@@ -1,0 +1,40 @@
+import ./helpers { text_of }
+
+fn before_end(heard: Str) -> Text? { text_of(try before_marker(heard.char_list(), end_marker)) }
+
+test before_end {
+  "TOWN\nQXQXQXQX"   => some("TOWN")
+  "TOWN\nQXQXQX"     => some("TOWN")
+  "TOWN\nabQXQXQX"   => some("TOWN")
+  "TOWN\nQX7QXXQX"   => some("TOWN")
+  "A BOX\nQXQXQX"    => some("A BOX")
+  "BOATS\n5\nQXQXQX" => some("BOATS\n5")
+  "1500QXQXQX"       => some("1500")
+  "TOWN\nQXQXQ"      => none
+  "TOWN\nQaQbQcQX"   => none
+  ""                 => none
+}
+
+fn serial_and_text(heard: Str) -> (Serial?, Text) {
+  chars = heard.char_list()
+  (header, text) = split_header(chars)
+  (header.serial(), text_of(text))
+}
+
+test serial_and_text {
+  "ZC #0417 #0417 #0417\n250 KG" => (some(417), "250 KG")
+  "ZC #0417 #0477 #0417\n250 KG" => (some(417), "250 KG")
+  "ZC#9999#9999 #9x9\n250 KG"    => (some(9999), "250 KG")
+  "ZC #0000\n#0000 #0000250 KG"  => (some(0), "250 KG")
+  "ZC #0417 #0477 #041\n250 KG"  => (none, "250 KG")
+  "ZC #041 #041 #041\n250 KG"    => (none, "250 KG")
+  "250 KG"                       => (none, "250 KG")
+  ""                             => (none, "")
+}
+
+test "two matching tags make a header only if they're close together" {
+  expect repeated_tag("xx #0417 #0417".char_list()) == (417, 3)
+  expect repeated_tag("xx #0417 #04?7 #0417".char_list()) == (417, 3)
+  expect repeated_tag("xx #0417 #0418".char_list()) is none
+  expect repeated_tag("#0417 IS CANCELED. IGNORE #0417".char_list()) is none
+}

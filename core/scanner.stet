@@ -1,0 +1,101 @@
+// Cuts the radio's stream of characters into copies of bulletins.
+
+import ./wire { Header }
+
+// One copy of a bulletin, as it was received. If its start or its end wasn't found, that side of
+// its text may be cut off, or may run on into static.
+pub data Reception {
+  text: List<Char>,
+  header: Header = Header {},
+  has_start: Bool = true,
+  has_end: Bool = true,
+}
+
+pub type Scanner {
+  pub readonly capacity: Size,
+
+  // What has been heard since the last marker.
+  pub readonly pending: List<Char> = [],
+
+  // Whether that marker began a copy.
+  is_open: Bool = false,
+}
+  claim @pending.size <= @capacity
+
+// Holds at most `capacity` characters. A longer copy is cut there.
+pub fn Scanner.new(capacity: Size) -> Scanner { Scanner { capacity } }
+
+// Returns the copy that this character brings to an end, if there is one.
+pub fn Scanner.push(edit self, heard: Char) -> Reception? {
+  claim every c in @pending { c == heard or (old @pending).has(c) }
+  claim if result is some(reception) {
+    every c in reception.text { c == heard or (old @pending).has(c) }
+  }
+
+  @pending.push(heard)
+  cut = find_cut(@pending, @is_open, @capacity) else return none
+  reception = read_copy(@pending[..cut.copy_end], @is_open, cut.is_end_marker)
+  @pending.remove_range(0, cut.rest_start)
+  @is_open = cut.begins_copy
+  reception
+}
+
+// Ends the copy that's under way, whose end marker isn't going to come.
+pub fn Scanner.flush(edit self) -> Reception? {
+  claim @pending.is_empty()
+  claim if result is some(reception) {
+    every c in reception.text { (old @pending).has(c) }
+  }
+
+  reception = read_copy(@pending, @is_open, false)
+  @pending.clear()
+  @is_open = false
+  reception
+}
+
+// A place to divide the pending characters. Those between its two positions are dropped.
+data Cut { copy_end: Int, rest_start: Int, is_end_marker: Bool = false, begins_copy: Bool = false }
+
+fn find_cut(pending: [Char], is_open: Bool, capacity: Size) -> Cut? {
+  claim if pending.size > capacity { result is some(cut) and cut.rest_start >= 1 }
+
+  if wire.before_marker(pending, wire.end_marker) is some(before) {
+    return Cut { copy_end: before.size, rest_start: pending.size, is_end_marker: true }
+  }
+
+  if wire.before_marker(pending, wire.start_marker) is some(before) {
+    return Cut { copy_end: before.size, rest_start: pending.size, begins_copy: true }
+  }
+
+  if find_bare_header(pending, is_open) is some(at) and pending.size - at <= capacity {
+    return Cut { copy_end: at, rest_start: at, begins_copy: true }
+  }
+
+  if pending.size <= capacity { return none }
+
+  // Between copies, keep the latest characters, which may be a copy whose start was missed.
+  end = if is_open { pending.size } else { 1 }
+  Cut { copy_end: end, rest_start: end }
+}
+
+// Finds a readable header that has just arrived without a marker before it.
+fn find_bare_header(pending: [Char], is_open: Bool) -> Int? {
+  (serial, at) = try wire.repeated_tag(pending)
+  (header, _) = wire.split_header(pending)
+  is_current_header = is_open and at < wire.header_span and header.serial() == serial
+  if is_current_header { none } else { at }
+}
+
+// Returns none for static, which has neither a start nor an end, and for a header with no text.
+fn read_copy(heard: [Char], has_start: Bool, has_end: Bool) -> Reception? {
+  claim if result is some(reception) {
+    every c in reception.text { heard.has(c) }
+  }
+
+  if not has_end and (not has_start or heard.size <= wire.header_span) { return none }
+
+  (header, text) = if has_start { wire.split_header(heard) } else { (Header {}, heard) }
+  first = try text.find_where(c => not c.is_space())
+  last = try text.find_last_where(c => not c.is_space())
+  Reception { text: text[first..last + 1], header, has_start, has_end }
+}

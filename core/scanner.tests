@@ -1,0 +1,59 @@
+import ./helpers { text_of }
+
+// Shows each copy as "serial<text>", with a ~ in place of a marker that wasn't found.
+fn scan(heard: Str, capacity: Size = 200) -> Text {
+  var scanner = Scanner.new(capacity), found = List<Text>()
+  for c in heard.chars {
+    if scanner.push(c) is some(reception) { found.push(describe(reception)) }
+  }
+
+  if scanner.flush() is some(reception) { found.push(describe(reception)) }
+  found.join(" ")
+}
+
+fn describe(reception: Reception) -> Text {
+  serial = reception.header.serial().map(number => "{number}") else ""
+  start = if reception.has_start { "<" } else { "~" }
+  end = if reception.has_end { ">" } else { "~" }
+  "{serial}{start}{text_of(reception.text)}{end}"
+}
+
+const start_7 = "ZCZCZCZC #0007 #0007 #0007\n"
+const start_8 = "ZCZCZCZC #0008 #0008 #0008\n"
+const ending = "\nQXQXQXQX\n"
+
+test "copies are picked out of static" {
+  expect scan("k3 j{start_7}BOIL WATER{ending}e,w{start_8}STAY\nHOME{ending}zz")
+    == "7<BOIL WATER> 8<STAY\nHOME>"
+}
+
+test "markers are found with two errors in each" {
+  expect scan("ZC4CZZC #0007 #0p07 #0007\nBOIL WATER\nQXXQ-QX") == "7<BOIL WATER>"
+}
+
+test "a copy whose end was lost ends at the next start, or at a flush" {
+  expect scan("{start_7}BOIL WATER\n{start_8}STAY HO") == "7<BOIL WATER~ 8<STAY HO~"
+}
+
+test "a copy whose start was lost is found by its end" {
+  expect scan("IL WATER{ending}") == "~IL WATER>"
+}
+
+test "a readable header begins a copy even without its marker" {
+  expect scan("hiss #0008 #0008 #0008\nSTAY HOME{ending}") == "8<STAY HOME>"
+  expect scan("{start_7}BOIL WA08 #0008 #0008\nSTAY HOME{ending}") == "7<BOIL WA08~ 8<STAY HOME>"
+  expect scan("{start_7}BOIL WA #0007 #0007\nBOIL WATER{ending}") == "7<BOIL WA~ 7<BOIL WATER>"
+}
+
+test "a fade from one header into the next gives the text to the second" {
+  expect scan("ZCZCZCZC #0007 #0007 #0008 #0008\nSTAY HOME{ending}") == "8<STAY HOME>"
+}
+
+test "static, and markers with no text, aren't copies" {
+  expect scan(each("", "RUNNING NINE CANNONS", start_7, ending, "{start_7}{ending}{ending}")) == ""
+}
+
+test "an overlong copy comes in two pieces, and long static is forgotten" {
+  expect scan("{start_7}BOIL ALL DRINKING WATER{ending}", 30) == "7<BOIL ALL D~ ~RINKING WATER>"
+  expect scan("{"x".repeat(100)}{start_7}GO{ending}", 30) == "7<GO>"
+}

@@ -1,0 +1,57 @@
+// Decides what belongs at one place in a bulletin.
+
+// Stands for a character that was heard but couldn't be decoded.
+pub const unreadable: Char = '\u{fffd}'
+
+// What one copy has at the place, which may be nothing, and whether its serial number was readable.
+pub data Ballot { choice: Char?, is_numbered: Bool }
+
+pub type Verdict = agreed(Char) | doubtful(Char) | omitted
+
+pub fn decide(ballots: [Ballot]) -> Verdict {
+  claim if result is :agreed(c) | :doubtful(c) { ballots.any(ballot => ballot.choice == c) }
+
+  // Neither a lone copy nor a tie settles anything.
+  claim if result is :agreed(c) {
+    ballots.count(ballot => ballot.choice == c) >= 2 and every rival in ballots {
+      rival.choice == c
+        or ballots.count(ballot => ballot.choice == rival.choice)
+          < ballots.count(ballot => ballot.choice == c)
+    }
+  }
+
+  // A character that was heard never vanishes unless most copies have nothing there.
+  claim if result is :omitted and not ballots.is_empty() {
+    2 * ballots.count(ballot => ballot.choice == none) > ballots.size
+  }
+
+  best = ballots.max_by(ballot => rank(ballots, ballot)) else return :omitted
+  leader = best.choice else return :omitted
+  if 2 * votes(ballots, none) > ballots.size and is_backed(ballots, none) { return :omitted }
+
+  lead = votes(ballots, leader)
+  is_settled = lead >= 2
+    and leader != unreadable
+    and is_backed(ballots, leader)
+    and ballots.all(rival => rival.choice == leader or votes(ballots, rival.choice) < lead)
+
+  if is_settled { :agreed(leader) } else { :doubtful(leader) }
+}
+
+fn votes(ballots: [Ballot], choice: Char?) -> Int {
+  ballots.count(ballot => ballot.choice == choice)
+}
+
+// Any readable character is a better guess than none, and a numbered copy's guess breaks a tie.
+fn rank(ballots: [Ballot], ballot: Ballot) -> Int {
+  if ballot.choice is none { return 0 }
+  if ballot.choice == unreadable { return 1 }
+  2 * votes(ballots, ballot.choice) + (if ballot.is_numbered { 1 } else { 0 })
+}
+
+// A copy with no serial number may belong to a similar bulletin that says OPEN where this one says
+// SHUT. So such copies can't settle a place against all of the numbered ones.
+fn is_backed(ballots: [Ballot], choice: Char?) -> Bool {
+  ballots.all(ballot => not ballot.is_numbered)
+    or ballots.any(ballot => ballot.is_numbered and ballot.choice == choice)
+}

@@ -1,5 +1,28 @@
+import ./grid { Grid }
+import ./scanner { Reception }
+import ./wire { Header, Serial }
+
 pub fn text_of(chars: [Char]) -> Text {
   var text = ""
   for c in chars { text.push_char(c) }
   text
+}
+
+// Makes a copy from a sketch such as "7 7|BOIL WA~". The numbers before a bar are its header's
+// tags, and a ~ shows that the marker on that side wasn't found.
+pub fn reception_of(sketch: Str) -> Reception {
+  (before, after) = sketch.cut('|')
+  (tags, text) = if after is some(rest) { (before, rest) } else { ("", before) }
+  Reception {
+    text: text.trim_chars("~").char_list(),
+    header: Header { tags: tags.words().filter_map(tag => Serial.of(try tag.to_int())) },
+    has_start: not text.starts_with("~"),
+    has_end: not text.ends_with("~"),
+  }
+}
+
+pub fn grid_of(sketches: [Str]) -> Grid {
+  var copies = Grid.new()
+  for sketch in sketches { copies.add(reception_of(sketch)) }
+  copies
 }

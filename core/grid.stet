@@ -1,0 +1,95 @@
+// The copies of one bulletin, lined up in rows. Each column is a place in the bulletin.
+
+import ./align { Step }
+import ./scanner { Reception }
+import ./vote { Ballot }
+
+// For each place, `positions` says which of the copy's characters is there, if any.
+pub data Row { reception: Reception, positions: List<Size?> }
+
+pub fn Row.char_at(self, place: Int) -> Char? { @reception.text[try @positions[place]] }
+
+pub fn Row.is_numbered(self) -> Bool { @reception.header.serial() is not none }
+
+pub type Grid { pub readonly rows: List<Row> = [], pub readonly width: Size = 0 }
+
+pub fn Grid.new() -> Grid { Grid {} }
+
+pub fn Grid.add(edit self, take reception: Reception) {
+  @append(reception)
+
+  // The earlier copies were lined up with less to go on, so each in turn gets another try. That
+  // goes once around, and leaves the rows in the order in which they arrived.
+  for _ in 0..@rows.size { @append(@remove(0)) }
+}
+
+fn Grid.append(edit self, take reception: Reception) {
+  steps = align.align(reception.text, @ballots())
+  @rearrange(steps.map(step => step.place))
+  @rows.push(Row { reception, positions: steps.map(step => step.at) })
+}
+
+// Removes a copy, along with the places that only it had.
+pub fn Grid.remove(edit self, index: Size) -> Reception {
+  removed = @rows.remove(index)
+  var kept = List<Size?>()
+  for place in 0..@width {
+    if @rows.any(row => row.positions[place] is not none) { kept.push(place) }
+  }
+
+  @rearrange(kept)
+  removed.reception
+}
+
+// Each of `places` is an existing place, or none for a new and empty one.
+fn Grid.rearrange(edit self, places: [Size?]) {
+  for edit row in @rows {
+    row.positions = places.map(place => row.positions[try place])
+  }
+
+  @width = places.size
+}
+
+// A gap of this many places is more likely one fade than so many separate losses.
+const min_fade = 4
+
+// Returns the ballots for each place. A copy has no say where it was cut off or faded out, or two
+// fades that overlap would outvote the one copy that heard the words, and leave no mark.
+pub fn Grid.ballots(self) -> List<List<Ballot>> {
+  first_count = @ballots_except((row, gap) => row.is_cut_off_at(gap))
+  is_agreed = first_count.map(ballots => vote.decide(ballots) is :agreed(_))
+
+  // A gap that's opposite another copy's static covers nothing that's agreed, so it keeps its vote.
+  @ballots_except((row, gap) => {
+    is_fade = gap.end - gap.start >= min_fade and is_agreed[gap.start..gap.end].has(true)
+    is_fade or row.is_cut_off_at(gap)
+  })
+}
+
+// A whole run of places at which a row has nothing.
+data Gap { start: Int, end: Int }
+
+fn Row.is_cut_off_at(self, gap: Gap) -> Bool {
+  (gap.start == 0 and not @reception.has_start)
+    or (gap.end == @positions.size and not @reception.has_end)
+}
+
+fn Grid.ballots_except(self, abstains: fn(Row, Gap) -> Bool) -> List<List<Ballot>> {
+  var ballots = List.filled(@width, List<Ballot>())
+  for row in @rows {
+    is_numbered = row.is_numbered()
+    var start = 0
+    for run in row.positions.chunks_by(position => position is none) {
+      end = start + run.size
+      if run[0] is not none or not abstains(row, Gap { start, end }) {
+        for place in start..end {
+          ballots[place].push(Ballot { choice: row.char_at(place), is_numbered })
+        }
+      }
+
+      start = end
+    }
+  }
+
+  ballots
+}

@@ -1,0 +1,41 @@
+import ./helpers { grid_of, text_of }
+
+// Returns the outcome of the vote, with doubtful letters in lower case.
+fn voted(sketches: [Str]) -> Text {
+  text_of(grid_of(sketches).ballots().filter_map(ballots => match vote.decide(ballots) {
+    :agreed(c) => some(c)
+    :doubtful(c) => some(c.lower_ascii())
+    :omitted => none
+  }))
+}
+
+test "a third copy settles wrong, missing and spurious characters" {
+  expect voted(["BOJL WATER", "BOIL WTERK"]) == "BOjL WaTERk"
+  expect voted(["BOJL WATER", "BOIL WTERK", "OIL WATER"]) == "BOIL WATER"
+}
+
+test "two fades that overlap don't erase what a third copy heard" {
+  copies = [
+    "THE WELL WATER IS NOT SAFE TO DRINK TODAY",
+    "THE WELL SAFE TO DRINK TODAY",
+    "THE WELL WATER IS DRINK TODAY",
+  ]
+  first = each(0..3)
+  expect voted([copies[first], copies[(first + 1) % 3], copies[(first + 2) % 3]]).contains("not")
+}
+
+test "copies that were cut off don't vote on the rest" {
+  expect voted(["BOIL THE WA~", "BOIL THE WA~", "BOIL THE WATER"]) == "BOIL THE WAter"
+  expect voted(["~L THE WATER", "~L THE WATER", "BOIL THE WATER"]) == "boiL THE WATER"
+}
+
+test "static is voted out by two copies that lack it" {
+  noisy = each("~KJQVZKJQVZBOIL THE WATER", "BOIL THKJQVZKJQVZE WATER", "BOIL THE WATERKJQVZKJQVZ~")
+  expect voted([noisy, "BOIL THE WATER", "BOIL THE WATER"]) == "BOIL THE WATER"
+}
+
+test "removing a copy removes the places that only it had" {
+  var copies = grid_of(["BOIL WATER", "BOIL WAKKTER", "BIL WATER"])
+  expect text_of(copies.remove(1).text) == "BOIL WAKKTER"
+  expect copies == grid_of(["BOIL WATER", "BIL WATER"])
+}

@@ -1,0 +1,70 @@
+// Finds the quantities in a text. A quantity is a word with a digit in it, together with its unit
+// and any further groups of digits, as in "3.5m", "250 kg", "Rs 5 million" or "011 213 6136".
+
+import unicode
+
+pub data Span { start: Size, end: Size }
+
+pub fn is_numeral(c: Char) -> Bool {
+  if c <= '~' { return c is '0'..='9' }
+  not c.is_space() and unicode.category(c) is :decimal_number | :other_number
+}
+
+pub fn find(text: [Char]) -> List<Span> {
+  claim every span in result { span.start < span.end <= text.size }
+  claim every at, c in text {
+    if is_numeral(c) {
+      any span in result { span.start <= at < span.end }
+    }
+  }
+
+  var spans = List<Span>(), start = 0
+  while start < text.size {
+    if text[start].is_space() {
+      start += 1
+      continue
+    }
+
+    end = phrase_end(text, start)
+    if text[start..end].any(is_numeral) { spans.push(Span { start, end }) }
+    start = end
+  }
+
+  spans
+}
+
+// Returns the end of the word at `start`, or of the last word that's linked to it.
+fn phrase_end(text: [Char], start: Size) -> Size {
+  require start < text.size and not text[start].is_space()
+  claim start < result <= text.size
+
+  var word = start, end = word_end(text, start)
+  while text[end..].find_where(c => not c.is_space()) is some(spaces) {
+    next = end + spaces
+    next_end = word_end(text, next)
+    if not is_linked(text[word..end], text[end..next], text[next..next_end]) { break }
+    (word, end) = (next, next_end)
+  }
+
+  end
+}
+
+fn word_end(text: [Char], start: Size) -> Size {
+  if text[start..].find_where(c => c.is_space()) is some(size) { start + size } else { text.size }
+}
+
+// Whatever word follows a number is taken for its unit, since no list would hold a garbled one.
+fn is_linked(left: [Char], space: [Char], right: [Char]) -> Bool {
+  if not left.any(is_numeral) { return right.any(is_numeral) and is_leading_unit(left) }
+  if left.last() is some('.' | ',' | ';') { return false }
+  not (space.has('\n') and right.any(is_numeral))
+}
+
+const currencies: List<Text> = ["rs", "lkr", "usd", "$", "₨", "௹", "ரூ", "ரூபா", "ரூபாய்"]
+
+// A currency comes before its number, and in Sinhala so does any other unit.
+fn is_leading_unit(word: [Char]) -> Bool {
+  var name = ""
+  for c in word { name.push_char(c.lower_ascii()) }
+  currencies.has(name.trim_suffix(".")) or word.any(c => unicode.script(c) is :sinhala)
+}

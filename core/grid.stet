@@ -3,6 +3,7 @@
 import ./align { Step }
 import ./scanner { Reception }
 import ./vote { Ballot }
+import ./wire { Serial }
 
 // For each place, `positions` says which of the copy's characters is there, if any.
 pub data Row { reception: Reception, positions: List<Size?> }
@@ -14,6 +15,23 @@ pub fn Row.is_numbered(self) -> Bool { @reception.header.serial() is not none }
 pub type Grid { pub readonly rows: List<Row> = [], pub readonly width: Size = 0 }
 
 pub fn Grid.new() -> Grid { Grid {} }
+
+pub spec fn Grid.has(self, c: Char) -> Bool {
+  any row in @rows { row.reception.text.has(c) }
+}
+
+spec fn Grid.has_every_choice(self, places: [List<Ballot>]) -> Bool {
+  every ballots in places {
+    every ballot in ballots {
+      if ballot.choice is some(c) { @has(c) }
+    }
+  }
+}
+
+pub fn Grid.serial(self) -> Serial? {
+  numbered = try @rows.first_where(row => row.is_numbered())
+  numbered.reception.header.serial()
+}
 
 pub fn Grid.add(edit self, take reception: Reception) {
   @append(reception)
@@ -56,6 +74,8 @@ const min_fade = 4
 // Returns the ballots for each place. A copy has no say where it was cut off or faded out, or two
 // fades that overlap would outvote the one copy that heard the words, and leave no mark.
 pub fn Grid.ballots(self) -> List<List<Ballot>> {
+  claim @has_every_choice(result)
+
   first_count = @ballots_except((row, gap) => row.is_cut_off_at(gap))
   is_agreed = first_count.map(ballots => vote.decide(ballots) is :agreed(_))
 
@@ -75,6 +95,8 @@ fn Row.is_cut_off_at(self, gap: Gap) -> Bool {
 }
 
 fn Grid.ballots_except(self, abstains: fn(Row, Gap) -> Bool) -> List<List<Ballot>> {
+  claim @has_every_choice(result)
+
   var ballots = List.filled(@width, List<Ballot>())
   for row in @rows {
     is_numbered = row.is_numbered()

@@ -1,0 +1,47 @@
+// A mended bulletin, as the caller sees it.
+
+import ./wire { Serial }
+
+// One character of a bulletin, which is a Unicode code point.
+pub data Letter { value: Char, is_doubtful: Bool }
+
+// A number with its unit, in the letters from `start` up to but not including `end`. If it isn't
+// confirmed, all of those letters are doubtful.
+pub data Quantity { start: Size, end: Size, is_confirmed: Bool }
+
+pub data Bulletin {
+  // Each version of a bulletin has the same id, and replaces the one before.
+  id: Int,
+
+  // This is none until a copy arrives whose serial number is readable.
+  serial: Serial?,
+
+  // How many copies were voted on.
+  copies: Int,
+  letters: List<Letter>,
+  quantities: List<Quantity>,
+
+  // Whether any copy had its start, and its end. If none did, text may be missing on that side.
+  has_start: Bool,
+  has_end: Bool,
+}
+
+// Returns the text for a person to read, in UTF-8. Doubtful stretches are in [brackets], and [...]
+// stands for a start or an end that wasn't heard. Brackets, backslashes and control characters that
+// were received are escaped with a backslash, so static can't fake a mark or hide one.
+export fn Bulletin.marked_text(self) -> Text {
+  var text = ""
+  if not @has_start { text.add("[...]") }
+  for stretch in @letters.chunks_by(letter => letter.is_doubtful) {
+    shown = stretch.map(letter => escaped(letter.value)).join("")
+    text.add(if stretch[0].is_doubtful { "[{shown}]" } else { shown })
+  }
+
+  if not @has_end { text.add("[...]") }
+  text
+}
+
+fn escaped(c: Char) -> Text {
+  if c is '[' | ']' | '\\' { return "\\{c}" }
+  if c != '\n' and c.is_unsafe_to_print() { "\\u\{{Int(c).hex(2)}}" } else { "{c}" }
+}

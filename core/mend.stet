@@ -1,0 +1,138 @@
+// Turns a bulletin's lined-up copies into one text, and decides which quantities are confirmed.
+
+import ./bulletin { Bulletin, Letter, Quantity }
+import ./grid { Grid, Row }
+import ./quantities { Span }
+import ./scanner { Reception }
+import ./vote
+
+// Every character comes from one of the copies.
+pub spec fn is_drawn_from(mended: Bulletin, copies: Grid) -> Bool {
+  every letter in mended.letters { copies.has(letter.value) }
+}
+
+// Each confirmed quantity is whole in two of the copies.
+pub spec fn is_witnessed_by(mended: Bulletin, rows: [Row]) -> Bool {
+  text = mended.letters.map(letter => letter.value)
+  every quantity in mended.quantities {
+    quantity.start < quantity.end <= text.size
+      and if quantity.is_confirmed { two_have_whole(rows, text[quantity.start..quantity.end]) }
+  }
+}
+
+spec fn two_have_whole(rows: [Row], words: [Char]) -> Bool {
+  rows.count(row => has_whole(row.reception, words)) >= 2
+}
+
+spec fn has_whole(heard: Reception, words: [Char]) -> Bool {
+  any start in 0..=heard.text.size { has_whole_at(heard, start, words) }
+}
+
+// The copy has these words, with a space or a marker on each side.
+spec fn has_whole_at(heard: Reception, start: Int, words: [Char]) -> Bool {
+  end = start + words.size
+  0 <= start <= end <= heard.text.size
+    and heard.text[start..end] == words
+    and ((start == 0 and heard.has_start) or (start > 0 and heard.text[start - 1].is_space()))
+    and ((end == heard.text.size and heard.has_end)
+      or (end < heard.text.size and heard.text[end].is_space()))
+}
+
+// Each digit is either marked or part of a confirmed quantity.
+pub spec fn has_no_unchecked_digit(mended: Bulletin) -> Bool {
+  every at, letter in mended.letters {
+    if letter.value is '0'..='9' and not letter.is_doubtful {
+      any quantity in mended.quantities {
+        quantity.is_confirmed and quantity.start <= at < quantity.end
+      }
+    }
+  }
+}
+
+pub fn mend(id: Int, copies: Grid) -> Bulletin {
+  claim is_drawn_from(result, copies)
+  claim is_witnessed_by(result, copies.rows)
+  claim has_no_unchecked_digit(result)
+
+  draft = count_votes(copies)
+  text = draft.letters.map(letter => letter.value)
+  found = quantities.find(text).map(span => Quantity {
+    start: span.start,
+    end: span.end,
+    is_confirmed: is_settled(draft.letters, span)
+      and is_witnessed(copies.rows, draft.places[span.start], text[span.start..span.end]),
+  })
+
+  Bulletin {
+    id,
+    serial: copies.serial(),
+    copies: copies.rows.size,
+    letters: mark_unconfirmed(draft.letters, found),
+    quantities: found,
+    has_start: copies.rows.any(row => row.reception.has_start),
+    has_end: copies.rows.any(row => row.reception.has_end),
+  }
+}
+
+// The outcome of the votes, and the place in the grid that each letter came from.
+data Draft { letters: List<Letter> = [], places: List<Size> = [] }
+
+fn count_votes(copies: Grid) -> Draft {
+  claim every letter in result.letters { copies.has(letter.value) }
+
+  var draft = Draft {}
+  for place, ballots in copies.ballots() {
+    match vote.decide(ballots) {
+      :agreed(value) => draft.letters.push(Letter { value, is_doubtful: false })
+      :doubtful(value) => draft.letters.push(Letter { value, is_doubtful: true })
+      :omitted => continue
+    }
+
+    draft.places.push(place)
+  }
+
+  draft
+}
+
+// This includes the space on each side, since if that's in doubt, the number may really go on.
+fn is_settled(letters: [Letter], span: Span) -> Bool {
+  with_spaces = letters[max(span.start - 1, 0)..min(span.end + 1, letters.size)]
+  with_spaces.all(letter => not letter.is_doubtful)
+}
+
+// Votes on single characters can piece together a number that no copy had, so two copies have to
+// have all of it. As in a vote, copies with no serial number can't settle a numbered bulletin.
+fn is_witnessed(rows: [Row], place: Size, words: [Char]) -> Bool {
+  claim if result { two_have_whole(rows, words) }
+
+  is_backed = rows.all(row => not row.is_numbered())
+    or rows.any(row => row.is_numbered() and is_witness(row, place, words))
+
+  is_backed and rows.count(row => is_witness(row, place, words)) >= 2
+}
+
+// Whether the row has exactly these words, beginning at `place`. "2150" is no witness to "150", and
+// nor is a "150" where the copy breaks off.
+fn is_witness(row: Row, place: Size, words: [Char]) -> Bool {
+  claim if result { has_whole(row.reception, words) }
+
+  heard = row.reception
+  start = row.positions[place] else return false
+  end = start + words.size
+  if end > heard.text.size or heard.text[start..end] != words { return false }
+
+  begins = if start == 0 { heard.has_start } else { heard.text[start - 1].is_space() }
+  ends = if end == heard.text.size { heard.has_end } else { heard.text[end].is_space() }
+  prove if begins and ends { has_whole_at(heard, start, words) }
+  begins and ends
+}
+
+fn mark_unconfirmed(letters: [Letter], found: [Quantity]) -> List<Letter> {
+  claim result.map(letter => letter.value) == letters.map(letter => letter.value)
+
+  List.filled_by(letters.size, at => Letter {
+    value: letters[at].value,
+    is_doubtful: letters[at].is_doubtful
+      or found.any(quantity => not quantity.is_confirmed and quantity.start <= at < quantity.end),
+  })
+}

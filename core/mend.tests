@@ -1,0 +1,60 @@
+import ./helpers { grid_of }
+
+fn marked(sketches: [Str]) -> Text { mend(1, grid_of(sketches)).marked_text() }
+
+test "doubt shrinks with each copy" {
+  copies = ["SEMD 250 KG RICE", "SEND 280 KG RICE", "SEND 250 KG RCE"]
+  expect marked(copies[..1]) == "[SEMD 250 KG RICE]"
+  expect marked(copies[..2]) == "SE[M]D [250 KG] RICE"
+  expect marked(copies) == "SEND 250 KG RICE"
+}
+
+test "quantities are listed with their positions" {
+  expect mend(1, grid_of(["4 BOATS 30 TENTS", "4 BOATS 80 TENTS"])).quantities == [
+    Quantity { start: 0, end: 7, is_confirmed: true },
+    Quantity { start: 8, end: 16, is_confirmed: false },
+  ]
+}
+
+test "a number that's pieced together from several copies isn't confirmed" {
+  expect marked(["SEND 750 KG", "SEND 280 KG", "SEND 259 KG"]) == "SEND [250 KG]"
+  expect marked(["SEND 750 KG", "SEND 280 KG", "SEND 250 KG"]) == "SEND [250 KG]"
+
+  // Here the nines line up with each other.
+  expect marked(["SEND 950 KG", "SEND 290 KG", "SEND 259 KG"]) == "SEND [290 KG]"
+  expect marked(["SEND 950 KG", "SEND 290 KG", "SEND 250 KG"]) == "SEND [2950 KG]"
+}
+
+test "the unit, the sign and the decimal point are part of a quantity" {
+  expect marked(["GIVE 5 MG", "GIVE 5 KG", "GIVE 6 MG"]) == "GIVE [5 MG]"
+  expect marked(["LEVEL -2.5m", "LEVEL 2.5m", "LEVEL -25m"]) == "LEVEL [-2.5m]"
+}
+
+test "part of a longer number is no witness" {
+  expect marked(["SEND 150 KG", "SEND 2150 KG", "SEND 170 KG"]) == "SEND [150 KG]"
+}
+
+test "the same number somewhere else is no witness" {
+  expect marked(["RICE 50 KG DHAL 50 KG", "RICE 50 KG DHAL 60 KG", "RICE 50 KG DHAL 57 KG"])
+    == "RICE 50 KG DHAL [50 KG]"
+}
+
+test "two copies against two confirm nothing" {
+  expect marked(["GO 5 KM", "GO 5 KM", "GO 6 KM", "GO 6 KM"]) == "GO [5 KM]"
+  expect marked(["GO 5 KM", "GO 5 KM", "GO15 KM", "GO15 KM"]) == "GO[ 5 KM]"
+}
+
+test "a number where both copies break off isn't confirmed" {
+  expect marked(["SEND 15~", "SEND 15~"]) == "SEND [15][...]"
+  expect marked(["~50 KG RICE", "~50 KG RICE"]) == "[...][50 KG] RICE"
+}
+
+test "copies with no serial number can't confirm a quantity that no numbered copy has" {
+  expect marked(["7 7|LEVEL 3m", "LEVEL 4m", "LEVEL 4m"]) == "LEVEL [4m]"
+  expect marked(["7 7|LEVEL~", "LEVEL 4m", "LEVEL 4m"]) == "LEVEL [4m]"
+  expect marked(["7 7|LEVEL 4m", "LEVEL 4m"]) == "LEVEL 4m"
+}
+
+test "received characters can't pass for marks, or control a terminal" {
+  expect marked(["A]\u{1b}\\[B"]) == `[A\]\u{1b}\\\[B]`
+}

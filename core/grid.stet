@@ -3,7 +3,7 @@
 import ./align { Step }
 import ./scanner { Reception }
 import ./vote { Ballot }
-import ./wire { Serial }
+import ./wire { Serial, have_different_serials }
 
 // For each place, `positions` says which of the copy's characters is there, if any.
 pub data Row { reception: Reception, positions: List<Size?> }
@@ -13,6 +13,14 @@ pub fn Row.char_at(self, place: Int) -> Char? { @reception.text[try @positions[p
 pub fn Row.is_numbered(self) -> Bool { @reception.header.serial() is not none }
 
 pub type Grid { pub readonly rows: List<Row> = [], pub readonly width: Size = 0 }
+  // Copies with different readable serial numbers are never in the same bulletin.
+  claim every heard in @receptions() { @accepts(heard) }
+
+pub spec fn Grid.receptions(self) -> [Reception] { @rows.map(row => row.reception) }
+
+pub spec fn Grid.accepts(self, heard: Reception) -> Bool {
+  every other in @receptions() { not have_different_serials(other.header, heard.header) }
+}
 
 pub fn Grid.new() -> Grid { Grid {} }
 
@@ -34,14 +42,25 @@ pub fn Grid.serial(self) -> Serial? {
 }
 
 pub fn Grid.add(edit self, take reception: Reception) {
+  proved require @accepts(reception)
+  claim @receptions() == (old self).receptions() + [old reception]
+
   @append(reception)
 
   // The earlier copies were lined up with less to go on, so each in turn gets another try. That
   // goes once around, and leaves the rows in the order in which they arrived.
-  for _ in 0..@rows.size { @append(@remove(0)) }
+  spec all = @receptions()
+  for turn in 0..@rows.size {
+    invariant @receptions() == all[turn..] + all[..turn]
+
+    @append(@remove(0))
+  }
 }
 
 fn Grid.append(edit self, take reception: Reception) {
+  proved require @accepts(reception)
+  claim @receptions() == (old self).receptions() + [old reception]
+
   steps = align.align(reception.text, @ballots())
   @rearrange(steps.map(step => step.place))
   @rows.push(Row { reception, positions: steps.map(step => step.at) })
@@ -49,6 +68,10 @@ fn Grid.append(edit self, take reception: Reception) {
 
 // Removes a copy, along with the places that only it had.
 pub fn Grid.remove(edit self, index: Size) -> Reception {
+  require index < @rows.size
+  spec before = (old self).receptions()
+  claim result == before[index] and @receptions() == before[..index] + before[index + 1..]
+
   removed = @rows.remove(index)
   var kept = List<Size?>()
   for place in 0..@width {
@@ -61,6 +84,8 @@ pub fn Grid.remove(edit self, index: Size) -> Reception {
 
 // Each of `places` is an existing place, or none for a new and empty one.
 fn Grid.rearrange(edit self, places: [Size?]) {
+  claim @receptions() == (old self).receptions()
+
   for edit row in @rows {
     row.positions = places.map(place => row.positions[try place])
   }

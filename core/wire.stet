@@ -30,6 +30,25 @@ pub fn Header.serial(self) -> Serial? {
   @tags.first_where(serial => @tags.count(tag => tag == serial) >= 2)
 }
 
+// The numbers that the header could stand for. It's empty if there's nothing to go on.
+fn Header.candidates(self) -> List<Serial> {
+  if @serial() is some(serial) { [serial] } else { @tags }
+}
+
+pub fn Header.shares_number(self, other: Header) -> Bool {
+  @candidates().any(serial => other.candidates().has(serial))
+}
+
+pub fn Header.contradicts(self, other: Header) -> Bool {
+  claim if have_different_serials(self, other) { result }
+
+  not (@tags.is_empty() or other.tags.is_empty() or @shares_number(other))
+}
+
+pub spec fn have_different_serials(a: Header, b: Header) -> Bool {
+  a.serial() is some(first) and b.serial() is some(second) and first != second
+}
+
 // Splits what followed a start marker into its header and its text. If the line break between them
 // was lost, whatever follows the last tag counts as text, since a vote can remove stray characters
 // but can't restore ones that were thrown away.

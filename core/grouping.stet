@@ -1,0 +1,57 @@
+// Decides which bulletin a copy belongs to.
+
+import ./align
+import ./grid { Grid }
+import ./scanner { Reception }
+import ./vote
+
+// How well a copy fits the bulletin at `index`, and whether their headers have a number in common.
+data Fit { index: Size, is_named: Bool, is_numbered: Bool, matches: Int }
+
+// Returns the index of the copy's bulletin, or none if it should begin a new one.
+pub fn choose(bulletins: [Grid], heard: Reception) -> Size? {
+  claim if result is some(index) { index < bulletins.size and bulletins[index].accepts(heard) }
+
+  var fits = List<Fit>()
+  for index, copies in bulletins {
+    if copies.rows.any(row => row.reception.header.contradicts(heard.header)) { continue }
+
+    is_named = copies.rows.any(row => row.reception.header.shares_number(heard.header))
+    overlap = compare(copies, heard.text)
+    if overlap.is_convincing(is_named) {
+      is_numbered = copies.serial() is not none
+      fits.push(Fit { index, is_named, is_numbered, matches: overlap.matches })
+    }
+  }
+
+  // An update often differs from the last bulletin by less than the noise does, so similarity alone
+  // mustn't choose between numbered bulletins.
+  if fits.count(fit => fit.is_numbered) > 1 {
+    fits.retain(fit => fit.is_named or not fit.is_numbered)
+  }
+
+  fits.max_by(fit => (fit.is_named, fit.is_numbered, fit.matches))?.index
+}
+
+// How many characters two texts have in common, and their sizes.
+data Overlap { matches: Int, shorter: Int, longer: Int }
+
+fn compare(copies: Grid, text: [Char]) -> Overlap {
+  places = copies.ballots()
+  size = places.count(ballots => vote.decide(ballots) is not :omitted)
+  matches = align.align(text, places).count(step => {
+    step.place is some(place)
+      and step.at is some(at)
+      and places[place].any(ballot => ballot.choice == text[at])
+  })
+
+  Overlap { matches, shorter: min(size, text.size), longer: max(size, text.size) }
+}
+
+// Unrelated bulletins have a few words in common, so a fragment has to match more than that.
+const min_fragment = 20
+
+// The text has to be similar even under the same serial number, since numbers get used again.
+fn Overlap.is_convincing(self, is_named: Bool) -> Bool {
+  2 * @matches >= (if is_named or @matches >= min_fragment { @shorter } else { @longer })
+}

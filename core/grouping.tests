@@ -1,0 +1,40 @@
+import ./helpers { grid_of, reception_of }
+
+const river = "KALU GANGA AT RATNAPURA IS AT 9.4m AND RISING"
+const update = "KALU GANGA AT RATNAPURA IS AT 9.9m AND RISING"
+const clinic = "THE CLINIC AT THE TEMPLE OPENS AT DAWN"
+
+fn choice(known: [Text], heard: Str) -> Size? {
+  choose(known.map(sketch => grid_of([sketch])), reception_of(heard))
+}
+
+test "a readable serial number decides between similar bulletins" {
+  expect choice(["7 7|{river}", "8 8|{update}"], "8 8|{river}") == 1
+  expect choice(["7 7|{river}"], each("8 8|{river}", "8 7 8|{river}")) is none
+}
+
+test "a serial number that's used again for other text begins a new bulletin" {
+  expect choice(["7 7|{river}"], "7 7|{clinic}") is none
+  expect choice(["7 7|{river}", "7 7|{clinic}"], "7 7|{clinic}") == 1
+}
+
+test "what's left of a damaged header still counts" {
+  expect choice(["7 7|{river}", "8 8|{update}"], "3 8|{river}") == 1
+  expect choice(["7 7|{river}"], "8|{update}") is none
+}
+
+test "a copy with no header goes by similarity" {
+  expect choice(["7 7|{river}", "8 8|{clinic}"], "~xq CLINIC AT TE TEMPLE OPkNS AT DAWN") == 1
+  expect choice(["7 7|{river}"], clinic) is none
+  expect choice(["7 7|{river}"], "~ING") is none
+}
+
+test "a copy with no header joins neither of two similar numbered bulletins" {
+  expect choice(["7 7|{river}", "8 8|{update}"], river) is none
+  expect choice(["7 7|{river}", "8 8|{update}", river], river) == 2
+}
+
+test "a numbered copy joins earlier ones that had no number" {
+  expect choice([clinic, river], "7 7|{river}") == 1
+  expect choice([river, "7 7|{update}"], "7 7|{river}") == 1
+}

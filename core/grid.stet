@@ -12,7 +12,11 @@ pub fn Row.char_at(self, place: Int) -> Char? { @reception.text[try @positions[p
 
 pub fn Row.is_numbered(self) -> Bool { @reception.header.serial() is not none }
 
-pub type Grid { pub readonly rows: List<Row> = [], pub readonly width: Size = 0 }
+pub type Grid {
+  pub readonly id: Int,
+  pub readonly rows: List<Row> = [],
+  pub readonly width: Size = 0,
+}
   // Copies with different readable serial numbers are never in the same bulletin.
   claim every heard in @receptions() { @accepts(heard) }
 
@@ -22,10 +26,10 @@ pub spec fn Grid.accepts(self, heard: Reception) -> Bool {
   every other in @receptions() { not have_different_serials(other.header, heard.header) }
 }
 
-pub fn Grid.new() -> Grid { Grid {} }
+pub fn Grid.new(id: Int) -> Grid { Grid { id } }
 
 pub spec fn Grid.has(self, c: Char) -> Bool {
-  any row in @rows { row.reception.text.has(c) }
+  any heard in @receptions() { heard.text.has(c) }
 }
 
 spec fn Grid.has_every_choice(self, places: [List<Ballot>]) -> Bool {

@@ -22,7 +22,7 @@ pub fn reception_of(sketch: Str) -> Reception {
 }
 
 pub fn grid_of(sketches: [Str]) -> Grid {
-  var copies = Grid.new()
+  var copies = Grid.new(1)
   for sketch in sketches { copies.add(reception_of(sketch)) }
   copies
 }

@@ -6,13 +6,27 @@ import ./quantities { Span }
 import ./scanner { Reception }
 import ./vote
 
+pub spec fn is_faithful(mended: Bulletin, copies: Grid) -> Bool {
+  is_drawn_from(mended, copies)
+    and is_witnessed_by(mended, copies.rows)
+    and has_no_unchecked_digit(mended)
+    and has_the_serial_of(mended, copies.rows)
+}
+
+// Every copy whose serial number is readable has the one that the bulletin shows.
+spec fn has_the_serial_of(mended: Bulletin, rows: [Row]) -> Bool {
+  every row in rows {
+    if row.reception.header.serial() is some(serial) { mended.serial == serial }
+  }
+}
+
 // Every character comes from one of the copies.
-pub spec fn is_drawn_from(mended: Bulletin, copies: Grid) -> Bool {
+spec fn is_drawn_from(mended: Bulletin, copies: Grid) -> Bool {
   every letter in mended.letters { copies.has(letter.value) }
 }
 
 // Each confirmed quantity is whole in two of the copies.
-pub spec fn is_witnessed_by(mended: Bulletin, rows: [Row]) -> Bool {
+spec fn is_witnessed_by(mended: Bulletin, rows: [Row]) -> Bool {
   text = mended.letters.map(letter => letter.value)
   every quantity in mended.quantities {
     quantity.start < quantity.end <= text.size
@@ -49,10 +63,8 @@ pub spec fn has_no_unchecked_digit(mended: Bulletin) -> Bool {
   }
 }
 
-pub fn mend(id: Int, copies: Grid) -> Bulletin {
-  claim is_drawn_from(result, copies)
-  claim is_witnessed_by(result, copies.rows)
-  claim has_no_unchecked_digit(result)
+pub fn mend(copies: Grid) -> Bulletin {
+  claim is_faithful(result, copies)
 
   draft = count_votes(copies)
   text = draft.letters.map(letter => letter.value)
@@ -64,7 +76,7 @@ pub fn mend(id: Int, copies: Grid) -> Bulletin {
   })
 
   Bulletin {
-    id,
+    id: copies.id,
     serial: copies.serial(),
     copies: copies.rows.size,
     letters: mark_unconfirmed(draft.letters, found),

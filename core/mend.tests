@@ -1,6 +1,6 @@
 import ./helpers { grid_of }
 
-fn marked(sketches: [Str]) -> Text { mend(1, grid_of(sketches)).marked_text() }
+fn marked(sketches: [Str]) -> Text { mend(grid_of(sketches)).marked_text() }
 
 test "doubt shrinks with each copy" {
   copies = ["SEMD 250 KG RICE", "SEND 280 KG RICE", "SEND 250 KG RCE"]
@@ -10,7 +10,7 @@ test "doubt shrinks with each copy" {
 }
 
 test "quantities are listed with their positions" {
-  expect mend(1, grid_of(["4 BOATS 30 TENTS", "4 BOATS 80 TENTS"])).quantities == [
+  expect mend(grid_of(["4 BOATS 30 TENTS", "4 BOATS 80 TENTS"])).quantities == [
     Quantity { start: 0, end: 7, is_confirmed: true },
     Quantity { start: 8, end: 16, is_confirmed: false },
   ]

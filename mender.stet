@@ -1,1 +1,71 @@
-// Mends radio bulletins by voting among their garbled copies.
+// Mends radio bulletins by voting among their garbled copies. The program that owns the radio
+// pushes each decoded character into a Receiver, and gets a better version of a bulletin after each
+// copy.
+
+import ./core/bulletin { Bulletin }
+import ./core/mend { is_faithful }
+import ./core/scanner { Scanner }
+import ./core/shelf { BulletinLimit, CopyLimit, Shelf }
+import ./core/vote
+
+// A copy's markers and header alone take nearly 40 characters.
+pub type CopySizeLimit = Int where it >= 64
+
+// How much a receiver remembers. The time and memory that it takes to line up a copy grow with the
+// square of its size.
+pub data Limits {
+  // The characters in one copy, counting its markers and header. A longer one is cut off.
+  copy_size: CopySizeLimit = 2048,
+
+  // The copies of one bulletin. The oldest is forgotten, taking unnumbered ones first.
+  copies: CopyLimit = 9,
+
+  // The bulletins. The one that has gone unheard the longest is forgotten.
+  bulletins: BulletinLimit = 64,
+}
+
+export fn Limits.standard() -> Limits { Limits {} }
+
+// The state for one radio channel.
+pub type Receiver { scanner: Scanner, shelf: Shelf, pushed: ProofOnly<List<Char>> = proof_only([]) }
+  claim every c in @scanner.pending { @pushed.has(c) }
+  claim every c: Char {
+    if @shelf.has(c) { @pushed.has(c) }
+  }
+
+// The bulletin is true to the copies that are kept for it, and has only characters that were
+// pushed.
+spec fn Receiver.vouches_for(self, mended: Bulletin) -> Bool {
+  @shelf.bulletins.last() is some(copies)
+    and is_faithful(mended, copies)
+    and every letter in mended.letters { @pushed.has(letter.value) }
+}
+
+export fn Receiver.new(limits: Limits) -> Receiver {
+  Receiver {
+    scanner: Scanner.new(limits.copy_size),
+    shelf: Shelf.new(limits.bulletins, limits.copies),
+  }
+}
+
+// Takes the next decoded character, as a Unicode code point. If it ends a copy, this returns the
+// new version of that copy's bulletin. For a character that was heard but couldn't be decoded, push
+// U+FFFD. Any code that isn't a character is taken as that too.
+export fn Receiver.push(edit self, code: u32) -> Bulletin? {
+  claim @pushed == old @pushed + [Char.of(code) else '\u{fffd}']
+  claim if result is some(mended) { @vouches_for(mended) }
+
+  heard = Char.of(code) else vote.unreadable
+  @pushed = proof_only(@pushed + [heard])
+  @shelf.file(try @scanner.push(heard))
+}
+
+// Call this when a transmission is over. If a copy's end marker was lost, this ends the copy and
+// returns its bulletin, which would otherwise wait for the next marker. Pushing can go on
+// afterward.
+export fn Receiver.flush(edit self) -> Bulletin? {
+  claim @pushed == old @pushed
+  claim if result is some(mended) { @vouches_for(mended) }
+
+  @shelf.file(try @scanner.flush())
+}

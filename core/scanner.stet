@@ -11,8 +11,10 @@ pub data Reception {
   has_end: Bool = true,
 }
 
+pub type Capacity = Int where it >= 0
+
 pub type Scanner {
-  pub readonly capacity: Size,
+  pub readonly capacity: Capacity,
 
   // What has been heard since the last marker.
   pub readonly pending: List<Char> = [],
@@ -23,7 +25,7 @@ pub type Scanner {
   claim @pending.size <= @capacity
 
 // Holds at most `capacity` characters. A longer copy is cut there.
-pub fn Scanner.new(capacity: Size) -> Scanner { Scanner { capacity } }
+pub fn Scanner.new(capacity: Capacity) -> Scanner { Scanner { capacity } }
 
 // Returns the copy that this character brings to an end, if there is one.
 pub fn Scanner.push(edit self, heard: Char) -> Reception? {
@@ -56,7 +58,7 @@ pub fn Scanner.flush(edit self) -> Reception? {
 // A place to divide the pending characters. Those between its two positions are dropped.
 data Cut { copy_end: Int, rest_start: Int, is_end_marker: Bool = false, begins_copy: Bool = false }
 
-fn find_cut(pending: [Char], is_open: Bool, capacity: Size) -> Cut? {
+fn find_cut(pending: [Char], is_open: Bool, capacity: Capacity) -> Cut? {
   claim if pending.size > capacity { result is some(cut) and cut.rest_start >= 1 }
 
   if wire.before_marker(pending, wire.end_marker) is some(before) {

@@ -1,0 +1,82 @@
+// Returns each version that comes out, as "id: text".
+fn Receiver.hear(edit self, heard: Str) -> List<Text> {
+  var versions = List<Text>()
+  for c in heard.chars {
+    if @push(u32(Int(c))) is some(mended) { versions.push("{mended.id}: {mended.marked_text()}") }
+  }
+
+  versions
+}
+
+test "a better version comes out after each copy" {
+  var receiver = Receiver.new(Limits {})
+  expect receiver.hear("e;rZCZCZCZC #0417 #0417 #0417\nSEMD 250 KG RICE\nQXQXQXQX\n")
+    == ["1: [SEMD 250 KG RICE]"]
+  expect receiver.hear("ZCZZC7C #041 #0417 #0x17\nSEND 280 KG RICE\nQXQQXQX\nkk")
+    == ["1: SE[M]D [250 KG] RICE"]
+  expect receiver.hear("t4ND 250 KG RICE\nQXQXQXQX\n") == ["1: SE[N]D 250 KG RICE"]
+  expect receiver.hear("ZCZCZCZC #0417 #0417 #0417\nSEND 250 KG RIC").is_empty()
+  expect receiver.flush()?.marked_text() == "SEND 250 KG RICE"
+  expect receiver.flush() is none
+}
+
+test "an update is kept apart from the bulletin that it replaces, when they take turns" {
+  first = "ZCZCZCZC #0007 #0007 #0007\nTHE RIVER IS AT 9.4m\nQXQXQXQX\n"
+  update = "ZCZCZCZC #0008 #0008 #0008\nTHE RIVER IS AT 9.9m\nQXQXQXQX\n"
+  var receiver = Receiver.new(Limits {})
+  expect receiver.hear("{first}{update}{first}{update}") == [
+    "1: [THE RIVER IS AT 9.4m]",
+    "2: [THE RIVER IS AT 9.9m]",
+    "1: THE RIVER IS AT 9.4m",
+    "2: THE RIVER IS AT 9.9m",
+  ]
+}
+
+test "Sinhala and Tamil are mended a character at a time" {
+  var receiver = Receiver.new(Limits {}), versions = List<Text>()
+  for text in ["මීටර් 3.5 வெxளம்", "මීටk් 3.5 வெள்ளம்", "මීටර් 3.5 வெள்ளம்", "මීටර් 3.5 வெள்ளம்"] {
+    versions += receiver.hear("ZCZCZCZC #0007 #0007 #0007\n{text}\nQXQXQXQX\n")
+  }
+
+  expect versions[2..] == ["1: [මීටර් 3.5 வெள்ளம்]", "1: මීටර් 3.5 வெள்ளம்"]
+}
+
+test "a code that isn't a character leaves its place in doubt" {
+  var receiver = Receiver.new(Limits {}), versions = List<Text>()
+  for code in [u32(0xd800), 0xffff_ffff] {
+    _ = receiver.hear("ZCZCZCZC #0007 #0007 #0007\nSEND 1")
+    expect receiver.push(code) is none
+    versions += receiver.hear("0 KG\nQXQXQXQX\n")
+  }
+
+  expect versions[1] == "1: SEND [1\u{fffd}0 KG]"
+}
+
+type Piece = start | end | tag(Bool) | line_break | words(Bool) | code(u32) | flush
+
+test "any jumble of markers and text gives one version for each copy" (pieces: List<Piece>) {
+  var receiver = Receiver.new(Limits { copy_size: 64, copies: 3, bulletins: 2 })
+  var versions = List<Bulletin?>()
+  for piece in pieces {
+    var text = ""
+    match piece {
+      :start => text = "ZCZCZCZC"
+      :end => text = "QXQXQXQX"
+      :tag(is_first) => text = if is_first { " #0001" } else { " #0002" }
+      :line_break => text = "\n"
+      :words(is_long) => text = if is_long { "SEND 250 KG OF RICE TO GALLE " } else { "5 " }
+      :code(code) => versions.push(receiver.push(code))
+      :flush => versions.push(receiver.flush())
+    }
+
+    for c in text.chars { versions.push(receiver.push(u32(Int(c)))) }
+  }
+
+  var seen = Map<Int, Int>()
+  for version in versions {
+    mended = version else continue
+    seen.increment(mended.id)
+    expect mended.copies == min(seen[mended.id], 3)
+    if mended.copies == 1 { expect mended.letters.all(letter => letter.is_doubtful) }
+  }
+}

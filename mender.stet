@@ -5,6 +5,7 @@
 import ./core/bulletin { Bulletin }
 import ./core/mend { is_faithful }
 import ./core/scanner { Scanner }
+import ./core/sender  // This exports `frame`.
 import ./core/shelf { BulletinLimit, CopyLimit, Shelf }
 import ./core/vote
 

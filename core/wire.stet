@@ -4,8 +4,10 @@
 //     The text, on any number of lines.
 //     QXQXQXQX
 
-pub const start_marker: List<Char> = "ZCZCZCZC".char_list()
-pub const end_marker: List<Char> = "QXQXQXQX".char_list()
+const start_text = "ZCZCZCZC"
+const end_text = "QXQXQXQX"
+pub const start_marker: List<Char> = start_text.char_list()
+pub const end_marker: List<Char> = end_text.char_list()
 
 // How many of a marker's characters may be wrong, missing or spurious. Allowing more would find
 // markers in plain static.
@@ -19,6 +21,11 @@ const tag_size = 5
 // How far a header can reach past the point where its marker was recognized. That covers the rest
 // of the marker, three tags with their spaces, the line break and two spurious characters.
 pub const header_span = max_marker_errors + 3 * (1 + tag_size) + 1 + 2
+
+pub fn wrap(serial: Serial, text: Str) -> Text {
+  tag = "#{serial.zero_pad(tag_size - 1)}"
+  "{start_text} {tag} {tag} {tag}\n{text}\n{end_text}\n"
+}
 
 // The numbers of the tags that arrived in a valid form. Any one of them may have a wrong digit.
 pub data Header { tags: List<Serial> = [] }

@@ -1,0 +1,92 @@
+// Calls each export as a C program would, and checks what crosses the boundary.
+#include <assert.h>
+#include <stdio.h>
+#include <string.h>
+#include "mender.h"
+
+static mender_TextOrUnsendable frame(int64_t serial, const char *text) {
+  return mender_frame(serial, (mender_Str){text, strlen(text)});
+}
+
+// Sends one copy of an ASCII text, which has to give exactly one bulletin.
+static mender_Bulletin send_copy(mender_Receiver *receiver, int64_t serial, const char *text) {
+  mender_TextOrUnsendable framed = frame(serial, text);
+  assert(framed.kind == mender_TextOrUnsendable_ok);
+
+  mender_BulletinOrNone found = {.is_some = false};
+  for (size_t i = 0; i < framed.ok.size; i++) {
+    mender_BulletinOrNone result = mender_Receiver_push(receiver, (uint8_t)framed.ok.data[i]);
+    if (!result.is_some) continue;
+    assert(!found.is_some);
+    found = result;
+  }
+  mender_drop_Text(&framed.ok);
+  assert(found.is_some);
+  return found.value;
+}
+
+static void test_bulletins_outlive_their_receiver(void) {
+  mender_Limits limits = mender_Limits_standard();
+  mender_Receiver receiver;
+  mender_Receiver_new(&limits, &receiver);
+  mender_Bulletin first = send_copy(&receiver, 417, "4 BOATS 30 TENTS");
+  mender_Bulletin second = send_copy(&receiver, 417, "4 BOATS 80 TENTS");
+  mender_drop_Receiver(&receiver);
+
+  assert(first.id == second.id && first.copies == 1 && second.copies == 2);
+  assert(second.serial.is_some && second.serial.value == 417 && second.has_start && second.has_end);
+  assert(second.letters.size == 16 && second.quantities.size == 2);
+
+  mender_Quantity boats = second.quantities.data[0], tents = second.quantities.data[1];
+  assert(boats.start == 0 && boats.end == 7 && boats.is_confirmed);
+  assert(tents.start == 8 && tents.end == 16 && !tents.is_confirmed);
+  assert(first.letters.data[0].is_doubtful);
+  assert(second.letters.data[0].value == '4' && !second.letters.data[0].is_doubtful);
+
+  const char expected[] = "4 BOATS [30 TENTS]";
+  mender_Text text = mender_Bulletin_marked_text(&second);
+  assert(text.size == strlen(expected) && memcmp(text.data, expected, text.size) == 0);
+  mender_drop_Text(&text);
+  mender_drop_Bulletin(&first);
+  mender_drop_Bulletin(&second);
+}
+
+static void test_bad_arguments_are_refused(void) {
+  mender_TextOrUnsendable framed = frame(1, "A QXQXQXQX B");
+  assert(framed.kind == mender_TextOrUnsendable_failed);
+  assert(framed.failed == mender_Unsendable_looks_like_marker);
+
+  mender_Receiver receiver;
+  mender_Limits limits = {.copy_size = 2048, .copies = 1, .bulletins = 64};
+  mender_TryStatus status = mender_TRY(NULL, mender_Receiver_new(&limits, &receiver));
+  assert(status != mender_RETURNED);
+  status = mender_TRY(NULL, frame(10000, "GO"));
+  assert(status != mender_RETURNED);
+}
+
+// A million characters is about a day of listening.
+static void test_static_fits_in_a_small_heap(void) {
+  static mender_Heap heap = {.limit = 256 * 1024};
+  mender_Limits limits = mender_Limits_standard();
+  mender_Receiver receiver;
+  mender_TryStatus status = mender_try_Receiver_new(&heap, &limits, &receiver);
+  assert(status == mender_RETURNED);
+
+  mender_BulletinOrNone result;
+  uint64_t seed = 1;
+  for (int i = 0; i < 1000000; i++) {
+    seed = seed * 6364136223846793005u + 1442695040888963407u;
+    status = mender_try_Receiver_push(&heap, &receiver, (uint32_t)(seed >> 57), &result);
+    assert(status == mender_RETURNED && !result.is_some);
+  }
+  status = mender_try_Receiver_flush(&heap, &receiver, &result);
+  assert(status == mender_RETURNED && !result.is_some);
+  mender_free_heap(&heap);
+}
+
+int main(void) {
+  test_bulletins_outlive_their_receiver();
+  test_bad_arguments_are_refused();
+  test_static_fits_in_a_small_heap();
+  puts("The C tests passed.");
+}

@@ -93,10 +93,11 @@ fn choose_moves(text: [Char], places: [List<Ballot>]) -> List<Choice> {
   choices
 }
 
-// Runs from a point's penalty, if no earlier copy has `c` here, to a point's reward, if all do.
+// A match earns more the more copies it's with, but always at least half a point. Otherwise copies
+// of a phrase would each jump to places of their own, and each be voted out there by the rest.
 fn pair_score(c: Char, ballots: [Ballot]) -> Int {
   same = ballots.count(ballot => ballot.choice == c)
-  if same == 0 { -point } else { 2 * point * same / ballots.size - point }
+  if same == 0 { -point } else { point * (ballots.size + same) / (2 * ballots.size) }
 }
 
 // It costs little to lack a character that most of the earlier copies lack too.

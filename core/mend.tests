@@ -20,8 +20,8 @@ test "a number that's pieced together from several copies isn't confirmed" {
   expect marked(["SEND 750 KG", "SEND 280 KG", "SEND 259 KG"]) == "SEND [250 KG]"
   expect marked(["SEND 750 KG", "SEND 280 KG", "SEND 250 KG"]) == "SEND [250 KG]"
 
-  // Here the nines line up with each other.
-  expect marked(["SEND 950 KG", "SEND 290 KG", "SEND 259 KG"]) == "SEND [290 KG]"
+  // These line up as if each copy had lost a digit.
+  expect marked(["SEND 950 KG", "SEND 290 KG", "SEND 259 KG"]) == "SEND [2950 KG]"
   expect marked(["SEND 950 KG", "SEND 290 KG", "SEND 250 KG"]) == "SEND [2950 KG]"
 }
 

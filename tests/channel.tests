@@ -1,0 +1,117 @@
+// Sends known bulletins over a simulated radio, and compares what's mended with what was sent.
+
+import random
+import ../core/bulletin { Bulletin }
+import ../core/helpers { text_of }
+import ../core/sender { frame }
+import ../mender { Limits, Receiver }
+
+// The first two differ only in a quantity and a word, which makes them easy to mix up.
+const sent: List<Text> = [
+  "KALU GANGA AT RATNAPURA IS 9.4 M AND RISING. THE BRIDGE IS OPEN. SEND 1000 KG RICE.",
+  "KALU GANGA AT RATNAPURA IS 9.9 M AND RISING. THE BRIDGE IS SHUT. SEND 1000 KG RICE.",
+  "WELL WATER IS NOT SAFE. USE 1 TABLET IN 20 L AND WAIT 30 MIN.\nFOR A BOAT CALL 117.",
+]
+
+const alphabet: List<Char> = "ABCDEFGHIJKLMNOPQRSTUVWXYZ0123456789 .,#\n".char_list()
+
+// `errors` is the percentage of characters that are wrong, missing or spurious, and `fades` is the
+// percentage of copies that lose a long stretch.
+type Channel { rng: random.Rng, errors: Int, fades: Int }
+
+fn Channel.noise(edit self, size: Size) -> List<Char> {
+  List.filled_by(size, _ => alphabet[@rng.below(alphabet.size)])
+}
+
+fn Channel.carry(edit self, framed: Str) -> List<Char> {
+  var heard = @noise(@rng.below(20))
+  for c in framed.chars {
+    if @rng.below(100) >= @errors {
+      heard.push(c)
+      continue
+    }
+
+    kind = @rng.below(3)
+    if kind >= 1 { heard += @noise(1) }
+    if kind == 2 { heard.push(c) }
+  }
+
+  if @rng.below(100) >= @fades { return heard }
+  start = @rng.below(heard.size)
+  end = min(start + @rng.below(40), heard.size)
+  heard[..start] + @noise(@rng.below(20)) + heard[end..]
+}
+
+data Score {
+  // These count the last version of each bulletin that was sent.
+  exact: Int = 0,
+  free_of_doubt: Int = 0,
+  wrong_with_no_mark: Int = 0,
+
+  // These count the quantities in every version.
+  confirmed: Int = 0,
+  wrongly_confirmed: Int = 0,
+}
+
+// Sends the bulletins in turn, `copies` times each, to a new receiver.
+fn Score.broadcast(edit self, edit channel: Channel, copies: Int) {
+  var receiver = Receiver.new(Limits {}), versions = List<Bulletin>()
+  for _ in 0..copies {
+    for serial, text in sent {
+      for c in channel.carry(frame(serial, text)) {
+        if receiver.push(u32(Int(c))) is some(mended) { versions.push(mended) }
+      }
+    }
+  }
+
+  if receiver.flush() is some(mended) { versions.push(mended) }
+  for mended in versions { @judge_quantities(mended) }
+  for serial, text in sent {
+    last = versions.filter(mended => mended.serial == serial).max_by(mended => mended.copies)
+      else continue
+    is_exact = text_of(last.letters.map(letter => letter.value)) == text
+    if is_exact { @exact += 1 }
+    if last.letters.any(letter => letter.is_doubtful) { continue }
+    if is_exact { @free_of_doubt += 1 } else { @wrong_with_no_mark += 1 }
+  }
+}
+
+fn Score.judge_quantities(edit self, mended: Bulletin) {
+  truth = if mended.serial is some(serial) and serial < sent.size {
+    sent[serial]
+  } else {
+    sent.join(" ")
+  }
+
+  for quantity in mended.quantities.filter(quantity => quantity.is_confirmed) {
+    words = text_of(mended.letters[quantity.start..quantity.end].map(letter => letter.value))
+    @confirmed += 1
+    if not " {truth} ".replace("\n", " ").contains(" {words} ") { @wrongly_confirmed += 1 }
+  }
+}
+
+// Sends 60 bulletins in all.
+fn trial(errors: Int, fades: Int, copies: Int) -> Score {
+  var channel = Channel { rng: random.new(1), errors, fades }, score = Score {}
+  for _ in 0..20 { score.broadcast(edit channel, copies) }
+  score
+}
+
+test "on a clear channel, two copies leave no doubt" {
+  expect trial(0, 0, 2) == Score { exact: 60, free_of_doubt: 60, confirmed: 160 }
+}
+
+test "five copies mend every bulletin when 3% of characters are damaged" {
+  score = trial(3, 0, 5)
+  expect score.exact == 60 and score.free_of_doubt >= 54
+}
+
+test "nine copies mend nearly every bulletin despite 10% damage and fades" {
+  set_time_limit(120s)
+  score = trial(10, 25, 9)
+  expect score.exact >= 54
+
+  // Now and then, two copies are damaged in the same way, which no receiver could tell.
+  expect score.wrong_with_no_mark <= 1
+  expect score.confirmed >= 500 and score.wrongly_confirmed * 200 <= score.confirmed
+}

@@ -2,7 +2,7 @@
 
 import ./align { Step }
 import ./scanner { Reception }
-import ./vote { Ballot }
+import ./vote { Ballot, Verdict }
 import ./wire { Serial, have_different_serials }
 
 // For each place, `positions` says which of the copy's characters is there, if any.
@@ -97,22 +97,14 @@ fn Grid.rearrange(edit self, places: [Size?]) {
   @width = places.size
 }
 
-// A gap of this many places is more likely one fade than so many separate losses.
-const min_fade = 4
-
 // Returns the ballots for each place. A copy has no say where it was cut off or faded out, or two
 // fades that overlap would outvote the one copy that heard the words, and leave no mark.
 pub fn Grid.ballots(self) -> List<List<Ballot>> {
   claim @has_every_choice(result)
 
   first_count = @ballots_except((row, gap) => row.is_cut_off_at(gap))
-  is_agreed = first_count.map(ballots => vote.decide(ballots) is :agreed(_))
-
-  // A gap that's opposite another copy's static covers nothing that's agreed, so it keeps its vote.
-  @ballots_except((row, gap) => {
-    is_fade = gap.end - gap.start >= min_fade and is_agreed[gap.start..gap.end].has(true)
-    is_fade or row.is_cut_off_at(gap)
-  })
+  verdicts = first_count.map(ballots => vote.decide(ballots))
+  @ballots_except((row, gap) => row.is_cut_off_at(gap) or row.is_faded_at(gap, verdicts))
 }
 
 // A whole run of places at which a row has nothing.
@@ -121,6 +113,26 @@ data Gap { start: Int, end: Int }
 fn Row.is_cut_off_at(self, gap: Gap) -> Bool {
   (gap.start == 0 and not @reception.has_start)
     or (gap.end == @positions.size and not @reception.has_end)
+}
+
+// A gap of this many places is more likely one fade than so many separate losses.
+const min_fade = 4
+
+// A long gap may just be opposite another copy's static, and then it has to keep its vote. It's a
+// fade if it misses something that others agree on, or if its own row has static beside it.
+fn Row.is_faded_at(self, gap: Gap, verdicts: [Verdict]) -> Bool {
+  if gap.end - gap.start < min_fade { return false }
+
+  verdicts[gap.start..gap.end].any(verdict => verdict is :agreed(_))
+    or @has_static_at(gap.start - 2, verdicts)
+    or @has_static_at(gap.end, verdicts)
+}
+
+// Whether the row has two characters here that are both voted out. One is just an ordinary error.
+fn Row.has_static_at(self, start: Int, verdicts: [Verdict]) -> Bool {
+  [start, start + 1].all(
+    place => verdicts.get(place) is some(:omitted) and @positions[place] is not none
+  )
 }
 
 fn Grid.ballots_except(self, abstains: fn(Row, Gap) -> Bool) -> List<List<Ballot>> {

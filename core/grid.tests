@@ -39,3 +39,14 @@ test "removing a copy removes the places that only it had" {
   expect text_of(copies.remove(1).text) == "BOIL WAKKTER"
   expect copies == grid_of(["BOIL WATER", "BIL WATER"])
 }
+
+test "static over the same words in two copies doesn't erase them" {
+  copies = [
+    "THE WELL IS NOT AT ALL SAFE TO DRINK",
+    "THE WELL IS 1234567890 SAFE TO DRINK",
+    "THE WELL IS QZJXVQZJXV SAFE TO DRINK",
+  ]
+  first = each(0..3)
+  expect voted([copies[first], copies[(first + 1) % 3], copies[(first + 2) % 3]])
+    .contains("not at all")
+}

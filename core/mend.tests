@@ -50,7 +50,7 @@ test "a number where both copies break off isn't confirmed" {
 }
 
 test "copies with no serial number can't confirm a quantity that no numbered copy has" {
-  expect marked(["7 7|LEVEL 3m", "LEVEL 4m", "LEVEL 4m"]) == "LEVEL [4m]"
+  expect marked(["7 7|LEVEL 3m", "LEVEL 4m", "LEVEL 4m"]) == "LEVEL [3m]"
   expect marked(["7 7|LEVEL~", "LEVEL 4m", "LEVEL 4m"]) == "LEVEL [4m]"
   expect marked(["7 7|LEVEL 4m", "LEVEL 4m"]) == "LEVEL 4m"
 }

@@ -42,11 +42,12 @@ fn votes(ballots: [Ballot], choice: Char?) -> Int {
   ballots.count(ballot => ballot.choice == choice)
 }
 
-// Any readable character is a better guess than none, and a numbered copy's guess breaks a tie.
+// Any readable character is a better guess than none. After that, a numbered copy's comes before
+// the most popular one, so that a bulletin isn't shown with a similar one's words, even as a guess.
 fn rank(ballots: [Ballot], ballot: Ballot) -> Int {
   if ballot.choice is none { return 0 }
   if ballot.choice == unreadable { return 1 }
-  2 * votes(ballots, ballot.choice) + (if ballot.is_numbered { 1 } else { 0 })
+  1 + votes(ballots, ballot.choice) + (if ballot.is_numbered { ballots.size } else { 0 })
 }
 
 // A copy with no serial number may belong to a similar bulletin that says OPEN where this one says

@@ -22,7 +22,8 @@ test verdict {
   "", "AA"   => :agreed('A')
   "A", "A"   => :agreed('A')
   "A", "B"   => :doubtful('A')
-  "A", "BB"  => :doubtful('B')
+  "A", "BB"  => :doubtful('A')
+  "AB", "B"  => :agreed('B')
   "A", "--"  => :doubtful('A')
 }
 

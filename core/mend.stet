@@ -4,7 +4,7 @@ import ./bulletin { Bulletin, Letter, Quantity }
 import ./grid { Grid, Row }
 import ./quantities { Span }
 import ./scanner { Reception }
-import ./vote
+import ./vote { Ballot }
 
 pub spec fn is_faithful(mended: Bulletin, copies: Grid) -> Bool {
   is_drawn_from(mended, copies)
@@ -71,7 +71,7 @@ pub fn mend(copies: Grid) -> Bulletin {
   found = quantities.find(text).map(span => Quantity {
     start: span.start,
     end: span.end,
-    is_confirmed: is_settled(draft.letters, span)
+    is_confirmed: draft.is_settled(span)
       and is_witnessed(copies.rows, draft.places[span.start], text[span.start..span.end]),
   })
 
@@ -86,8 +86,16 @@ pub fn mend(copies: Grid) -> Bulletin {
   }
 }
 
-// The outcome of the votes, and the place in the grid that each letter came from.
-data Draft { letters: List<Letter> = [], places: List<Size> = [] }
+// The outcome of the votes.
+data Draft {
+  letters: List<Letter> = [],
+
+  // The place in the grid that each letter came from.
+  places: List<Size> = [],
+
+  // The positions in `letters` where part of a number was only just voted out.
+  close_calls: List<Size> = [],
+}
 
 fn count_votes(copies: Grid) -> Draft {
   claim every letter in result.letters { copies.has(letter.value) }
@@ -97,7 +105,10 @@ fn count_votes(copies: Grid) -> Draft {
     match vote.decide(ballots) {
       :agreed(value) => draft.letters.push(Letter { value, is_doubtful: false })
       :doubtful(value) => draft.letters.push(Letter { value, is_doubtful: true })
-      :omitted => continue
+      :omitted => {
+        if is_close_call(ballots) { draft.close_calls.push(draft.letters.size) }
+        continue
+      }
     }
 
     draft.places.push(place)
@@ -106,10 +117,20 @@ fn count_votes(copies: Grid) -> Draft {
   draft
 }
 
+// Two copies that lose the same digit agree on a tenth of the amount. That happens far more often
+// than two that get the same wrong digit, so it takes a lead of two votes to rule it out.
+fn is_close_call(ballots: [Ballot]) -> Bool {
+  for_number = ballots.count(
+    ballot => ballot.choice is some(c) and (quantities.is_numeral(c) or c is '.' | '-')
+  )
+  for_number > 0 and ballots.count(ballot => ballot.choice is none) - for_number < 2
+}
+
 // This includes the space on each side, since if that's in doubt, the number may really go on.
-fn is_settled(letters: [Letter], span: Span) -> Bool {
-  with_spaces = letters[max(span.start - 1, 0)..min(span.end + 1, letters.size)]
+fn Draft.is_settled(self, span: Span) -> Bool {
+  with_spaces = @letters[max(span.start - 1, 0)..min(span.end + 1, @letters.size)]
   with_spaces.all(letter => not letter.is_doubtful)
+    and not @close_calls.any(at => span.start <= at <= span.end)
 }
 
 // Votes on single characters can piece together a number that no copy had, so two copies have to

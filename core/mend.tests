@@ -44,6 +44,13 @@ test "two copies against two confirm nothing" {
   expect marked(["GO 5 KM", "GO 5 KM", "GO15 KM", "GO15 KM"]) == "GO[ 5 KM]"
 }
 
+test "a digit or a point that two copies lack is ruled out only by a third" {
+  expect marked(["USE 2 L", "USE 20 L", "USE 2 L"]) == "USE [2 L]"
+  expect marked(["USE 25 ML", "USE 2.5 ML", "USE 25 ML"]) == "USE [25 ML]"
+  expect marked(["USE 2 L", "USE 20 L", "USE 2 L", "USE 2 L"]) == "USE 2 L"
+  expect marked(["USE 2 L", "USE 2x L", "USE 2 L"]) == "USE 2 L"
+}
+
 test "a number where both copies break off isn't confirmed" {
   expect marked(["SEND 15~", "SEND 15~"]) == "SEND [15][...]"
   expect marked(["~50 KG RICE", "~50 KG RICE"]) == "[...][50 KG] RICE"

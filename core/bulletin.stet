@@ -1,5 +1,6 @@
 // A mended bulletin, as the caller sees it.
 
+import unicode
 import ./wire { Serial }
 
 // One character of a bulletin, which is a Unicode code point.
@@ -32,7 +33,7 @@ pub data Bulletin {
 export fn Bulletin.marked_text(self) -> Text {
   var text = ""
   if not @has_start { text.add("[...]") }
-  for stretch in @letters.chunks_by(letter => letter.is_doubtful) {
+  for stretch in widen_doubt(@letters).chunks_by(letter => letter.is_doubtful) {
     shown = stretch.map(letter => escaped(letter.value)).join("")
     text.add(if stretch[0].is_doubtful { "[{shown}]" } else { shown })
   }
@@ -41,7 +42,22 @@ export fn Bulletin.marked_text(self) -> Text {
   text
 }
 
+// Spreads doubt to the whole of each written sign, since a bracket between a Sinhala or Tamil
+// consonant and its vowel sign would make both unreadable.
+fn widen_doubt(letters: [Letter]) -> List<Letter> {
+  plain = letters.map(letter => "{letter.value}").join("")
+  var widened = List<Letter>()
+  for grapheme in unicode.graphemes(plain) {
+    sign = letters[widened.size..widened.size + grapheme.char_count()]
+    is_doubtful = sign.any(letter => letter.is_doubtful)
+    for letter in sign { widened.push(Letter { ..letter, is_doubtful }) }
+  }
+
+  widened
+}
+
 fn escaped(c: Char) -> Text {
   if c is '[' | ']' | '\\' { return "\\{c}" }
-  if c != '\n' and c.is_unsafe_to_print() { "\\u\{{Int(c).hex(2)}}" } else { "{c}" }
+  if c == '\r' { return " " }  // A teleprinter sends one at the end of every line.
+  if c is not '\n' | '\t' and c.is_unsafe_to_print() { "\\u\{{Int(c).hex(2)}}" } else { "{c}" }
 }

@@ -65,3 +65,11 @@ test "copies with no serial number can't confirm a quantity that no numbered cop
 test "received characters can't pass for marks, or control a terminal" {
   expect marked(["A]\u{1b}\\[B"]) == `[A\]\u{1b}\\\[B]`
 }
+
+test "a mark takes in a consonant together with its vowel sign" {
+  expect marked(["அரிசி தேவை", "அருசி தேவை"]) == "அ[ரி]சி தேவை"
+}
+
+test "tabs and teleprinter line endings are shown as space" {
+  expect marked(["A\tB\r\nC", "A\tB\r\nC"]) == "A\tB \nC"
+}

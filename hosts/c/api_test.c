@@ -84,9 +84,37 @@ static void test_static_fits_in_a_small_heap(void) {
   mender_free_heap(&heap);
 }
 
+// Sends the longest text that the standard limits allow, once more than they keep copies of it.
+static void test_the_largest_bulletin_is_mended(void) {
+  enum { SIZE = 2021 };
+  char sent[SIZE + 32], damaged[SIZE + 1];
+  for (int size = 0; size < SIZE;) size += sprintf(sent + size, "CAMP NEEDS %d KG RICE. ", size);
+  strcpy(sent + SIZE - 3, "END");
+
+  mender_Limits limits = mender_Limits_standard();
+  mender_Receiver receiver;
+  mender_Receiver_new(&limits, &receiver);
+  for (int turn = 0; turn <= limits.copies; turn++) {
+    memcpy(damaged, sent, sizeof damaged);
+    for (int at = 2 * turn; at < SIZE; at += 23) damaged[at] = (char)('a' + turn);
+
+    mender_Bulletin mended = send_copy(&receiver, 1, damaged);
+    assert(mended.id == 1 && mended.has_end);
+    if (turn == limits.copies) {
+      mender_Text text = mender_Bulletin_marked_text(&mended);
+      assert(mended.copies == limits.copies);
+      assert(text.size == SIZE && memcmp(text.data, sent, SIZE) == 0);
+      mender_drop_Text(&text);
+    }
+    mender_drop_Bulletin(&mended);
+  }
+  mender_drop_Receiver(&receiver);
+}
+
 int main(void) {
   test_bulletins_outlive_their_receiver();
   test_bad_arguments_are_refused();
   test_static_fits_in_a_small_heap();
+  test_the_largest_bulletin_is_mended();
   puts("The C tests passed.");
 }

@@ -2,14 +2,33 @@
 
 ## Open questions
 - **What does the sender put on the air?** SPEC.md names markers, a header and serial numbers, but
-  gives no format. The library has one of its own, and the sender has to use it.
-- **What is a quantity?** Here it's a number in digits, with its unit. A number that's spelled out
-  is voted on like any other word, and is never listed as a confirmed quantity.
+  gives no format. The library has one of its own, in core/wire.stet, and the sender has to use it.
+- **What is a quantity?** Here it's a number in digits, with a unit of one word. A number that's
+  spelled out is voted on like any other word, and is never listed as a confirmed quantity. Someone
+  who reads Sinhala and Tamil should check the rule for units below.
+- **Could the sender add a checksum?** Two copies can lose the same digit, and so confirm a wrong
+  quantity. No vote can detect that.
 
 ## Rules that must always hold
 1. Every character in a mended bulletin comes from at least one received copy.
 2. A quantity is shown as confirmed only when two copies agree on all of it.
 3. Bulletins with different readable serial numbers are never merged.
 4. I never see an unmarked digit that isn't part of a confirmed quantity.
-5. A character that only one copy has, or that the copies are tied on, is marked as doubtful.
+5. If I'm shown a character that only one copy has, or that the copies are tied on, it's marked.
 6. Nothing that the radio picks up stops the receiver or fills its memory.
+
+## Other rules
+- Text with neither a start nor an end is static, and is dropped. Space around a copy is trimmed.
+- A copy that's over the size limit is cut there, and its rest counts as a copy with no start.
+- A fade over one copy's end and all of the next header makes them one copy, under the first number.
+- A copy joins a bulletin only if about half of the shorter text matches, even under the same number.
+- A copy with an unreadable serial number never joins a bulletin that's ruled out by the tags it has
+  left. With no tags, it joins neither of two numbered bulletins that it resembles.
+- Unnumbered copies can't settle a place against all of the numbered ones, and one of a confirmed
+  quantity's copies has to be numbered if the bulletin is.
+- A character is left out only if most of the copies that vote there lack it. A copy has no vote
+  where it was cut off or faded out.
+- A quantity takes in the next word, unless the number ends in `.`, `,` or `;`, or that word is a
+  number on a new line. It takes in the word before if that's Sinhala or a known currency.
+- A quantity isn't confirmed while a space beside it is in doubt, or while a digit, point or minus
+  sign in it has been voted out by just one vote.

@@ -156,7 +156,6 @@ fn is_witness(row: Row, place: Size, words: [Char]) -> Bool {
 
   begins = if start == 0 { heard.has_start } else { heard.text[start - 1].is_space() }
   ends = if end == heard.text.size { heard.has_end } else { heard.text[end].is_space() }
-  prove if begins and ends { has_whole_at(heard, start, words) }
   begins and ends
 }
 

@@ -11,7 +11,8 @@
 
 ## Rules that must always hold
 1. Every character in a mended bulletin comes from at least one received copy.
-2. A quantity is shown as confirmed only when two copies agree on all of it.
+2. A quantity is shown as confirmed only when two copies agree on all of it. Those are two
+   sendings, and not two pieces of one.
 3. Bulletins with different readable serial numbers are never merged.
 4. I never see an unmarked digit that isn't part of a confirmed quantity.
 5. If I'm shown a character that only one copy has, or that the copies are tied on, it's marked.
@@ -20,6 +21,8 @@
 ## Other rules
 - Text with neither a start nor an end is static, and is dropped. Space around a copy is trimmed.
 - A copy that's over the size limit is cut there, and its rest counts as a copy with no start.
+- Only a marker or a readable header begins a new sending. The size limit and `flush` don't, and
+  two pieces of one sending never join the same bulletin.
 - A fade over one copy's end and all of the next header makes them one copy, under the first number.
 - A copy joins a bulletin only if about half of the shorter text matches, even under the same number.
 - A copy with an unreadable serial number never joins a bulletin that's ruled out by the tags it has

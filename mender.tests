@@ -52,6 +52,39 @@ test "a code that isn't a character leaves its place in doubt" {
   expect versions[1] == "1: SEND [1\u{fffd}0 KG]"
 }
 
+const two_camps = "GALLE CAMP NEEDS 250 KG RICE TODAY.   MATARA CAMP NEEDS 250 KG RICE TODAY."
+
+test "the two pieces of an overlong sending don't confirm each other" {
+  var receiver = Receiver.new(Limits { copy_size: 64 })
+  expect receiver.hear(sender.frame(9, two_camps)) == [
+    "1: [GALLE CAMP NEEDS 250 KG RICE TODAY.   MATARA][...]",
+    "2: [...][CAMP NEEDS 250 KG RICE TODAY.]",
+  ]
+  expect receiver.hear(sender.frame(9, two_camps)) == [
+    "1: GALLE CAMP NEEDS 250 KG RICE TODAY.   MATARA[...]",
+    "2: [...]CAMP NEEDS 250 KG RICE TODAY.",
+  ]
+}
+
+test "one sending of a long list confirms nothing under the standard limits" {
+  list = List.filled_by(55, camp => "CAMP {camp + 1} NEEDS 250 KG RICE AND 40 KG DHAL").join("\n")
+  var receiver = Receiver.new(Limits {}), versions = List<Bulletin>()
+  for c in sender.frame(9, list).chars {
+    if receiver.push(u32(Int(c))) is some(mended) { versions.push(mended) }
+  }
+
+  expect versions.map(mended => mended.copies) == [1, 1]
+  expect versions.all(mended => mended.letters.all(letter => letter.is_doubtful))
+}
+
+test "a flush in the middle of a sending doesn't make two copies of it" {
+  var receiver = Receiver.new(Limits {})
+  expect receiver.hear("ZCZCZCZC #0009 #0009 #0009\n{two_camps[..38]}").is_empty()
+  expect receiver.flush()?.id == 1
+  expect receiver.hear("{two_camps[38..]}\nQXQXQXQX\n")
+    == ["2: [...][MATARA CAMP NEEDS 250 KG RICE TODAY.]"]
+}
+
 type Piece = start | end | tag(Bool) | line_break | words(Bool) | code(u32) | flush
 
 test "any jumble of markers and text gives one version for each copy" (pieces: List<Piece>) {

@@ -17,13 +17,23 @@ pub type Grid {
   pub readonly rows: List<Row> = [],
   pub readonly width: Size = 0,
 }
-  // Copies with different readable serial numbers are never in the same bulletin.
-  claim every heard in @receptions() { @accepts(heard) }
+  claim can_vote_together(@receptions())
 
 pub spec fn Grid.receptions(self) -> [Reception] { @rows.map(row => row.reception) }
 
+pub spec fn can_vote_together(copies: [Reception]) -> Bool {
+  every i, first in copies {
+    every j, second in copies { i == j or are_compatible(first, second) }
+  }
+}
+
+// No sending gets two votes, and different readable serial numbers are never in the same bulletin.
+spec fn are_compatible(a: Reception, b: Reception) -> Bool {
+  a.sending != b.sending and not have_different_serials(a.header, b.header)
+}
+
 pub spec fn Grid.accepts(self, heard: Reception) -> Bool {
-  every other in @receptions() { not have_different_serials(other.header, heard.header) }
+  every other in @receptions() { are_compatible(other, heard) }
 }
 
 pub fn Grid.new(id: Int) -> Grid { Grid { id } }
@@ -75,6 +85,7 @@ pub fn Grid.remove(edit self, index: Size) -> Reception {
   require index < @rows.size
   spec before = (old self).receptions()
   claim result == before[index] and @receptions() == before[..index] + before[index + 1..]
+  claim @accepts(result)
 
   removed = @rows.remove(index)
   var kept = List<Size?>()

@@ -1,4 +1,4 @@
-import ./helpers { grid_of, text_of }
+import ./helpers { grid_of, reception_of, text_of }
 
 // Returns the outcome of the vote, with doubtful letters in lower case.
 fn voted(sketches: [Str]) -> Text {
@@ -37,7 +37,10 @@ test "static is voted out by two copies that lack it" {
 test "removing a copy removes the places that only it had" {
   var copies = grid_of(["BOIL WATER", "BOIL WAKKTER", "BIL WATER"])
   expect text_of(copies.remove(1).text) == "BOIL WAKKTER"
-  expect copies == grid_of(["BOIL WATER", "BIL WATER"])
+
+  var without = grid_of(["BOIL WATER"])
+  without.add(reception_of("BIL WATER", sending: 3))
+  expect copies == without
 }
 
 test "static over the same words in two copies doesn't erase them" {

@@ -14,7 +14,7 @@ pub fn choose(bulletins: [Grid], heard: Reception) -> Size? {
 
   var fits = List<Fit>()
   for index, copies in bulletins {
-    if copies.rows.any(row => row.reception.header.contradicts(heard.header)) { continue }
+    if copies.rows.any(row => rules_out(row.reception, heard)) { continue }
 
     is_named = copies.rows.any(row => row.reception.header.shares_number(heard.header))
     overlap = compare(copies, heard.text)
@@ -31,6 +31,11 @@ pub fn choose(bulletins: [Grid], heard: Reception) -> Size? {
   }
 
   fits.max_by(fit => (fit.is_named, fit.is_numbered, fit.matches))?.index
+}
+
+// Two pieces of one sending are different parts of its text, however alike they look.
+fn rules_out(kept: Reception, heard: Reception) -> Bool {
+  kept.sending == heard.sending or kept.header.contradicts(heard.header)
 }
 
 // How many characters two texts have in common, and their sizes.

@@ -38,3 +38,8 @@ test "a numbered copy joins earlier ones that had no number" {
   expect choice([clinic, river], "7 7|{river}") == 1
   expect choice([river, "7 7|{update}"], "7 7|{river}") == 1
 }
+
+test "a copy never joins another piece of its own sending" {
+  expect choose([grid_of(["7 7|{river}~"])], reception_of("~{river}", sending: 1)) is none
+  expect choose([grid_of(["7 7|{river}~"])], reception_of("~{river}", sending: 2)) == 0
+}

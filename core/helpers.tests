@@ -10,19 +10,21 @@ pub fn text_of(chars: [Char]) -> Text {
 
 // Makes a copy from a sketch such as "7 7|BOIL WA~". The numbers before a bar are its header's
 // tags, and a ~ shows that the marker on that side wasn't found.
-pub fn reception_of(sketch: Str) -> Reception {
+pub fn reception_of(sketch: Str, sending: Int = 0) -> Reception {
   (before, after) = sketch.cut('|')
   (tags, text) = if after is some(rest) { (before, rest) } else { ("", before) }
   Reception {
     text: text.trim_chars("~").char_list(),
+    sending,
     header: Header { tags: tags.words().filter_map(tag => Serial.of(try tag.to_int())) },
     has_start: not text.starts_with("~"),
     has_end: not text.ends_with("~"),
   }
 }
 
+// The copies are from sendings 1, 2 and so on.
 pub fn grid_of(sketches: [Str]) -> Grid {
   var copies = Grid.new(1)
-  for sketch in sketches { copies.add(reception_of(sketch)) }
+  for at, sketch in sketches { copies.add(reception_of(sketch, at + 1)) }
   copies
 }

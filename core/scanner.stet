@@ -6,6 +6,10 @@ import ./wire { Header }
 // its text may be cut off, or may run on into static.
 pub data Reception {
   text: List<Char>,
+
+  // The sending that it came from. One sending may arrive in several pieces, if it's over the size
+  // limit or is flushed partway through, and those all have the same number here.
+  sending: Int,
   header: Header = Header {},
   has_start: Bool = true,
   has_end: Bool = true,
@@ -16,10 +20,13 @@ pub type Capacity = Int where it >= 0
 pub type Scanner {
   pub readonly capacity: Capacity,
 
-  // What has been heard since the last marker.
+  // What has been heard since the last cut.
   pub readonly pending: List<Char> = [],
 
-  // Whether that marker began a copy.
+  // The number of the sending that's under way. Only a marker or a readable header begins another.
+  sending: Int = 0,
+
+  // Whether the pending characters follow the start of a copy.
   is_open: Bool = false,
 }
   claim @pending.size <= @capacity
@@ -36,9 +43,10 @@ pub fn Scanner.push(edit self, heard: Char) -> Reception? {
 
   @pending.push(heard)
   cut = find_cut(@pending, @is_open, @capacity) else return none
-  reception = read_copy(@pending[..cut.copy_end], @is_open, cut.is_end_marker)
+  reception = read_copy(@pending[..cut.copy_end], @sending, @is_open, cut.is_end_marker)
   @pending.remove_range(0, cut.rest_start)
   @is_open = cut.begins_copy
+  if cut.is_end_marker or cut.begins_copy { @sending += 1 }
   reception
 }
 
@@ -49,7 +57,7 @@ pub fn Scanner.flush(edit self) -> Reception? {
     every c in reception.text { (old @pending).has(c) }
   }
 
-  reception = read_copy(@pending, @is_open, false)
+  reception = read_copy(@pending, @sending, @is_open, false)
   @pending.clear()
   @is_open = false
   reception
@@ -89,7 +97,7 @@ fn find_bare_header(pending: [Char], is_open: Bool) -> Int? {
 }
 
 // Returns none for static, which has neither a start nor an end, and for a header with no text.
-fn read_copy(heard: [Char], has_start: Bool, has_end: Bool) -> Reception? {
+fn read_copy(heard: [Char], sending: Int, has_start: Bool, has_end: Bool) -> Reception? {
   claim if result is some(reception) {
     every c in reception.text { heard.has(c) }
   }
@@ -99,5 +107,5 @@ fn read_copy(heard: [Char], has_start: Bool, has_end: Bool) -> Reception? {
   (header, text) = if has_start { wire.split_header(heard) } else { (Header {}, heard) }
   first = try text.find_where(c => not c.is_space())
   last = try text.find_last_where(c => not c.is_space())
-  Reception { text: text[first..last + 1], header, has_start, has_end }
+  Reception { text: text[first..last + 1], sending, header, has_start, has_end }
 }

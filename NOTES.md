@@ -22,7 +22,8 @@
 - Text with neither a start nor an end is static, and is dropped. Space around a copy is trimmed.
 - A copy that's over the size limit is cut there, and its rest counts as a copy with no start.
 - Only a marker or a readable header begins a new sending. The size limit and `flush` don't, and
-  two pieces of one sending never join the same bulletin.
+  two pieces of one sending never join the same bulletin. A later piece shows no serial number, but
+  never joins a bulletin that its sending's header rules out.
 - A fade over one copy's end and all of the next header makes them one copy, under the first number.
 - A copy joins a bulletin only if about half of the shorter text matches, even under the same number.
 - A copy with an unreadable serial number never joins a bulletin that's ruled out by the tags it has

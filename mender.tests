@@ -85,6 +85,16 @@ test "a flush in the middle of a sending doesn't make two copies of it" {
     == ["2: [...][MATARA CAMP NEEDS 250 KG RICE TODAY.]"]
 }
 
+test "the rest of an overlong sending never joins a bulletin with another serial number" {
+  update = two_camps.replace("250", "900")
+  var receiver = Receiver.new(Limits { copy_size: 64 })
+  for _ in 0..2 { _ = receiver.hear(sender.frame(9, two_camps)) }
+  expect receiver.hear(sender.frame(10, update)) == [
+    "3: [GALLE CAMP NEEDS 900 KG RICE TODAY.   MATARA][...]",
+    "4: [...][CAMP NEEDS 900 KG RICE TODAY.]",
+  ]
+}
+
 type Piece = start | end | tag(Bool) | line_break | words(Bool) | code(u32) | flush
 
 test "any jumble of markers and text gives one version for each copy" (pieces: List<Piece>) {

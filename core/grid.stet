@@ -10,7 +10,7 @@ pub data Row { reception: Reception, positions: List<Size?> }
 
 pub fn Row.char_at(self, place: Int) -> Char? { @reception.text[try @positions[place]] }
 
-pub fn Row.is_numbered(self) -> Bool { @reception.header.serial() is not none }
+pub fn Row.is_numbered(self) -> Bool { @reception.serial() is not none }
 
 pub type Grid {
   pub readonly id: Int,
@@ -52,7 +52,7 @@ spec fn Grid.has_every_choice(self, places: [List<Ballot>]) -> Bool {
 
 pub fn Grid.serial(self) -> Serial? {
   numbered = try @rows.first_where(row => row.is_numbered())
-  numbered.reception.header.serial()
+  numbered.reception.serial()
 }
 
 pub fn Grid.add(edit self, take reception: Reception) {

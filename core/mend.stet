@@ -16,7 +16,7 @@ pub spec fn is_faithful(mended: Bulletin, copies: Grid) -> Bool {
 // Every copy whose serial number is readable has the one that the bulletin shows.
 spec fn has_the_serial_of(mended: Bulletin, rows: [Row]) -> Bool {
   every row in rows {
-    if row.reception.header.serial() is some(serial) { mended.serial == serial }
+    if row.reception.serial() is some(serial) { mended.serial == serial }
   }
 }
 

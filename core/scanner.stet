@@ -1,6 +1,6 @@
 // Cuts the radio's stream of characters into copies of bulletins.
 
-import ./wire { Header }
+import ./wire { Header, Serial }
 
 // One copy of a bulletin, as it was received. If its start or its end wasn't found, that side of
 // its text may be cut off, or may run on into static.
@@ -10,9 +10,17 @@ pub data Reception {
   // The sending that it came from. One sending may arrive in several pieces, if it's over the size
   // limit or is flushed partway through, and those all have the same number here.
   sending: Int,
+
+  // The header of that sending, even if this is a later piece of it.
   header: Header = Header {},
   has_start: Bool = true,
   has_end: Bool = true,
+}
+
+// A later piece may really be from another bulletin, if the markers between them were lost. So its
+// header keeps it away from other numbers, but doesn't give it one.
+pub fn Reception.serial(self) -> Serial? {
+  if @has_start { @header.serial() } else { none }
 }
 
 pub type Capacity = Int where it >= 0
@@ -22,12 +30,7 @@ pub type Scanner {
 
   // What has been heard since the last cut.
   pub readonly pending: List<Char> = [],
-
-  // The number of the sending that's under way. Only a marker or a readable header begins another.
-  sending: Int = 0,
-
-  // Whether the pending characters follow the start of a copy.
-  is_open: Bool = false,
+  sending: Sending = Sending { number: 0 },
 }
   claim @pending.size <= @capacity
 
@@ -42,11 +45,13 @@ pub fn Scanner.push(edit self, heard: Char) -> Reception? {
   }
 
   @pending.push(heard)
-  cut = find_cut(@pending, @is_open, @capacity) else return none
-  reception = read_copy(@pending[..cut.copy_end], @sending, @is_open, cut.is_end_marker)
+  cut = find_cut(@pending, @sending.is_open, @capacity) else return none
+  reception = @sending.read_piece(@pending[..cut.copy_end], cut.is_end_marker)
   @pending.remove_range(0, cut.rest_start)
-  @is_open = cut.begins_copy
-  if cut.is_end_marker or cut.begins_copy { @sending += 1 }
+  if cut.is_end_marker or cut.begins_copy {
+    @sending = Sending { number: @sending.number + 1, is_open: cut.begins_copy }
+  }
+
   reception
 }
 
@@ -57,9 +62,8 @@ pub fn Scanner.flush(edit self) -> Reception? {
     every c in reception.text { (old @pending).has(c) }
   }
 
-  reception = read_copy(@pending, @sending, @is_open, false)
+  reception = @sending.read_piece(@pending, false)
   @pending.clear()
-  @is_open = false
   reception
 }
 
@@ -96,16 +100,27 @@ fn find_bare_header(pending: [Char], is_open: Bool) -> Int? {
   if is_current_header { none } else { at }
 }
 
+// The sending that's under way. Only a marker or a readable header begins another.
+data Sending {
+  number: Int,
+  header: Header = Header {},
+
+  // Whether its start was heard, and no piece of it has been read since.
+  is_open: Bool = false,
+}
+
 // Returns none for static, which has neither a start nor an end, and for a header with no text.
-fn read_copy(heard: [Char], sending: Int, has_start: Bool, has_end: Bool) -> Reception? {
+fn Sending.read_piece(edit self, heard: [Char], has_end: Bool) -> Reception? {
   claim if result is some(reception) {
     every c in reception.text { heard.has(c) }
   }
 
+  has_start = replace(edit @is_open, false)
+  (header, text) = if has_start { wire.split_header(heard) } else { (copy @header, heard) }
+  @header = header
   if not has_end and (not has_start or heard.size <= wire.header_span) { return none }
 
-  (header, text) = if has_start { wire.split_header(heard) } else { (Header {}, heard) }
   first = try text.find_where(c => not c.is_space())
   last = try text.find_last_where(c => not c.is_space())
-  Reception { text: text[first..last + 1], sending, header, has_start, has_end }
+  Reception { text: text[first..last + 1], sending: @number, header, has_start, has_end }
 }

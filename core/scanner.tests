@@ -12,7 +12,7 @@ fn scan(heard: Str, capacity: Size = 200) -> Text {
 }
 
 fn describe(reception: Reception) -> Text {
-  serial = reception.header.serial().map(number => "{number}") else ""
+  serial = reception.serial().map(number => "{number}") else ""
   start = if reception.has_start { "<" } else { "~" }
   end = if reception.has_end { ">" } else { "~" }
   "{serial}{start}{text_of(reception.text)}{end}"

@@ -55,7 +55,7 @@ spec fn has_whole_at(heard: Reception, start: Int, words: [Char]) -> Bool {
 // Each digit is either marked or part of a confirmed quantity.
 pub spec fn has_no_unchecked_digit(mended: Bulletin) -> Bool {
   every at, letter in mended.letters {
-    if letter.value is '0'..='9' and not letter.is_doubtful {
+    if quantities.is_digit(letter.value) and not letter.is_doubtful {
       any quantity in mended.quantities {
         quantity.is_confirmed and quantity.start <= at < quantity.end
       }

@@ -30,6 +30,12 @@ test "the unit, the sign and the decimal point are part of a quantity" {
   expect marked(["LEVEL -2.5m", "LEVEL 2.5m", "LEVEL -25m"]) == "LEVEL [-2.5m]"
 }
 
+test "Sinhala and Tamil digits are held back like any others" {
+  (a, b, c) = each(('෧', '෨', '෩'), ('௧', '௨', '௰'), ('𑇡', '𑇢', '𑇴'), ('¼', '½', '¾'))
+  expect marked(["GO {a}{b} KM", "GO {a}{c} KM"]) == "GO [{a}{b} KM]"
+  expect marked(["GO {a}{b} KM", "GO {a}{c} KM", "GO {a}{b} KM"]) == "GO {a}{b} KM"
+}
+
 test "part of a longer number is no witness" {
   expect marked(["SEND 150 KG", "SEND 2150 KG", "SEND 170 KG"]) == "SEND [150 KG]"
 }

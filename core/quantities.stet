@@ -5,7 +5,18 @@ import unicode
 
 pub data Span { start: Size, end: Size }
 
+// The digits and number signs of the scripts that bulletins are written in. They're listed here so
+// that the claims don't have to trust `is_numeral`.
+pub spec fn is_digit(c: Char) -> Bool {
+  c is '0'..='9'
+    or c is '\u{de6}'..='\u{def}' | '\u{111e1}'..='\u{111f4}'  // Sinhala
+    or c is '\u{be6}'..='\u{bf2}'                              // Tamil
+    or c is '¼'..='¾'
+}
+
 pub fn is_numeral(c: Char) -> Bool {
+  claim if is_digit(c) { result }
+
   if c <= '~' { return c is '0'..='9' }
   not c.is_space() and unicode.category(c) is :decimal_number | :other_number
 }

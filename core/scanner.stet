@@ -44,6 +44,23 @@ pub fn Scanner.push(edit self, heard: Char) -> Reception? {
     every c in reception.text { c == heard or (old @pending).has(c) }
   }
 
+  spec all = old @pending + [heard]
+
+  // A sending ends at every marker, and otherwise only at a readable header.
+  claim if ends_with_marker(all) { @sending.number == old @sending.number + 1 }
+  claim @sending.number == old @sending.number
+    or ends_with_marker(all)
+    or any serial: Serial { wire.ends_with_serial(all, serial) }
+
+  // No readable header goes unnoticed, even if its marker was lost.
+  claim if not ends_with_marker(all) and @capacity >= 2 * wire.header_span {
+    every serial: Serial {
+      if wire.ends_with_serial(all, serial) {
+        @sending.is_open and wire.begins_with_serial(@pending, serial)
+      }
+    }
+  }
+
   @pending.push(heard)
   cut = find_cut(@pending, @sending.is_open, @capacity) else return none
   reception = @sending.read_piece(@pending[..cut.copy_end], cut.is_end_marker)
@@ -57,7 +74,7 @@ pub fn Scanner.push(edit self, heard: Char) -> Reception? {
 
 // Ends the copy that's under way, whose end marker isn't going to come.
 pub fn Scanner.flush(edit self) -> Reception? {
-  claim @pending.is_empty()
+  claim @pending.is_empty() and @sending.number == old @sending.number
   claim if result is some(reception) {
     every c in reception.text { (old @pending).has(c) }
   }
@@ -65,6 +82,11 @@ pub fn Scanner.flush(edit self) -> Reception? {
   reception = @sending.read_piece(@pending, false)
   @pending.clear()
   reception
+}
+
+spec fn ends_with_marker(heard: [Char]) -> Bool {
+  wire.before_marker(heard, wire.start_marker) is not none
+    or wire.before_marker(heard, wire.end_marker) is not none
 }
 
 // A place to divide the pending characters. Those between its two positions are dropped.

@@ -30,9 +30,51 @@ pub fn wrap(serial: Serial, text: Str) -> Text {
 // The numbers of the tags that arrived in a valid form. Any one of them may have a wrong digit.
 pub data Header { tags: List<Serial> = [] }
 
+// The claims have their own account of a header, in terms of the characters that were heard.
+spec fn has_tag_at(heard: [Char], at: Int, serial: Serial) -> Bool {
+  0 <= at <= heard.size - 5
+    and heard[at] == '#'
+    and Int(heard[at + 1]) == '0' + serial / 1000
+    and Int(heard[at + 2]) == '0' + serial / 100 % 10
+    and Int(heard[at + 3]) == '0' + serial / 10 % 10
+    and Int(heard[at + 4]) == '0' + serial % 10
+}
+
+// Two tags for this number both begin before `end`.
+spec fn has_two_tags(heard: [Char], end: Int, serial: Serial) -> Bool {
+  any second in 0..end {
+    has_tag_at(heard, second, serial)
+      and any first in 0..second { has_tag_at(heard, first, serial) }
+  }
+}
+
+// The first 23 characters have two whole tags for this number.
+pub spec fn begins_with_serial(heard: [Char], serial: Serial) -> Bool {
+  has_two_tags(heard, 19, serial)
+}
+
+// The last 23 characters have two whole tags for this number, and end with the second.
+pub spec fn ends_with_serial(heard: [Char], serial: Serial) -> Bool {
+  last = heard.size - 5
+  has_tag_at(heard, last, serial)
+    and any first in heard.size - 23..last { has_tag_at(heard, first, serial) }
+}
+
+// No serial number was made up, and if one could be read, one was.
+pub spec fn Header.is_read_from(self, heard: [Char]) -> Bool {
+  if @serial() is some(serial) {
+    begins_with_serial(heard, serial)
+  } else {
+    every serial: Serial { not begins_with_serial(heard, serial) }
+  }
+}
+
 // A serial number is readable when two tags agree on it.
 pub fn Header.serial(self) -> Serial? {
   claim if result is some(serial) { @tags.count(tag => tag == serial) >= 2 }
+  claim if result is none {
+    every serial: Serial { @tags.count(tag => tag == serial) < 2 }
+  }
 
   @tags.first_where(serial => @tags.count(tag => tag == serial) >= 2)
 }
@@ -60,9 +102,18 @@ pub spec fn have_different_serials(a: Header, b: Header) -> Bool {
 // was lost, whatever follows the last tag counts as text, since a vote can remove stray characters
 // but can't restore ones that were thrown away.
 pub fn split_header(heard: [Char]) -> (Header, [Char]) {
+  claim result.0.is_read_from(heard)
+  claim result.1.size <= heard.size and result.1 == heard[heard.size - result.1.size..]
+
   window = heard.first_items(header_span)
   var header = Header {}, end = 0
   for at in 0..window.size {
+    invariant every serial: Serial {
+      times = header.tags.count(tag => tag == serial)
+      (times >= 1) == (any first in 0..min(at, 19) { has_tag_at(heard, first, serial) })
+        and (times >= 2) == has_two_tags(heard, min(at, 19), serial)
+    }
+
     if tag_at(window, at) is some(tag) {
       header.tags.push(tag)
       end = at + tag_size
@@ -74,6 +125,8 @@ pub fn split_header(heard: [Char]) -> (Header, [Char]) {
 }
 
 fn tag_at(heard: [Char], at: Int) -> Serial? {
+  claim every serial: Serial { (result == serial) == has_tag_at(heard, at, serial) }
+
   if not 0 <= at <= heard.size - tag_size or heard[at] != '#' { return none }
 
   var number = 0
@@ -84,6 +137,11 @@ fn tag_at(heard: [Char], at: Int) -> Serial? {
 // If `heard` ends with the second of two matching tags, returns their number and where the first
 // one begins. That shows a header even when its marker was destroyed.
 pub fn repeated_tag(heard: [Char]) -> (Serial, Int)? {
+  claim every serial: Serial { ends_with_serial(heard, serial) == (result?.0 == serial) }
+  claim if result is some((serial, at)) {
+    max(0, heard.size - header_span) <= at < heard.size and begins_with_serial(heard[at..], serial)
+  }
+
   last = heard.size - tag_size
   serial = try tag_at(heard, last)
   for at in max(0, heard.size - header_span)..last {

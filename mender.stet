@@ -4,7 +4,7 @@
 
 import ./core/bulletin { Bulletin }
 import ./core/mend { is_faithful }
-import ./core/scanner { Scanner }
+import ./core/scanner { Reception, Scanner }
 import ./core/sender  // This exports `frame`.
 import ./core/shelf { BulletinLimit, CopyLimit, Shelf }
 import ./core/vote
@@ -28,21 +28,20 @@ pub data Limits {
 export fn Limits.standard() -> Limits { Limits {} }
 
 // The state for one radio channel.
-pub type Receiver { scanner: Scanner, shelf: Shelf, pushed: ProofOnly<List<Char>> = proof_only([]) }
-  claim every c in @scanner.pending { @pushed.has(c) }
-  claim every c: Char {
-    if @shelf.has(c) { @pushed.has(c) }
+pub type Receiver { scanner: Scanner, shelf: Shelf }
+  // Each copy that's kept was really heard, with the header that it's filed under.
+  claim every heard: Reception {
+    if @shelf.has(heard) { @scanner.has_heard(heard) }
   }
 
-// The bulletin is true to the copies that are kept for it, and has only characters that were
-// pushed.
+// The bulletin is true to the copies that are kept for it.
 spec fn Receiver.vouches_for(self, mended: Bulletin) -> Bool {
-  @shelf.bulletins.last() is some(copies)
-    and is_faithful(mended, copies)
-    and every letter in mended.letters { @pushed.has(letter.value) }
+  @shelf.bulletins.last() is some(copies) and is_faithful(mended, copies)
 }
 
 export fn Receiver.new(limits: Limits) -> Receiver {
+  claim result.scanner.pushed().is_empty()
+
   Receiver {
     scanner: Scanner.new(limits.copy_size),
     shelf: Shelf.new(limits.bulletins, limits.copies),
@@ -53,11 +52,10 @@ export fn Receiver.new(limits: Limits) -> Receiver {
 // new version of that copy's bulletin. For a character that was heard but couldn't be decoded, push
 // U+FFFD. Any code that isn't a character is taken as that too.
 export fn Receiver.push(edit self, code: u32) -> Bulletin? {
-  claim @pushed == old @pushed + [Char.of(code) else '\u{fffd}']
+  claim @scanner.pushed() == (old @scanner).pushed() + [Char.of(code) else '\u{fffd}']
   claim if result is some(mended) { @vouches_for(mended) }
 
   heard = Char.of(code) else vote.unreadable
-  @pushed = proof_only(@pushed + [heard])
   @shelf.file(try @scanner.push(heard))
 }
 
@@ -65,7 +63,7 @@ export fn Receiver.push(edit self, code: u32) -> Bulletin? {
 // returns its bulletin, which would otherwise wait for the next marker. Pushing can go on
 // afterward.
 export fn Receiver.flush(edit self) -> Bulletin? {
-  claim @pushed == old @pushed
+  claim @scanner.pushed() == (old @scanner).pushed()
   claim if result is some(mended) { @vouches_for(mended) }
 
   @shelf.file(try @scanner.flush())

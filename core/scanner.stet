@@ -25,23 +25,63 @@ pub fn Reception.serial(self) -> Serial? {
 
 pub type Capacity = Int where it >= 0
 
+// All the characters of one sending. `opening` runs from its start to the first cut, and is empty
+// if its start wasn't heard.
+spec data Transcript { opening: List<Char> = [], rest: List<Char> = [] }
+
+// The copy is an unbroken stretch of this sending, and has the header that it began with.
+spec fn Transcript.has_piece(self, piece: Reception) -> Bool {
+  not piece.text.is_empty()
+    and is_stretch_of(piece.text, if piece.has_start { @opening } else { @rest })
+    and piece.header.is_read_from(@opening)
+}
+
+spec fn is_stretch_of(part: [Char], whole: [Char]) -> Bool {
+  any start in 0..=whole.size { is_stretch_at(part, whole, start) }
+}
+
+spec fn is_stretch_at(part: [Char], whole: [Char], start: Int) -> Bool {
+  0 <= start <= whole.size - part.size and whole[start..start + part.size] == part
+}
+
 pub type Scanner {
   pub readonly capacity: Capacity,
 
   // What has been heard since the last cut.
   pub readonly pending: List<Char> = [],
   sending: Sending = Sending { number: 0 },
+
+  // The sendings before that one.
+  earlier: ProofOnly<List<Transcript>> = proof_only([]),
 }
   claim @pending.size <= @capacity
+  claim @sending.number == @earlier.size and @sending.matches_transcript()
+
+spec fn Scanner.transcripts(self) -> [Transcript] { @earlier + [@sending.transcript] }
+
+// Every character that was pushed is in just one transcript, or is still pending.
+pub spec fn Scanner.pushed(self) -> [Char] {
+  @transcripts().flat_map(sent => sent.opening + sent.rest) + @pending
+}
+
+// The copy was really heard, in the sending that it names.
+pub spec fn Scanner.has_heard(self, piece: Reception) -> Bool {
+  0 <= piece.sending < @transcripts().size and @transcripts()[piece.sending].has_piece(piece)
+}
 
 // Holds at most `capacity` characters. A longer copy is cut there.
-pub fn Scanner.new(capacity: Capacity) -> Scanner { Scanner { capacity } }
+pub fn Scanner.new(capacity: Capacity) -> Scanner {
+  claim result.pushed().is_empty()
+
+  Scanner { capacity }
+}
 
 // Returns the copy that this character brings to an end, if there is one.
 pub fn Scanner.push(edit self, heard: Char) -> Reception? {
-  claim every c in @pending { c == heard or (old @pending).has(c) }
-  claim if result is some(reception) {
-    every c in reception.text { c == heard or (old @pending).has(c) }
+  claim @pushed() == (old self).pushed() + [heard]
+  claim if result is some(piece) { @has_heard(piece) }
+  claim every piece: Reception {
+    if (old self).has_heard(piece) { @has_heard(piece) }
   }
 
   spec all = old @pending + [heard]
@@ -63,9 +103,10 @@ pub fn Scanner.push(edit self, heard: Char) -> Reception? {
 
   @pending.push(heard)
   cut = find_cut(@pending, @sending.is_open, @capacity) else return none
-  reception = @sending.read_piece(@pending[..cut.copy_end], cut.is_end_marker)
+  reception = @sending.read_piece(@pending, cut)
   @pending.remove_range(0, cut.rest_start)
   if cut.is_end_marker or cut.begins_copy {
+    @earlier = proof_only(@earlier + [@sending.transcript])
     @sending = Sending { number: @sending.number + 1, is_open: cut.begins_copy }
   }
 
@@ -75,11 +116,14 @@ pub fn Scanner.push(edit self, heard: Char) -> Reception? {
 // Ends the copy that's under way, whose end marker isn't going to come.
 pub fn Scanner.flush(edit self) -> Reception? {
   claim @pending.is_empty() and @sending.number == old @sending.number
-  claim if result is some(reception) {
-    every c in reception.text { (old @pending).has(c) }
+  claim @pushed() == (old self).pushed()
+  claim if result is some(piece) { @has_heard(piece) }
+  claim every piece: Reception {
+    if (old self).has_heard(piece) { @has_heard(piece) }
   }
 
-  reception = @sending.read_piece(@pending, false)
+  cut = Cut { copy_end: @pending.size, rest_start: @pending.size }
+  reception = @sending.read_piece(@pending, cut)
   @pending.clear()
   reception
 }
@@ -94,6 +138,7 @@ data Cut { copy_end: Int, rest_start: Int, is_end_marker: Bool = false, begins_c
 
 fn find_cut(pending: [Char], is_open: Bool, capacity: Capacity) -> Cut? {
   claim if pending.size > capacity { result is some(cut) and cut.rest_start >= 1 }
+  claim if result is some(cut) { 0 <= cut.copy_end <= cut.rest_start <= pending.size }
 
   if wire.before_marker(pending, wire.end_marker) is some(before) {
     return Cut { copy_end: before.size, rest_start: pending.size, is_end_marker: true }
@@ -129,20 +174,45 @@ data Sending {
 
   // Whether its start was heard, and no piece of it has been read since.
   is_open: Bool = false,
+  transcript: ProofOnly<Transcript> = proof_only(Transcript {}),
 }
 
-// Returns none for static, which has neither a start nor an end, and for a header with no text.
-fn Sending.read_piece(edit self, heard: [Char], has_end: Bool) -> Reception? {
-  claim if result is some(reception) {
-    every c in reception.text { heard.has(c) }
+spec fn Sending.matches_transcript(self) -> Bool {
+  @header.is_read_from(@transcript.opening) and if @is_open { @transcript == Transcript {} }
+}
+
+// Reads what comes before the cut. Returns none for static, which has neither a start nor an end,
+// and for a header with no text.
+fn Sending.read_piece(edit self, pending: [Char], cut: Cut) -> Reception? {
+  proved require @matches_transcript() and 0 <= cut.copy_end <= cut.rest_start <= pending.size
+  claim @matches_transcript() and @number == old @number and not @is_open
+  spec before = old @transcript
+  claim @transcript.opening + @transcript.rest
+    == before.opening + before.rest + pending[..cut.rest_start]
+  claim if result is some(piece) { piece.sending == @number and @transcript.has_piece(piece) }
+  claim every piece: Reception {
+    if before.has_piece(piece) { @transcript.has_piece(piece) }
   }
 
-  has_start = replace(edit @is_open, false)
+  heard = pending[..cut.copy_end]
+  (has_start, has_end) = (replace(edit @is_open, false), cut.is_end_marker)
+  @transcript = proof_only(
+    if has_start {
+      Transcript { opening: heard, rest: pending[cut.copy_end..cut.rest_start] }
+    } else {
+      Transcript { ..@transcript, rest: @transcript.rest + pending[..cut.rest_start] }
+    }
+  )
+
   (header, text) = if has_start { wire.split_header(heard) } else { (copy @header, heard) }
   @header = header
   if not has_end and (not has_start or heard.size <= wire.header_span) { return none }
 
   first = try text.find_where(c => not c.is_space())
   last = try text.find_last_where(c => not c.is_space())
+  spec start = heard.size - text.size + first
+  prove is_stretch_at(text[first..last + 1], heard, start)
+  prove has_start
+    or is_stretch_at(text[first..last + 1], @transcript.rest, before.rest.size + start)
   Reception { text: text[first..last + 1], sending: @number, header, has_start, has_end }
 }

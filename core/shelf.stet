@@ -25,15 +25,16 @@ pub fn Shelf.new(max_bulletins: BulletinLimit, max_copies: CopyLimit) -> Shelf {
   Shelf { max_bulletins, max_copies }
 }
 
-pub spec fn Shelf.has(self, c: Char) -> Bool {
-  any copies in @bulletins { copies.has(c) }
+pub spec fn Shelf.has(self, heard: Reception) -> Bool {
+  any copies in @bulletins { copies.receptions().has(heard) }
 }
 
 // Adds a copy, and returns the new version of its bulletin.
 pub fn Shelf.file(edit self, heard: Reception) -> Bulletin {
   claim @bulletins.last() is some(copies) and mend.is_faithful(result, copies)
-  claim every c: Char {
-    if @has(c) { heard.text.has(c) or (old self).has(c) }
+  claim @bulletins.last()?.receptions().last() == heard
+  claim every kept: Reception {
+    if @has(kept) { kept == heard or (old self).has(kept) }
   }
 
   var copies = @take_bulletin_for(heard)
@@ -52,8 +53,8 @@ pub fn Shelf.file(edit self, heard: Reception) -> Bulletin {
 fn Shelf.take_bulletin_for(edit self, heard: Reception) -> Grid {
   claim result.accepts(heard) and result.rows.size <= @max_copies
   claim @bulletins.size < @max_bulletins
-  claim every c: Char {
-    if @has(c) or result.has(c) { (old self).has(c) }
+  claim every kept: Reception {
+    if @has(kept) or result.receptions().has(kept) { (old self).has(kept) }
   }
 
   if grouping.choose(@bulletins, heard) is some(index) { return @bulletins.remove(index) }

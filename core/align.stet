@@ -14,11 +14,36 @@ pub data Step { place: Size?, at: Size? }
 const point = 1000
 const jump_penalty = 5 * point
 
+// The numbers rise, and are all below `size`.
+pub spec fn rises_to(slots: [Size?], size: Int) -> Bool {
+  every i, slot in slots {
+    if slot is some(n) {
+      n < size and every j in 0..i {
+        if slots[j] is some(earlier) { earlier < n }
+      }
+    }
+  }
+}
+
+// The slots hold each number below `size` once, in order, perhaps with empty ones in between.
+pub spec fn counts_to(slots: [Size?], size: Int) -> Bool {
+  rises_to(slots, size) and every n in 0..size {
+    any slot in slots { slot is some(held) and held == n }
+  }
+}
+
 // Returns the best alignment, which has each place and each position once, in order.
 pub fn align(text: [Char], places: [List<Ballot>]) -> List<Step> {
+  claim counts_to(result.map(step => step.place), places.size)
+  claim counts_to(result.map(step => step.at), text.size)
+  claim every step in result { step.place is not none or step.at is not none }
+
   choices = choose_moves(text, places)
   var steps = List<Step>(), place = places.size, at = text.size, is_jumping = false
   while place > 0 or at > 0 {
+    invariant counts_down(steps.map(step => step.place), places.size, place)
+    invariant counts_down(steps.map(step => step.at), text.size, at)
+
     choice = choices[place * (text.size + 1) + at]
     match if is_jumping { choice.jumping } else { choice.walking } {
       :switch => is_jumping = not is_jumping
@@ -39,6 +64,20 @@ pub fn align(text: [Char], places: [List<Ballot>]) -> List<Step> {
 
   steps.reverse()
   steps
+}
+
+spec fn counts_down(slots: [Size?], from: Int, to: Int) -> Bool {
+  0 <= to <= from
+    and (every n in to..from {
+      any slot in slots { slot is some(held) and held == n }
+    })
+    and every i, slot in slots {
+      if slot is some(n) {
+        to <= n < from and every j in 0..i {
+          if slots[j] is some(earlier) { earlier > n }
+        }
+      }
+    }
 }
 
 // A switch begins or ends a jump.

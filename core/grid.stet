@@ -1,6 +1,6 @@
 // The copies of one bulletin, lined up in rows. Each column is a place in the bulletin.
 
-import ./align { Step }
+import ./align { counts_to, rises_to }
 import ./scanner { Reception }
 import ./vote { Ballot, Verdict }
 import ./wire { Serial, have_different_serials }
@@ -18,6 +18,20 @@ pub type Grid {
   pub readonly width: Size = 0,
 }
   claim can_vote_together(@receptions())
+  claim are_lined_up(@rows, @width) and every place in 0..@width { is_used(@rows, place) }
+
+// Each row has every character of its copy once, in order.
+pub spec fn are_lined_up(rows: [Row], width: Int) -> Bool {
+  every row in rows {
+    row.positions.size == width and counts_to(row.positions, row.reception.text.size)
+  }
+}
+
+pub spec fn is_used(rows: [Row], place: Int) -> Bool {
+  any row in rows { row.is_present_at(place) }
+}
+
+pub spec fn Row.is_present_at(self, place: Int) -> Bool { @positions.get(place) is some(some(_)) }
 
 pub spec fn Grid.receptions(self) -> [Reception] { @rows.map(row => row.reception) }
 
@@ -76,8 +90,9 @@ fn Grid.append(edit self, take reception: Reception) {
   claim @receptions() == (old self).receptions() + [old reception]
 
   steps = align.align(reception.text, @ballots())
-  @rearrange(steps.map(step => step.place))
+  rearrange(edit @rows, steps.map(step => step.place), proof_only(@width))
   @rows.push(Row { reception, positions: steps.map(step => step.at) })
+  @width = steps.size
 }
 
 // Removes a copy, along with the places that only it had.
@@ -88,30 +103,54 @@ pub fn Grid.remove(edit self, index: Size) -> Reception {
   claim @accepts(result)
 
   removed = @rows.remove(index)
-  var kept = List<Size?>()
-  for place in 0..@width {
-    if @rows.any(row => row.positions[place] is not none) { kept.push(place) }
-  }
-
-  @rearrange(kept)
+  kept = used_places(@rows, @width)
+  rearrange(edit @rows, kept, proof_only(@width))
+  @width = kept.size
   removed.reception
 }
 
-// Each of `places` is an existing place, or none for a new and empty one.
-fn Grid.rearrange(edit self, places: [Size?]) {
-  claim @receptions() == (old self).receptions()
+fn used_places(rows: [Row], width: Size) -> List<Size?> {
+  proved require are_lined_up(rows, width)
+  claim rises_to(result, width) and keeps_used_places(result, rows, width)
+  claim every slot in result { slot is some(place) and is_used(rows, place) }
 
-  for edit row in @rows {
-    row.positions = places.map(place => row.positions[try place])
+  var used = List<Size?>()
+  for place in 0..width {
+    invariant rises_to(used, place) and keeps_used_places(used, rows, place)
+
+    if rows.any(row => row.positions[place] is not none) { used.push(place) }
   }
 
-  @width = places.size
+  used
+}
+
+spec fn keeps_used_places(places: [Size?], rows: [Row], width: Int) -> Bool {
+  every place in 0..width {
+    if is_used(rows, place) {
+      any slot in places { slot is some(kept) and kept == place }
+    }
+  }
+}
+
+// Each of `places` is an existing place, or none for a new and empty one.
+fn rearrange(edit rows: List<Row>, places: [Size?], width: ProofOnly<Size>) {
+  proved require are_lined_up(rows, width)
+  proved require rises_to(places, width) and keeps_used_places(places, rows, width)
+  claim rows.map(row => row.reception) == (old rows).map(row => row.reception)
+  claim are_lined_up(rows, places.size)
+  claim every at, slot in places {
+    if slot is some(place) and is_used(old rows, place) { is_used(rows, at) }
+  }
+
+  for edit row in rows {
+    row.positions = places.map(place => row.positions[try place])
+  }
 }
 
 // Returns the ballots for each place. A copy has no say where it was cut off or faded out, or two
 // fades that overlap would outvote the one copy that heard the words, and leave no mark.
 pub fn Grid.ballots(self) -> List<List<Ballot>> {
-  claim @has_every_choice(result)
+  claim result.size == @width and @has_every_choice(result)
 
   first_count = @ballots_except((row, gap) => row.is_cut_off_at(gap))
   verdicts = first_count.map(ballots => vote.decide(ballots))
@@ -147,7 +186,7 @@ fn Row.has_static_at(self, start: Int, verdicts: [Verdict]) -> Bool {
 }
 
 fn Grid.ballots_except(self, abstains: fn(Row, Gap) -> Bool) -> List<List<Ballot>> {
-  claim @has_every_choice(result)
+  claim result.size == @width and @has_every_choice(result)
 
   var ballots = List.filled(@width, List<Ballot>())
   for row in @rows {

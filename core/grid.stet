@@ -20,11 +20,13 @@ pub type Grid {
   claim can_vote_together(@receptions())
   claim are_lined_up(@rows, @width) and every place in 0..@width { is_used(@rows, place) }
 
-// Each row has every character of its copy once, in order.
 pub spec fn are_lined_up(rows: [Row], width: Int) -> Bool {
-  every row in rows {
-    row.positions.size == width and counts_to(row.positions, row.reception.text.size)
-  }
+  every row in rows { row.fits(width) }
+}
+
+// The row has every character of its copy once, in order.
+spec fn Row.fits(self, width: Int) -> Bool {
+  @positions.size == width and counts_to(@positions, @reception.text.size)
 }
 
 pub spec fn is_used(rows: [Row], place: Int) -> Bool {
@@ -32,6 +34,24 @@ pub spec fn is_used(rows: [Row], place: Int) -> Bool {
 }
 
 pub spec fn Row.is_present_at(self, place: Int) -> Bool { @positions.get(place) is some(some(_)) }
+
+pub spec fn Row.has_at(self, place: Int, c: Char) -> Bool {
+  @positions.get(place) is some(some(at)) and @reception.text.get(at) == c
+}
+
+// The row has nothing here, and that's one of at most three places that it lacks between a
+// character or a marker on each side. So it can't have been cut off or faded out.
+pub spec fn Row.plainly_lacks(self, place: Int) -> Bool {
+  not @is_present_at(place) and any before in place - 3..place {
+    @is_heard_at(before) and any after in place + 1..=before + 4 { @is_heard_at(after) }
+  }
+}
+
+spec fn Row.is_heard_at(self, place: Int) -> Bool {
+  @is_present_at(place)
+    or (place == -1 and @reception.has_start)
+    or (place == @positions.size and @reception.has_end)
+}
 
 pub spec fn Grid.receptions(self) -> [Reception] { @rows.map(row => row.reception) }
 
@@ -51,18 +71,6 @@ pub spec fn Grid.accepts(self, heard: Reception) -> Bool {
 }
 
 pub fn Grid.new(id: Int) -> Grid { Grid { id } }
-
-pub spec fn Grid.has(self, c: Char) -> Bool {
-  any heard in @receptions() { heard.text.has(c) }
-}
-
-spec fn Grid.has_every_choice(self, places: [List<Ballot>]) -> Bool {
-  every ballots in places {
-    every ballot in ballots {
-      if ballot.choice is some(c) { @has(c) }
-    }
-  }
-}
 
 pub fn Grid.serial(self) -> Serial? {
   numbered = try @rows.first_where(row => row.is_numbered())
@@ -147,18 +155,98 @@ fn rearrange(edit rows: List<Row>, places: [Size?], width: ProofOnly<Size>) {
   }
 }
 
+// Each row that has a character at the place casts one vote for it. The only other votes are for
+// nothing, by rows that have nothing there, including all that plainly lack it.
+pub spec fn is_poll_of(ballots: [Ballot], rows: [Row], place: Int) -> Bool {
+  blank = ballots.count(ballot => ballot.choice == none)
+  ballots.size - blank == rows.count(row => row.is_present_at(place))
+    and rows.count(row => row.plainly_lacks(place)) <= blank
+    and ballots.size <= rows.size
+    and every c: Char {
+      ballots.count(ballot => ballot.choice == c) == rows.count(row => row.has_at(place, c))
+    }
+}
+
 // Returns the ballots for each place. A copy has no say where it was cut off or faded out, or two
 // fades that overlap would outvote the one copy that heard the words, and leave no mark.
 pub fn Grid.ballots(self) -> List<List<Ballot>> {
-  claim result.size == @width and @has_every_choice(result)
+  claim result.size == @width
+  claim every place, ballots in result { is_poll_of(ballots, @rows, place) }
 
-  first_count = @ballots_except((row, gap) => row.is_cut_off_at(gap))
-  verdicts = first_count.map(ballots => vote.decide(ballots))
-  @ballots_except((row, gap) => row.is_cut_off_at(gap) or row.is_faded_at(gap, verdicts))
+  // It takes the verdicts of a first count to recognize a fade.
+  verdicts = @poll(none).map(ballots => vote.decide(ballots))
+  @poll(verdicts)
+}
+
+fn Grid.poll(self, verdicts: [Verdict]?) -> List<List<Ballot>> {
+  claim result.size == @width
+  claim every place, ballots in result { is_poll_of(ballots, @rows, place) }
+
+  var polls = List.filled(@width, List<Ballot>())
+  for done, row in @rows {
+    invariant polls.size == @width
+    invariant every place, ballots in polls { is_poll_of(ballots, @rows[..done], place) }
+
+    row.cast_votes(edit polls, verdicts)
+  }
+
+  polls
+}
+
+fn Row.cast_votes(self, edit polls: List<List<Ballot>>, verdicts: [Verdict]?) {
+  proved require @fits(polls.size)
+  spec before = old polls
+  claim polls.size == before.size
+  claim every place in 0..polls.size { @has_voted(place, before[place], polls[place]) }
+
+  is_numbered = @is_numbered()
+  var start = 0
+  while start < polls.size {
+    invariant 0 <= start <= polls.size == before.size
+    invariant start == 0
+      or start == polls.size
+      or @is_present_at(start - 1)
+      or @is_present_at(start)
+    invariant every place in 0..start { @has_voted(place, before[place], polls[place]) }
+    invariant every place in start..polls.size { polls[place] == before[place] }
+
+    if @char_at(start) is some(c) {
+      polls[start].push(Ballot { choice: c, is_numbered })
+      start += 1
+      continue
+    }
+
+    gap = @gap_from(start)
+    if not @abstains_at(gap, verdicts) {
+      for place in gap.start..gap.end { polls[place].push(Ballot { choice: none, is_numbered }) }
+    }
+
+    start = gap.end
+  }
+}
+
+spec fn Row.has_voted(self, place: Int, before: [Ballot], after: [Ballot]) -> Bool {
+  if after == before {
+    return not @is_present_at(place) and not @plainly_lacks(place)
+  }
+
+  after.last() is some(ballot) and after == before + [ballot] and match ballot.choice {
+    some(c) => @has_at(place, c)
+    none => not @is_present_at(place)
+  }
 }
 
 // A whole run of places at which a row has nothing.
 data Gap { start: Int, end: Int }
+
+fn Row.gap_from(self, start: Size) -> Gap {
+  size = @positions[start..].find_where(position => position is not none)
+  Gap { start, end: start + (size else @positions.size - start) }
+}
+
+fn Row.abstains_at(self, gap: Gap, verdicts: [Verdict]?) -> Bool {
+  @is_cut_off_at(gap) or (verdicts is some(first_count) and @is_faded_at(gap, first_count))
+}
 
 fn Row.is_cut_off_at(self, gap: Gap) -> Bool {
   (gap.start == 0 and not @reception.has_start)
@@ -183,26 +271,4 @@ fn Row.has_static_at(self, start: Int, verdicts: [Verdict]) -> Bool {
   [start, start + 1].all(
     place => verdicts.get(place) is some(:omitted) and @positions[place] is not none
   )
-}
-
-fn Grid.ballots_except(self, abstains: fn(Row, Gap) -> Bool) -> List<List<Ballot>> {
-  claim result.size == @width and @has_every_choice(result)
-
-  var ballots = List.filled(@width, List<Ballot>())
-  for row in @rows {
-    is_numbered = row.is_numbered()
-    var start = 0
-    for run in row.positions.chunks_by(position => position is none) {
-      end = start + run.size
-      if run[0] is not none or not abstains(row, Gap { start, end }) {
-        for place in start..end {
-          ballots[place].push(Ballot { choice: row.char_at(place), is_numbered })
-        }
-      }
-
-      start = end
-    }
-  }
-
-  ballots
 }

@@ -7,10 +7,16 @@ import ./scanner { Reception }
 import ./vote { Ballot }
 
 pub spec fn is_faithful(mended: Bulletin, copies: Grid) -> Bool {
-  is_drawn_from(mended, copies)
-    and is_witnessed_by(mended, copies.rows)
+  has_the_serial_of(mended, copies.rows)
     and has_no_unchecked_digit(mended)
-    and has_the_serial_of(mended, copies.rows)
+    and any places: List<Size> { is_read_at(mended, copies, places) }
+}
+
+// `places` gives the place in the grid that each letter came from.
+spec fn is_read_at(mended: Bulletin, copies: Grid, places: [Size]) -> Bool {
+  is_drawn_from(mended.letters, copies.rows, places, copies.width)
+    and has_only_winners_unmarked(mended.letters, copies.rows, places)
+    and is_witnessed_by(mended, copies.rows, places)
 }
 
 // Every copy whose serial number is readable has the one that the bulletin shows.
@@ -20,26 +26,55 @@ spec fn has_the_serial_of(mended: Bulletin, rows: [Row]) -> Bool {
   }
 }
 
-// Every character comes from one of the copies.
-spec fn is_drawn_from(mended: Bulletin, copies: Grid) -> Bool {
-  every letter in mended.letters { copies.has(letter.value) }
+// Each letter is one that a copy has at its place. No place is used twice or out of order, and one
+// is left out only if most of the copies have nothing there.
+spec fn is_drawn_from(letters: [Letter], rows: [Row], places: [Size], width: Int) -> Bool {
+  places.size == letters.size
+    and (every at, place in places {
+      place < width
+        and (at == 0 or places[at - 1] < place)
+        and rows.count(row => row.has_at(place, letters[at].value)) >= 1
+    })
+    and every place in 0..width {
+      places.has(place) or 2 * rows.count(row => row.is_present_at(place)) < rows.size
+    }
 }
 
-// Each confirmed quantity is whole in two of the copies.
-spec fn is_witnessed_by(mended: Bulletin, rows: [Row]) -> Bool {
-  text = mended.letters.map(letter => letter.value)
-  every quantity in mended.quantities {
-    quantity.start < quantity.end <= text.size
-      and if quantity.is_confirmed { two_have_whole(rows, text[quantity.start..quantity.end]) }
+spec fn has_only_winners_unmarked(letters: [Letter], rows: [Row], places: [Size]) -> Bool {
+  places.size == letters.size and every at, letter in letters {
+    letter.is_doubtful or wins_at(rows, places[at], letter.value)
   }
 }
 
-spec fn two_have_whole(rows: [Row], words: [Char]) -> Bool {
-  rows.count(row => has_whole(row.reception, words)) >= 2
+// At least two copies have the character here, which is more than have any other, and more than
+// plainly lack it.
+spec fn wins_at(rows: [Row], place: Int, c: Char) -> Bool {
+  lead = rows.count(row => row.has_at(place, c))
+  lead >= 2 and rows.count(row => row.plainly_lacks(place)) < lead and every rival: Char {
+    rival == c or rows.count(row => row.has_at(place, rival)) < lead
+  }
 }
 
-spec fn has_whole(heard: Reception, words: [Char]) -> Bool {
-  any start in 0..=heard.text.size { has_whole_at(heard, start, words) }
+// Each confirmed quantity is whole in two of the copies, at its own place.
+spec fn is_witnessed_by(mended: Bulletin, rows: [Row], places: [Size]) -> Bool {
+  text = mended.letters.map(letter => letter.value)
+  every quantity in mended.quantities {
+    quantity.start < quantity.end <= text.size == places.size
+      and if quantity.is_confirmed {
+        two_have_whole(rows, places[quantity.start], text[quantity.start..quantity.end])
+      }
+  }
+}
+
+// If any copy's serial number is readable, then so is that of one of the two.
+spec fn two_have_whole(rows: [Row], place: Int, words: [Char]) -> Bool {
+  rows.count(row => has_whole(row, place, words)) >= 2
+    and (rows.all(row => row.reception.serial() is none)
+      or rows.any(row => row.reception.serial() is not none and has_whole(row, place, words)))
+}
+
+spec fn has_whole(row: Row, place: Int, words: [Char]) -> Bool {
+  row.positions.get(place) is some(some(start)) and has_whole_at(row.reception, start, words)
 }
 
 // The copy has these words, with a space or a marker on each side.
@@ -98,11 +133,20 @@ data Draft {
 }
 
 fn count_votes(copies: Grid) -> Draft {
-  claim every letter in result.letters { copies.has(letter.value) }
+  claim is_drawn_from(result.letters, copies.rows, result.places, copies.width)
+  claim has_only_winners_unmarked(result.letters, copies.rows, result.places)
 
   var draft = Draft {}
   for place, ballots in copies.ballots() {
-    match vote.decide(ballots) {
+    invariant is_drawn_from(draft.letters, copies.rows, draft.places, place)
+    invariant has_only_winners_unmarked(draft.letters, copies.rows, draft.places)
+
+    verdict = vote.decide(ballots)
+    prove if verdict is :agreed(c) | :doubtful(c) {
+      copies.rows.count(row => row.has_at(place, c)) >= 1
+    }
+
+    match verdict {
       :agreed(value) => draft.letters.push(Letter { value, is_doubtful: false })
       :doubtful(value) => draft.letters.push(Letter { value, is_doubtful: true })
       :omitted => {
@@ -136,7 +180,7 @@ fn Draft.is_settled(self, span: Span) -> Bool {
 // Votes on single characters can piece together a number that no copy had, so two copies have to
 // have all of it. As in a vote, copies with no serial number can't settle a numbered bulletin.
 fn is_witnessed(rows: [Row], place: Size, words: [Char]) -> Bool {
-  claim if result { two_have_whole(rows, words) }
+  claim if result { two_have_whole(rows, place, words) }
 
   is_backed = rows.all(row => not row.is_numbered())
     or rows.any(row => row.is_numbered() and is_witness(row, place, words))
@@ -147,7 +191,7 @@ fn is_witnessed(rows: [Row], place: Size, words: [Char]) -> Bool {
 // Whether the row has exactly these words, beginning at `place`. "2150" is no witness to "150", and
 // nor is a "150" where the copy breaks off.
 fn is_witness(row: Row, place: Size, words: [Char]) -> Bool {
-  claim if result { has_whole(row.reception, words) }
+  claim result == has_whole(row, place, words)
 
   heard = row.reception
   start = row.positions[place] else return false

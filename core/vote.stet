@@ -9,14 +9,13 @@ pub data Ballot { choice: Char?, is_numbered: Bool }
 pub type Verdict = agreed(Char) | doubtful(Char) | omitted
 
 pub fn decide(ballots: [Ballot]) -> Verdict {
-  claim if result is :agreed(c) | :doubtful(c) { ballots.any(ballot => ballot.choice == c) }
+  claim if result is :agreed(c) | :doubtful(c) { ballots.count(ballot => ballot.choice == c) >= 1 }
 
   // Neither a lone copy nor a tie settles anything.
   claim if result is :agreed(c) {
-    ballots.count(ballot => ballot.choice == c) >= 2 and every rival in ballots {
-      rival.choice == c
-        or ballots.count(ballot => ballot.choice == rival.choice)
-          < ballots.count(ballot => ballot.choice == c)
+    lead = ballots.count(ballot => ballot.choice == c)
+    lead >= 2 and ballots.count(ballot => ballot.choice == none) < lead and every rival: Char {
+      rival == c or ballots.count(ballot => ballot.choice == rival) < lead
     }
   }
 

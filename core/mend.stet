@@ -8,6 +8,7 @@ import ./vote { Ballot }
 
 pub spec fn is_faithful(mended: Bulletin, copies: Grid) -> Bool {
   has_the_serial_of(mended, copies.rows)
+    and has_whole_quantities(mended)
     and has_no_unchecked_digit(mended)
     and any places: List<Size> { is_read_at(mended, copies, places) }
 }
@@ -85,6 +86,17 @@ spec fn has_whole_at(heard: Reception, start: Int, words: [Char]) -> Bool {
     and ((start == 0 and heard.has_start) or (start > 0 and heard.text[start - 1].is_space()))
     and ((end == heard.text.size and heard.has_end)
       or (end < heard.text.size and heard.text[end].is_space()))
+}
+
+// No quantity is just part of a number. All of it is marked, or none of it if it's confirmed.
+spec fn has_whole_quantities(mended: Bulletin) -> Bool {
+  text = mended.letters.map(letter => letter.value)
+  every quantity in mended.quantities {
+    quantities.is_whole(text, quantity.start, quantity.end)
+      and every at in quantity.start..quantity.end {
+        mended.letters[at].is_doubtful != quantity.is_confirmed
+      }
+  }
 }
 
 // Each digit is either marked or part of a confirmed quantity.

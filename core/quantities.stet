@@ -21,8 +21,27 @@ pub fn is_numeral(c: Char) -> Bool {
   not c.is_space() and unicode.category(c) is :decimal_number | :other_number
 }
 
+// The stretch is made of whole words, and doesn't stop at a digit when its unit, or more of its
+// number, may follow on the same line.
+pub spec fn is_whole(text: [Char], start: Int, end: Int) -> Bool {
+  0 <= start < end <= text.size
+    and (start == 0 or text[start - 1].is_space())
+    and (end == text.size or text[end].is_space())
+    and if is_digit(text[end - 1]) { ends_line(text, end) }
+}
+
+spec fn ends_line(text: [Char], end: Int) -> Bool {
+  every next in max(end, 0)..text.size {
+    text[next].is_space() or any at in max(end, 0)..next { text[at] == '\n' }
+  }
+}
+
 pub fn find(text: [Char]) -> List<Span> {
-  claim every span in result { span.start < span.end <= text.size }
+  claim every span in result { is_whole(text, span.start, span.end) }
+  claim every i, span in result {
+    every earlier in result[..i] { earlier.end <= span.start }
+  }
+
   claim every at, c in text {
     if is_numeral(c) {
       any span in result { span.start <= at < span.end }
@@ -31,6 +50,12 @@ pub fn find(text: [Char]) -> List<Span> {
 
   var spans = List<Span>(), start = 0
   while start < text.size {
+    invariant 0 <= start <= text.size
+    invariant start == 0
+      or start == text.size
+      or text[start - 1].is_space()
+      or text[start].is_space()
+
     if text[start].is_space() {
       start += 1
       continue
@@ -47,10 +72,13 @@ pub fn find(text: [Char]) -> List<Span> {
 // Returns the end of the word at `start`, or of the last word that's linked to it.
 fn phrase_end(text: [Char], start: Size) -> Size {
   require start < text.size and not text[start].is_space()
-  claim start < result <= text.size
+  claim start < result <= text.size and (result == text.size or text[result].is_space())
+  claim if is_digit(text[result - 1]) { ends_line(text, result) }
 
   var word = start, end = word_end(text, start)
   while text[end..].find_where(c => not c.is_space()) is some(spaces) {
+    invariant start <= word < end <= text.size and (end == text.size or text[end].is_space())
+
     next = end + spaces
     next_end = word_end(text, next)
     if not is_linked(text[word..end], text[end..next], text[next..next_end]) { break }

@@ -28,11 +28,27 @@ pub data Limits {
 export fn Limits.standard() -> Limits { Limits {} }
 
 // The state for one radio channel.
-pub type Receiver { scanner: Scanner, shelf: Shelf }
+pub type Receiver { scanner: Scanner, shelf: Shelf, limits: ProofOnly<Limits> }
+  claim @keeps_to(@limits)
+  claim every method { @limits == old @limits }
+
   // Each copy that's kept was really heard, with the header that it's filed under.
   claim every heard: Reception {
     if @shelf.has(heard) { @scanner.has_heard(heard) }
   }
+
+// It uses just these limits, and all that it holds is within them.
+spec fn Receiver.keeps_to(self, limits: Limits) -> Bool {
+  @scanner.pending.size <= @scanner.capacity == limits.copy_size
+    and @shelf.bulletins.size <= @shelf.max_bulletins == limits.bulletins
+    and @shelf.max_copies == limits.copies
+    and every copies in @shelf.bulletins {
+      copies.rows.size <= limits.copies and copies.is_compact()
+    }
+    and every heard: Reception {
+      if @shelf.has(heard) { heard.fits_in(limits.copy_size) }
+    }
+}
 
 // The bulletin is true to the copies that are kept for it.
 spec fn Receiver.vouches_for(self, mended: Bulletin) -> Bool {
@@ -40,11 +56,12 @@ spec fn Receiver.vouches_for(self, mended: Bulletin) -> Bool {
 }
 
 export fn Receiver.new(limits: Limits) -> Receiver {
-  claim result.scanner.pushed().is_empty()
+  claim result.limits == limits and result.scanner.pushed().is_empty()
 
   Receiver {
     scanner: Scanner.new(limits.copy_size),
     shelf: Shelf.new(limits.bulletins, limits.copies),
+    limits: proof_only(limits),
   }
 }
 

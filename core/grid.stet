@@ -1,5 +1,7 @@
 // The copies of one bulletin, lined up in rows. Each column is a place in the bulletin.
 
+part proofs/grid
+
 import ./align { counts_to, rises_to }
 import ./scanner { Reception }
 import ./vote { Ballot, Verdict }
@@ -28,6 +30,9 @@ pub spec fn are_lined_up(rows: [Row], width: Int) -> Bool {
 spec fn Row.fits(self, width: Int) -> Bool {
   @positions.size == width and counts_to(@positions, @reception.text.size)
 }
+
+// There are no more places than the copies have characters.
+pub spec fn Grid.is_compact(self) -> Bool { @width <= @rows.sum(row => row.reception.text.size) }
 
 pub spec fn is_used(rows: [Row], place: Int) -> Bool {
   any row in rows { row.is_present_at(place) }

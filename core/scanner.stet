@@ -23,6 +23,11 @@ pub fn Reception.serial(self) -> Serial? {
   if @has_start { @header.serial() } else { none }
 }
 
+// A copy may include the character that took it over the limit.
+pub spec fn Reception.fits_in(self, capacity: Int) -> Bool {
+  @text.size <= capacity + 1 and @header.tags.size <= wire.header_span
+}
+
 pub type Capacity = Int where it >= 0
 
 // All the characters of one sending. `opening` runs from its start to the first cut, and is empty
@@ -54,7 +59,7 @@ pub type Scanner {
   // The sendings before that one.
   earlier: ProofOnly<List<Transcript>> = proof_only([]),
 }
-  claim @pending.size <= @capacity
+  claim @pending.size <= @capacity and @sending.header.tags.size <= wire.header_span
   claim @sending.number == @earlier.size and @sending.matches_transcript()
 
 spec fn Scanner.transcripts(self) -> [Transcript] { @earlier + [@sending.transcript] }
@@ -79,7 +84,7 @@ pub fn Scanner.new(capacity: Capacity) -> Scanner {
 // Returns the copy that this character brings to an end, if there is one.
 pub fn Scanner.push(edit self, heard: Char) -> Reception? {
   claim @pushed() == (old self).pushed() + [heard]
-  claim if result is some(piece) { @has_heard(piece) }
+  claim if result is some(piece) { @has_heard(piece) and piece.fits_in(@capacity) }
   claim every piece: Reception {
     if (old self).has_heard(piece) { @has_heard(piece) }
   }
@@ -117,7 +122,7 @@ pub fn Scanner.push(edit self, heard: Char) -> Reception? {
 pub fn Scanner.flush(edit self) -> Reception? {
   claim @pending.is_empty() and @sending.number == old @sending.number
   claim @pushed() == (old self).pushed()
-  claim if result is some(piece) { @has_heard(piece) }
+  claim if result is some(piece) { @has_heard(piece) and piece.fits_in(@capacity) }
   claim every piece: Reception {
     if (old self).has_heard(piece) { @has_heard(piece) }
   }
@@ -189,7 +194,13 @@ fn Sending.read_piece(edit self, pending: [Char], cut: Cut) -> Reception? {
   spec before = old @transcript
   claim @transcript.opening + @transcript.rest
     == before.opening + before.rest + pending[..cut.rest_start]
-  claim if result is some(piece) { piece.sending == @number and @transcript.has_piece(piece) }
+  claim @header.tags.size <= max(old @header.tags.size, wire.header_span)
+  claim if result is some(piece) {
+    (piece.sending, piece.header) == (@number, @header)
+      and piece.text.size <= cut.copy_end
+      and @transcript.has_piece(piece)
+  }
+
   claim every piece: Reception {
     if before.has_piece(piece) { @transcript.has_piece(piece) }
   }

@@ -102,7 +102,7 @@ pub spec fn have_different_serials(a: Header, b: Header) -> Bool {
 // was lost, whatever follows the last tag counts as text, since a vote can remove stray characters
 // but can't restore ones that were thrown away.
 pub fn split_header(heard: [Char]) -> (Header, [Char]) {
-  claim result.0.is_read_from(heard)
+  claim result.0.is_read_from(heard) and result.0.tags.size <= header_span
   claim result.1.size <= heard.size and result.1 == heard[heard.size - result.1.size..]
 
   window = heard.first_items(header_span)

@@ -30,7 +30,7 @@ export fn Limits.standard() -> Limits { Limits {} }
 // The state for one radio channel.
 pub type Receiver { scanner: Scanner, shelf: Shelf, limits: ProofOnly<Limits> }
   claim @keeps_to(@limits)
-  claim every method { @limits == old @limits }
+  claim every method { @limits == old @limits and @shelf.follows(old @shelf) }
 
   // Each copy that's kept was really heard, with the header that it's filed under.
   claim every heard: Reception {

@@ -77,6 +77,10 @@ pub spec fn Grid.accepts(self, heard: Reception) -> Bool {
 
 pub fn Grid.new(id: Int) -> Grid { Grid { id } }
 
+pub spec fn Grid.has_serial(self, serial: Serial) -> Bool {
+  any heard in @receptions() { heard.serial() == serial }
+}
+
 pub fn Grid.serial(self) -> Serial? {
   numbered = try @rows.first_where(row => row.is_numbered())
   numbered.reception.serial()

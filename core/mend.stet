@@ -5,9 +5,10 @@ import ./grid { Grid, Row }
 import ./quantities { Span }
 import ./scanner { Reception }
 import ./vote { Ballot }
+import ./wire { Serial }
 
 pub spec fn is_faithful(mended: Bulletin, copies: Grid) -> Bool {
-  has_the_serial_of(mended, copies.rows)
+  is_labeled_as(mended, copies)
     and has_whole_quantities(mended)
     and has_no_unchecked_digit(mended)
     and any places: List<Size> { is_read_at(mended, copies, places) }
@@ -20,11 +21,13 @@ spec fn is_read_at(mended: Bulletin, copies: Grid, places: [Size]) -> Bool {
     and is_witnessed_by(mended, copies.rows, places)
 }
 
-// Every copy whose serial number is readable has the one that the bulletin shows.
-spec fn has_the_serial_of(mended: Bulletin, rows: [Row]) -> Bool {
-  every row in rows {
-    if row.reception.serial() is some(serial) { mended.serial == serial }
-  }
+// The bulletin shows a serial number just when a copy's is readable, and then every such copy has
+// that one. It shows a start or an end only if a copy had it.
+spec fn is_labeled_as(mended: Bulletin, copies: Grid) -> Bool {
+  (mended.id, mended.copies) == (copies.id, copies.rows.size)
+    and mended.has_start == copies.rows.any(row => row.reception.has_start)
+    and mended.has_end == copies.rows.any(row => row.reception.has_end)
+    and every serial: Serial { (mended.serial == serial) == copies.has_serial(serial) }
 }
 
 // Each letter is one that a copy has at its place. No place is used twice or out of order, and one

@@ -36,3 +36,5 @@
   number on a new line. It takes in the word before if that's Sinhala or a known currency.
 - A quantity isn't confirmed while a space beside it is in doubt, or while a digit, point or minus
   sign in it has been voted out by just one vote.
+- In the marked text, a control character is shown by its code, as in `[\u{1b}]`, and always in
+  brackets, since the code has digits.

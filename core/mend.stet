@@ -1,7 +1,8 @@
 // Turns a bulletin's lined-up copies into one text, and decides which quantities are confirmed.
 
-import ./bulletin { Bulletin, Letter, Quantity }
+import ./bulletin { Bulletin, Quantity }
 import ./grid { Grid, Row }
+import ./marks { Letter }
 import ./quantities { Span }
 import ./scanner { Reception }
 import ./vote { Ballot }

@@ -79,3 +79,8 @@ test "a mark takes in a consonant together with its vowel sign" {
 test "tabs and teleprinter line endings are shown as space" {
   expect marked(["A\tB\r\nC", "A\tB\r\nC"]) == "A\tB \nC"
 }
+
+test "the digits in a control character's code are marked, even if the copies agree on it" {
+  expect marked(["SEND \u{15} BOATS", "SEND \u{15} BOATS"]) == `SEND [\u{15}] BOATS`
+  expect marked(["A\u{7}B\u{202e}C", "A\u{7}B\u{202e}C"]) == `A[\u{07}]B[\u{202e}]C`
+}

@@ -1,0 +1,151 @@
+// Draws the brackets that show a person what's in doubt.
+
+import unicode
+
+// One character of a bulletin, which is a Unicode code point.
+pub data Letter { value: Char, is_doubtful: Bool }
+
+// What a person makes of some marked text. A letter is doubtful if it was inside brackets.
+spec data Reading { letters: List<Letter> = [], is_inside: Bool = false, escape: Escape = :no }
+
+type Escape = no | after_backslash | in_code
+
+// A code such as \u{1b} is read as U+FFFD.
+spec fn Reading.after(self, c: Char) -> Reading {
+  match (@escape, c) {
+    (:no, '\\') => Reading { ..self, escape: :after_backslash }
+    (:no, '[') => Reading { ..self, is_inside: true }
+    (:no, ']') => Reading { ..self, is_inside: false }
+    (:after_backslash, 'u') => Reading { ..self, escape: :in_code }
+    (:in_code, '{' | '0'..='9' | 'a'..='f') => self
+    (:in_code, '}') => @with_letter('\u{fffd}')
+    else => @with_letter(c)
+  }
+}
+
+spec fn Reading.with_letter(self, value: Char) -> Reading {
+  Reading { ..self, letters: @letters + [Letter { value, is_doubtful: @is_inside }], escape: :no }
+}
+
+spec fn reading_of(text: [Char]) -> Reading {
+  last = text.last() else return Reading {}
+  reading_of(text[..text.size - 1]).after(last)
+}
+
+// A person reads just these letters, in order, with three marked dots for a missing start or end.
+// Each doubtful one is marked, and so is the code of a control character.
+pub spec fn reads_as(text: [Char], has_start: Bool, letters: [Letter], has_end: Bool) -> Bool {
+  seen = reading_of(text).letters
+  start = if has_start { 0 } else { 3 }
+  end = start + letters.size
+  seen.size == end + (if has_end { 0 } else { 3 }) and every at, shown in seen {
+    if start <= at < end {
+      stands_for(shown, letters[at - start])
+    } else {
+      shown == Letter { value: '.', is_doubtful: true }
+    }
+  }
+}
+
+spec fn stands_for(shown: Letter, letter: Letter) -> Bool {
+  if letter.value is not '\n' | '\t' | '\r' and letter.value.is_unsafe_to_print() {
+    return shown == Letter { value: '\u{fffd}', is_doubtful: true }
+  }
+
+  shown.value == (if letter.value == '\r' { ' ' } else { letter.value })
+    and if letter.is_doubtful { shown.is_doubtful }
+}
+
+const unheard: List<Letter> = List.filled(3, Letter { value: '.', is_doubtful: true })
+
+pub fn draw(has_start: Bool, letters: [Letter], has_end: Bool) -> List<Char> {
+  claim reads_as(result, has_start, letters, has_end)
+
+  var text = List<Char>()
+  if not has_start { add_letters(edit text, unheard) }
+  add_letters(edit text, widen_doubt(letters))
+  if not has_end { add_letters(edit text, unheard) }
+  text
+}
+
+// Spreads doubt to the whole of each written sign, since a bracket between a Sinhala or Tamil
+// consonant and its vowel sign would make both unreadable.
+fn widen_doubt(letters: [Letter]) -> List<Letter> {
+  claim result.size == letters.size and every at, letter in letters {
+    result[at].value == letter.value and if letter.is_doubtful { result[at].is_doubtful }
+  }
+
+  var widened = copy letters, start = 0
+  for grapheme in unicode.graphemes(Text.from_chars(letters.map(letter => letter.value))) {
+    sign = letters[start..].first_items(grapheme.char_count())
+    if sign.any(letter => letter.is_doubtful) {
+      for at in start..start + sign.size { widened[at].is_doubtful = true }
+    }
+
+    start += sign.size
+  }
+
+  widened
+}
+
+fn add_letters(edit text: List<Char>, letters: [Letter]) {
+  spec before = reading_of(old text).letters
+  proved require reading_of(text) == Reading { letters: reading_of(text).letters }
+  claim reading_of(text) == Reading { letters: before + letters.map(as_shown) }
+
+  var is_inside = false
+  for at, letter in letters {
+    invariant reading_of(text)
+      == Reading { letters: before + letters[..at].map(as_shown), is_inside }
+
+    // A code is always marked, since its digits aren't a confirmed quantity.
+    is_marked = letter.is_doubtful or needs_code(letter.value)
+    if is_marked != is_inside {
+      add(edit text, if is_marked { '[' } else { ']' })
+    }
+
+    is_inside = is_marked
+    add_escaped(edit text, letter.value)
+  }
+
+  if is_inside { add(edit text, ']') }
+}
+
+spec fn as_shown(letter: Letter) -> Letter {
+  Letter {
+    value: shown_char(letter.value),
+    is_doubtful: letter.is_doubtful or needs_code(letter.value),
+  }
+}
+
+spec fn shown_char(c: Char) -> Char {
+  if needs_code(c) { '\u{fffd}' } else if c == '\r' { ' ' } else { c }
+}
+
+fn needs_code(c: Char) -> Bool { c is not '\n' | '\t' | '\r' and c.is_unsafe_to_print() }
+
+fn add_escaped(edit text: List<Char>, c: Char) {
+  spec before = reading_of(old text)
+  proved require reading_of(text).escape == :no
+  claim reading_of(text) == before.with_letter(shown_char(c))
+
+  if needs_code(c) {
+    add(edit text, '\\')
+    add(edit text, 'u')
+    add(edit text, '{')
+    for digit in Int(c).hex(2).bytes { add(edit text, Char(digit)) }
+    add(edit text, '}')
+    return
+  }
+
+  if c is '[' | ']' | '\\' { add(edit text, '\\') }
+
+  // A teleprinter sends a return at the end of every line.
+  add(edit text, if c == '\r' { ' ' } else { c })
+}
+
+fn add(edit text: List<Char>, c: Char) {
+  claim reading_of(text) == reading_of(old text).after(c)
+
+  text.push(c)
+}

@@ -34,6 +34,8 @@ pub spec fn counts_to(slots: [Size?], size: Int) -> Bool {
 
 // Returns the best alignment, which has each place and each position once, in order.
 pub fn align(text: [Char], places: [List<Ballot>]) -> List<Step> {
+  claim never panics
+  claim terminates
   claim counts_to(result.map(step => step.place), places.size)
   claim counts_to(result.map(step => step.at), text.size)
   claim every step in result { step.place is not none or step.at is not none }
@@ -43,9 +45,9 @@ pub fn align(text: [Char], places: [List<Ballot>]) -> List<Step> {
   while place > 0 or at > 0 {
     invariant counts_down(steps.map(step => step.place), places.size, place)
     invariant counts_down(steps.map(step => step.at), text.size, at)
+    decreases (place + at, Int(choices[place][at].move(is_jumping) is :switch))
 
-    choice = choices[place * (text.size + 1) + at]
-    match if is_jumping { choice.jumping } else { choice.walking } {
+    match choices[place][at].move(is_jumping) {
       :switch => is_jumping = not is_jumping
       :pair => {
         (place, at) = (place - 1, at - 1)
@@ -87,6 +89,32 @@ type Move = pair | pass_place | pass_char | switch
 // one.
 data Choice { walking: Move, jumping: Move }
 
+fn Choice.move(self, is_jumping: Bool) -> Move {
+  if is_jumping { @jumping } else { @walking }
+}
+
+// Following the row's choices never leaves the table, and never switches back and forth.
+spec fn leads_back(row: [Choice], place: Int) -> Bool {
+  every at, choice in row {
+    (place == 0 and at == 0)
+      or (is_possible(choice.walking, place, at)
+        and is_possible(choice.jumping, place, at)
+        and (choice.walking is not :switch or choice.jumping is not :switch))
+  }
+}
+
+spec fn is_possible(move: Move, place: Int, at: Int) -> Bool {
+  match move {
+    :pair => place > 0 and at > 0
+    :pass_place => place > 0
+    :pass_char => at > 0
+    :switch => true
+  }
+}
+
+// One jump can pass over everything, and no place earns more than a point.
+spec fn is_in_reach(score: Int, places: Int) -> Bool { -jump_penalty <= score <= point * places }
+
 data Best { score: Int = Int.min_value(), move: Move = :switch }
 
 fn Best.offer(edit self, score: Int, move: Move) {
@@ -94,20 +122,37 @@ fn Best.offer(edit self, score: Int, move: Move) {
 }
 
 // Returns a table with a row for each prefix of the places, and a column for each one of the text.
-fn choose_moves(text: [Char], places: [List<Ballot>]) -> List<Choice> {
-  var choices = List<Choice>()
-  choices.reserve((places.size + 1) * (text.size + 1))
+fn choose_moves(text: [Char], places: [List<Ballot>]) -> List<List<Choice>> {
+  claim result.size == places.size + 1
+  claim every place, row in result { row.size == text.size + 1 and leads_back(row, place) }
+
+  var choices = List<List<Choice>>()
 
   // These hold the current row's scores before `at`, and the previous row's from there on.
   var walking = List.filled(text.size + 1, 0), jumping = List.filled(text.size + 1, 0)
-  for place in 0..=places.size {
-    missing = if place > 0 { missing_penalty(places[place - 1]) } else { 0 }
+  for place in 0..places.size + 1 {
+    invariant choices.size == place and walking.size == jumping.size == text.size + 1
+    invariant every done, row in choices { row.size == text.size + 1 and leads_back(row, done) }
+    invariant every at in 0..=text.size {
+      is_in_reach(walking[at], max(place - 1, 0)) and is_in_reach(jumping[at], max(place - 1, 0))
+    }
+
+    ballots: [Ballot] = if place > 0 { places[place - 1] } else { [] }
+    missing = missing_penalty(ballots)
+    var row = List.filled(text.size + 1, Choice { walking: :switch, jumping: :switch })
     var diagonal = 0
-    for at in 0..=text.size {
+    for at in 0..text.size + 1 {
+      invariant row.size == walking.size == jumping.size == text.size + 1
+      invariant leads_back(row[..at], place) and is_in_reach(diagonal, max(place - 1, 0))
+      invariant every column in 0..=text.size {
+        reach = if column < at { place } else { max(place - 1, 0) }
+        is_in_reach(walking[column], reach) and is_in_reach(jumping[column], reach)
+      }
+
       var walk = Best {}, jump = Best {}
       if place == 0 and at == 0 { walk.score = 0 }
       if place > 0 and at > 0 {
-        walk.offer(diagonal + pair_score(text[at - 1], places[place - 1]), :pair)
+        walk.offer(diagonal + pair_score(text[at - 1], ballots), :pair)
       }
 
       if place > 0 {
@@ -125,8 +170,10 @@ fn choose_moves(text: [Char], places: [List<Ballot>]) -> List<Choice> {
 
       diagonal = walking[at]
       (walking[at], jumping[at]) = (walk.score, jump.score)
-      choices.push(Choice { walking: walk.move, jumping: jump.move })
+      row[at] = Choice { walking: walk.move, jumping: jump.move }
     }
+
+    choices.push(row)
   }
 
   choices
@@ -135,12 +182,16 @@ fn choose_moves(text: [Char], places: [List<Ballot>]) -> List<Choice> {
 // A match earns more the more copies it's with, but always at least half a point. Otherwise copies
 // of a phrase would each jump to places of their own, and each be voted out there by the rest.
 fn pair_score(c: Char, ballots: [Ballot]) -> Int {
+  claim -point <= result <= point
+
   same = ballots.count(ballot => ballot.choice == c)
   if same == 0 { -point } else { point * (ballots.size + same) / (2 * ballots.size) }
 }
 
 // It costs little to lack a character that most of the earlier copies lack too.
 fn missing_penalty(ballots: [Ballot]) -> Int {
+  claim 0 <= result <= point
+
   heard = ballots.count(ballot => ballot.choice is not none)
   if heard == 0 { 0 } else { point * heard / ballots.size }
 }

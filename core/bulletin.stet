@@ -29,6 +29,8 @@ pub data Bulletin {
 // were received are escaped with a backslash, so static can't fake a mark or hide one.
 // A control character is shown by its code, and always in brackets.
 export fn Bulletin.marked_text(self) -> Text {
+  claim never panics
+  claim terminates
   claim marks.reads_as(result.char_list(), @has_start, @letters, @has_end)
 
   Text.from_chars(marks.draw(@has_start, @letters, @has_end))

@@ -3,6 +3,7 @@
 // copy.
 
 import ./core/bulletin { Bulletin }
+import ./core/counter
 import ./core/mend { is_faithful }
 import ./core/scanner { Reception, Scanner }
 import ./core/sender  // This exports `frame`.
@@ -56,6 +57,7 @@ spec fn Receiver.vouches_for(self, mended: Bulletin) -> Bool {
 }
 
 export fn Receiver.new(limits: Limits) -> Receiver {
+  claim never panics
   claim result.limits == limits and result.scanner.pushed().is_empty()
 
   Receiver {
@@ -69,6 +71,8 @@ export fn Receiver.new(limits: Limits) -> Receiver {
 // new version of that copy's bulletin. For a character that was heard but couldn't be decoded, push
 // U+FFFD. Any code that isn't a character is taken as that too.
 export fn Receiver.push(edit self, code: u32) -> Bulletin? {
+  claim never panics except [counter.ran_out]
+  claim terminates
   claim @scanner.pushed() == (old @scanner).pushed() + [Char.of(code) else '\u{fffd}']
   claim if result is some(mended) { @vouches_for(mended) }
 
@@ -80,6 +84,8 @@ export fn Receiver.push(edit self, code: u32) -> Bulletin? {
 // returns its bulletin, which would otherwise wait for the next marker. Pushing can go on
 // afterward.
 export fn Receiver.flush(edit self) -> Bulletin? {
+  claim never panics except [counter.ran_out]
+  claim terminates
   claim @scanner.pushed() == (old @scanner).pushed()
   claim if result is some(mended) { @vouches_for(mended) }
 

@@ -188,6 +188,7 @@ pub fn Grid.ballots(self) -> List<List<Ballot>> {
 }
 
 fn Grid.poll(self, verdicts: [Verdict]?) -> List<List<Ballot>> {
+  proved require if verdicts is some(first_count) { first_count.size == @width }
   claim result.size == @width
   claim every place, ballots in result { is_poll_of(ballots, @rows, place) }
 
@@ -204,6 +205,8 @@ fn Grid.poll(self, verdicts: [Verdict]?) -> List<List<Ballot>> {
 
 fn Row.cast_votes(self, edit polls: List<List<Ballot>>, verdicts: [Verdict]?) {
   proved require @fits(polls.size)
+  proved require if verdicts is some(first_count) { first_count.size == polls.size }
+  claim never panics
   spec before = old polls
   claim polls.size == before.size
   claim every place in 0..polls.size { @has_voted(place, before[place], polls[place]) }
@@ -249,11 +252,17 @@ spec fn Row.has_voted(self, place: Int, before: [Ballot], after: [Ballot]) -> Bo
 data Gap { start: Int, end: Int }
 
 fn Row.gap_from(self, start: Size) -> Gap {
+  proved require start <= @positions.size
+
   size = @positions[start..].find_where(position => position is not none)
   Gap { start, end: start + (size else @positions.size - start) }
 }
 
 fn Row.abstains_at(self, gap: Gap, verdicts: [Verdict]?) -> Bool {
+  proved require 0 <= gap.start <= gap.end <= @positions.size
+  proved require if verdicts is some(first_count) { first_count.size == @positions.size }
+  claim never panics
+
   @is_cut_off_at(gap) or (verdicts is some(first_count) and @is_faded_at(gap, first_count))
 }
 
@@ -268,6 +277,8 @@ const min_fade = 4
 // A long gap may just be opposite another copy's static, and then it has to keep its vote. It's a
 // fade if it misses something that others agree on, or if its own row has static beside it.
 fn Row.is_faded_at(self, gap: Gap, verdicts: [Verdict]) -> Bool {
+  proved require 0 <= gap.start <= gap.end <= verdicts.size == @positions.size
+
   if gap.end - gap.start < min_fade { return false }
 
   verdicts[gap.start..gap.end].any(verdict => verdict is :agreed(_))
@@ -277,6 +288,8 @@ fn Row.is_faded_at(self, gap: Gap, verdicts: [Verdict]) -> Bool {
 
 // Whether the row has two characters here that are both voted out. One is just an ordinary error.
 fn Row.has_static_at(self, start: Int, verdicts: [Verdict]) -> Bool {
+  proved require start <= verdicts.size == @positions.size
+
   [start, start + 1].all(
     place => verdicts.get(place) is some(:omitted) and @positions[place] is not none
   )

@@ -115,6 +115,7 @@ pub spec fn has_no_unchecked_digit(mended: Bulletin) -> Bool {
 }
 
 pub fn mend(copies: Grid) -> Bulletin {
+  claim never panics
   claim is_faithful(result, copies)
 
   draft = count_votes(copies)
@@ -125,6 +126,15 @@ pub fn mend(copies: Grid) -> Bulletin {
     is_confirmed: draft.is_settled(span)
       and is_witnessed(copies.rows, draft.places[span.start], text[span.start..span.end]),
   })
+
+  // The quantities don't overlap, so marking one leaves the confirmed ones alone.
+  prove every quantity in found {
+    every at in quantity.start..quantity.end {
+      if quantity.is_confirmed {
+        not draft.letters[at].is_doubtful and not is_unconfirmed_at(found, at)
+      }
+    }
+  }
 
   Bulletin {
     id: copies.id,
@@ -188,6 +198,11 @@ fn is_close_call(ballots: [Ballot]) -> Bool {
 
 // This includes the space on each side, since if that's in doubt, the number may really go on.
 fn Draft.is_settled(self, span: Span) -> Bool {
+  proved require span.start < span.end <= @letters.size
+  claim if result {
+    every at in span.start..span.end { not @letters[at].is_doubtful }
+  }
+
   with_spaces = @letters[max(span.start - 1, 0)..min(span.end + 1, @letters.size)]
   with_spaces.all(letter => not letter.is_doubtful)
     and not @close_calls.any(at => span.start <= at <= span.end)
@@ -196,6 +211,7 @@ fn Draft.is_settled(self, span: Span) -> Bool {
 // Votes on single characters can piece together a number that no copy had, so two copies have to
 // have all of it. As in a vote, copies with no serial number can't settle a numbered bulletin.
 fn is_witnessed(rows: [Row], place: Size, words: [Char]) -> Bool {
+  proved require every row in rows { place < row.positions.size }
   claim if result { two_have_whole(rows, place, words) }
 
   is_backed = rows.all(row => not row.is_numbered())
@@ -207,6 +223,7 @@ fn is_witnessed(rows: [Row], place: Size, words: [Char]) -> Bool {
 // Whether the row has exactly these words, beginning at `place`. "2150" is no witness to "150", and
 // nor is a "150" where the copy breaks off.
 fn is_witness(row: Row, place: Size, words: [Char]) -> Bool {
+  proved require place < row.positions.size
   claim result == has_whole(row, place, words)
 
   heard = row.reception
@@ -221,10 +238,19 @@ fn is_witness(row: Row, place: Size, words: [Char]) -> Bool {
 
 fn mark_unconfirmed(letters: [Letter], found: [Quantity]) -> List<Letter> {
   claim result.map(letter => letter.value) == letters.map(letter => letter.value)
+  claim every at, letter in result {
+    letter.is_doubtful == (letters[at].is_doubtful or is_unconfirmed_at(found, at))
+  }
 
   List.filled_by(letters.size, at => Letter {
     value: letters[at].value,
     is_doubtful: letters[at].is_doubtful
       or found.any(quantity => not quantity.is_confirmed and quantity.start <= at < quantity.end),
   })
+}
+
+spec fn is_unconfirmed_at(found: [Quantity], at: Int) -> Bool {
+  any quantity in found {
+    not quantity.is_confirmed and quantity.start <= at < quantity.end
+  }
 }

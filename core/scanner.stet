@@ -1,5 +1,6 @@
 // Cuts the radio's stream of characters into copies of bulletins.
 
+import ./counter
 import ./wire { Header, Serial }
 
 // One copy of a bulletin, as it was received. If its start or its end wasn't found, that side of
@@ -112,7 +113,7 @@ pub fn Scanner.push(edit self, heard: Char) -> Reception? {
   @pending.remove_range(0, cut.rest_start)
   if cut.is_end_marker or cut.begins_copy {
     @earlier = proof_only(@earlier + [@sending.transcript])
-    @sending = Sending { number: @sending.number + 1, is_open: cut.begins_copy }
+    @sending = Sending { number: counter.next(@sending.number), is_open: cut.begins_copy }
   }
 
   reception

@@ -1,6 +1,7 @@
 // Keeps the recent bulletins' copies, and files each new copy with its own bulletin.
 
 import ./bulletin { Bulletin }
+import ./counter
 import ./grid { Grid }
 import ./grouping
 import ./mend
@@ -87,6 +88,5 @@ fn Shelf.take_bulletin_for(edit self, heard: Reception) -> Grid {
 
   if grouping.choose(@bulletins, heard) is some(index) { return @bulletins.remove(index) }
   if @bulletins.size == @max_bulletins { _ = @bulletins.remove(0) }
-  @next_id += 1
-  Grid.new(@next_id - 1)
+  Grid.new(replace(edit @next_id, counter.next(@next_id)))
 }

@@ -98,6 +98,14 @@ pub fn Scanner.push(edit self, heard: Char) -> Reception? {
     or ends_with_marker(all)
     or any serial: Serial { wire.ends_with_serial(all, serial) }
 
+  // A number at the edge of a copy only counts as whole if a marker was really found there.
+  claim if result is some(piece) {
+    piece.has_start == old @sending.is_open
+      and piece.has_end == (wire.before_marker(all, wire.end_marker) is not none)
+  }
+
+  claim if @sending.is_open and @sending.number == old @sending.number { old @sending.is_open }
+
   // No readable header goes unnoticed, even if its marker was lost.
   claim if not ends_with_marker(all) and @capacity >= 2 * wire.header_span {
     every serial: Serial {
@@ -121,7 +129,11 @@ pub fn Scanner.push(edit self, heard: Char) -> Reception? {
 
 // Ends the copy that's under way, whose end marker isn't going to come.
 pub fn Scanner.flush(edit self) -> Reception? {
-  claim @pending.is_empty() and @sending.number == old @sending.number
+  claim @pending.is_empty() and @sending.number == old @sending.number and not @sending.is_open
+  claim if result is some(piece) {
+    piece.has_start == old @sending.is_open and not piece.has_end
+  }
+
   claim @pushed() == (old self).pushed()
   claim if result is some(piece) { @has_heard(piece) and piece.fits_in(@capacity) }
   claim every piece: Reception {
@@ -198,6 +210,7 @@ fn Sending.read_piece(edit self, pending: [Char], cut: Cut) -> Reception? {
   claim @header.tags.size <= max(old @header.tags.size, wire.header_span)
   claim if result is some(piece) {
     (piece.sending, piece.header) == (@number, @header)
+      and (piece.has_start, piece.has_end) == (old @is_open, cut.is_end_marker)
       and piece.text.size <= cut.copy_end
       and @transcript.has_piece(piece)
   }

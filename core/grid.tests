@@ -24,6 +24,12 @@ test "two fades that overlap don't erase what a third copy heard" {
   expect voted([copies[first], copies[(first + 1) % 3], copies[(first + 2) % 3]]).contains("not")
 }
 
+test "a gap of four places is a fade, and one of three is a vote for nothing" {
+  (whole, without_c) = ("THE WELL ABCDE IS SAFE", "THE WELL ABDE IS SAFE")
+  expect voted([whole, whole, without_c, "THE WELL A IS SAFE"]) == whole
+  expect voted([whole, whole, without_c, "THE WELL AE IS SAFE"]) == "THE WELL ABcDE IS SAFE"
+}
+
 test "copies that were cut off don't vote on the rest" {
   expect voted(["BOIL THE WA~", "BOIL THE WA~", "BOIL THE WATER"]) == "BOIL THE WAter"
   expect voted(["~L THE WATER", "~L THE WATER", "BOIL THE WATER"]) == "boiL THE WATER"

@@ -43,3 +43,21 @@ test "a copy never joins another piece of its own sending" {
   expect choose([grid_of(["7 7|{river}~"])], reception_of("~{river}", sending: 1)) is none
   expect choose([grid_of(["7 7|{river}~"])], reception_of("~{river}", sending: 2)) == 0
 }
+
+test "about half of the shorter text has to match" {
+  expect choice(["7 7|ABCDEFGHIJKL"], "7 7|ABCDEFmnopqr") == 0
+  expect choice(["7 7|ABCDEFGHIJKL"], "7 7|ABCDEmnopqrs") is none
+}
+
+test "a fragment needs twenty matching characters, unless its header names the bulletin" {
+  expect choice(["7 7|{river}"], "~{river.last_bytes(20)}") == 0
+  expect choice(["7 7|{river}"], "~{river.last_bytes(19)}") is none
+  expect choice(["7 7|{river}"], "7 7|KALU GANGA~") == 0
+}
+
+test "a shared tag counts first, then having a number, and then the closer text" {
+  expect choice(["7|{update}", "~{river}"], "7|{river}") == 0
+  expect choice([river, "7 7|{update}"], river) == 1
+  expect choice([update, river], river) == 1
+  expect choice([river, update], river) == 0
+}

@@ -48,6 +48,7 @@ test "the same number somewhere else is no witness" {
 test "two copies against two confirm nothing" {
   expect marked(["GO 5 KM", "GO 5 KM", "GO 6 KM", "GO 6 KM"]) == "GO [5 KM]"
   expect marked(["GO 5 KM", "GO 5 KM", "GO15 KM", "GO15 KM"]) == "GO[ 5 KM]"
+  expect marked(["AT 5 M UP", "AT 5 M UP", "AT 5 MLUP", "AT 5 MLUP"]) == "AT [5 M ]UP"
 }
 
 test "a digit or a point that two copies lack is ruled out only by a third" {
@@ -55,6 +56,11 @@ test "a digit or a point that two copies lack is ruled out only by a third" {
   expect marked(["USE 25 ML", "USE 2.5 ML", "USE 25 ML"]) == "USE [25 ML]"
   expect marked(["USE 2 L", "USE 20 L", "USE 2 L", "USE 2 L"]) == "USE 2 L"
   expect marked(["USE 2 L", "USE 2x L", "USE 2 L"]) == "USE 2 L"
+}
+
+test "that goes for a sign, for a digit at either end, and for any script" {
+  (sent, lossy) = each(("-2m", "2m"), ("12m", "2m"), ("120", "12"), ("௧௨m", "௨m"), ("෧෨m", "෨m"))
+  expect marked(["LEVEL {lossy}", "LEVEL {sent}", "LEVEL {lossy}"]) == "LEVEL [{lossy}]"
 }
 
 test "a number where both copies break off isn't confirmed" {

@@ -19,3 +19,8 @@ test found {
   "ජල මට්ටම මීටර් 3.5"                => "මීටර් 3.5"
   "அரிசி 250 கிலோ தேவை"            => "250 கிலோ"
 }
+
+test "a currency is part of the amount that follows it" {
+  currency = each("Rs", "LKR", "usd", "$", "₨", "௹", "ரூ.", "ரூபா", "ரூபாய்", "රු.")
+  expect found("PAY {currency} 500; THEN GO") == "{currency} 500;"
+}

@@ -104,7 +104,11 @@ pub fn Scanner.push(edit self, heard: Char) -> Reception? {
       and piece.has_end == (wire.before_marker(all, wire.end_marker) is not none)
   }
 
-  claim if @sending.is_open and @sending.number == old @sending.number { old @sending.is_open }
+  claim if @sending.is_open {
+    (old @sending.is_open and @sending.number == old @sending.number)
+      or wire.before_marker(all, wire.start_marker) is not none
+      or any serial: Serial { wire.ends_with_serial(all, serial) }
+  }
 
   // No readable header goes unnoticed, even if its marker was lost.
   claim if not ends_with_marker(all) and @capacity >= 2 * wire.header_span {

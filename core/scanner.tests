@@ -37,6 +37,9 @@ test "a copy whose end was lost ends at the next start, or at a flush" {
 
 test "a copy whose start was lost is found by its end" {
   expect scan("IL WATER{ending}") == "~IL WATER>"
+
+  // A marker is found at its sixth character, so its last two are static like any other.
+  expect scan("{start_7}GO{ending}50 KG{ending}") == "7<GO> ~QX\n50 KG>"
 }
 
 test "a readable header begins a copy even without its marker" {
@@ -56,4 +59,9 @@ test "static, and markers with no text, aren't copies" {
 test "an overlong copy comes in two pieces, and long static is forgotten" {
   expect scan("{start_7}BOIL ALL DRINKING WATER{ending}", 30) == "7<BOIL ALL D~ ~RINKING WATER>"
   expect scan("{"x".repeat(100)}{start_7}GO{ending}", 30) == "7<GO>"
+}
+
+test "a copy whose start was lost is whole, however much static came before it" {
+  static = "x".repeat(each(0..70))
+  expect scan("{static}BOIL WATER{ending}", 30).ends_with("BOIL WATER>")
 }

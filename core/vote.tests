@@ -24,6 +24,7 @@ test verdict {
   "A", "B"   => :doubtful('A')
   "A", "BB"  => :doubtful('A')
   "AB", "B"  => :agreed('B')
+  "-", "AA"  => :doubtful('A')
   "A", "--"  => :doubtful('A')
 }
 

@@ -32,6 +32,11 @@ test serial_and_text {
   ""                             => (none, "")
 }
 
+test "a header whose line break was lost doesn't take the first line with it" {
+  expect serial_and_text("ZC #0417 #0417 #0417250 KG RICE\nAT ONCE")
+    == (some(417), "250 KG RICE\nAT ONCE")
+}
+
 test "two matching tags make a header only if they're close together" {
   expect repeated_tag("xx #0417 #0417".char_list()) == (417, 3)
   expect repeated_tag("xx #0417 #04?7 #0417".char_list()) == (417, 3)

@@ -84,6 +84,44 @@ static void test_static_fits_in_a_small_heap(void) {
   mender_free_heap(&heap);
 }
 
+// Markers, headers and overlong text, in any order, keep the shelf full and turn it over many times.
+static void test_endless_copies_fit_in_a_small_heap(void) {
+  static const char *const pieces[] = {
+    "ZCZCZCZC", "\nQXQXQXQX", " #0001 #0001\n", " #0002 #0002\n", " #0003", "5 ",
+    "SEND 250 KG OF RICE TO GALLE ", "BOIL ALL WELL WATER. ", "THE BRIDGE AT 12 KM IS SHUT ",
+  };
+  enum { PIECES = sizeof pieces / sizeof *pieces };
+
+  static mender_Heap heap = {.limit = 256 * 1024};
+  mender_Limits limits = {.copy_size = 64, .copies = 3, .bulletins = 4};
+  mender_Receiver receiver;
+  mender_TryStatus status = mender_try_Receiver_new(&heap, &limits, &receiver);
+  assert(status == mender_RETURNED);
+
+  int versions = 0;
+  int64_t most_copies = 0, last_id = 0;
+  uint64_t seed = 1;
+  for (int i = 0; i < 50000; i++) {
+    seed = seed * 6364136223846793005u + 1442695040888963407u;
+    for (const char *c = pieces[(seed >> 33) % PIECES]; *c; c++) {
+      mender_BulletinOrNone result;
+      status = mender_try_Receiver_push(&heap, &receiver, (uint8_t)*c, &result);
+      assert(status == mender_RETURNED);
+      if (!result.is_some) continue;
+
+      versions++;
+      if (result.value.copies > most_copies) most_copies = result.value.copies;
+      if (result.value.id > last_id) last_id = result.value.id;
+
+      // What was made in a heap has to be freed in it.
+      status = mender_TRY(&heap, mender_drop_Bulletin(&result.value));
+      assert(status == mender_RETURNED);
+    }
+  }
+  assert(versions > 5000 && last_id > 1000 && most_copies == limits.copies);
+  mender_free_heap(&heap);
+}
+
 // Sends the longest text that the standard limits allow, once more than they keep copies of it.
 static void test_the_largest_bulletin_is_mended(void) {
   enum { SIZE = 2021 };
@@ -115,6 +153,7 @@ int main(void) {
   test_bulletins_outlive_their_receiver();
   test_bad_arguments_are_refused();
   test_static_fits_in_a_small_heap();
+  test_endless_copies_fit_in_a_small_heap();
   test_the_largest_bulletin_is_mended();
   puts("The C tests passed.");
 }

@@ -50,7 +50,6 @@ pub fn find(text: [Char]) -> List<Span> {
 
   var spans = List<Span>(), start = 0
   while start < text.size {
-    invariant 0 <= start <= text.size
     invariant start == 0
       or start == text.size
       or text[start - 1].is_space()

@@ -8,13 +8,16 @@
   who reads Sinhala and Tamil should check the rule for units below.
 - **Could the sender add a checksum?** Two copies can lose the same digit, and so confirm a wrong
   quantity. No vote can detect that.
+- **Can the program flush during a fade?** The library assumes that it may, so the text after a
+  `flush` counts as the same sending until a marker or a header comes. That costs a vote when one
+  copy loses its end and the next loses its start.
 
 ## Rules that must always hold
 1. Every character in a mended bulletin comes from at least one received copy.
 2. A quantity is shown as confirmed only when two copies agree on all of it. Those are two
    sendings, and not two pieces of one.
 3. Bulletins with different readable serial numbers are never merged.
-4. I never see an unmarked digit that isn't part of a confirmed quantity.
+4. I never see an unmarked digit, in any script, that isn't part of a confirmed quantity.
 5. If I'm shown a character that only one copy has, or that the copies are tied on, it's marked.
 6. Nothing that the radio picks up stops the receiver or fills its memory.
 

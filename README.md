@@ -24,16 +24,19 @@ Start from [hosts/c/listen.c](hosts/c/listen.c). The generated out/mender.h docu
 | `mender_Limits_standard` | Gives limits that you may change: 2,048 characters in a copy, 9 copies of a bulletin and 64 bulletins |
 | `mender_Receiver_new` | Makes a receiver for one channel. Use it from one thread at a time |
 | `mender_Receiver_push` | Takes a code point, or U+FFFD for one that couldn't be decoded. Returns a bulletin if that ended a copy |
-| `mender_Receiver_flush` | Says that a transmission is over. Returns a bulletin if a copy's end marker was lost |
+| `mender_Receiver_flush` | Says that a transmission is over. Returns a bulletin if a copy's end marker was lost. Text that follows before the next marker can't vote with that copy |
 | `mender_Bulletin_marked_text` | Gives UTF-8 for a person to read, with a size and no zero byte. `[...]` is a start or an end that wasn't heard |
 | `mender_frame` | Gives the sender one copy of a bulletin, ready to send |
 
 A bulletin has its `letters`, each with `is_doubtful`, and its `quantities`, each with
-`is_confirmed`. It replaces any earlier one with the same `id`. Free what you get with
-`mender_drop_Bulletin`, `mender_drop_Text` and `mender_drop_Receiver`.
+`is_confirmed`. It replaces any earlier one with the same `id`. A text that's over the size limit
+comes as two bulletins, and only the first shows its serial number. If it's over twice the limit,
+its middle is lost. Free what you get with `mender_drop_Bulletin`, `mender_drop_Text` and
+`mender_drop_Receiver`.
 
 `push` accepts any code. A limit or a serial number out of range, invalid UTF-8 for `frame`, or a
-lack of memory aborts the process, unless the call is inside `mender_TRY`.
+lack of memory aborts the process, unless the call is inside `mender_TRY`. If you give that a heap,
+free the call's results inside a `mender_TRY` with the same heap.
 
 The push that ends a copy does the work, so don't make it from an audio callback. With nine copies
 it takes about 10 ms for 300 characters. For 2,000 it takes half a second and 14 MB, or two seconds
@@ -51,21 +54,53 @@ changed text a new serial number,** or the old copies will outvote the change.
 A *quantity* is a word with a digit in it, together with its unit: `9.4m`, `250 KG`, `Rs 5 million`.
 
 ## What's proved
-These hold for every bulletin that `push` or `flush` returns, whatever was pushed:
-- Each of its characters is in one of the copies that are kept for it, and was pushed.
-- Two of those copies have all of each confirmed quantity, with a space or a marker on each side.
-- Each digit from 0 to 9 is either doubtful or part of a confirmed quantity.
-- Each of those copies whose serial number was read has the number that the bulletin shows.
+These hold whatever is pushed, for every bulletin that `push` or `flush` returns. They're numbered
+as the rules are in [NOTES.md](NOTES.md). A *place* is a column of the copies once they're lined up.
 
-It's also proved that the vote on one place never settles on a character that has one vote or is
-tied, and that the numbers of bulletins, copies and buffered characters stay within the limits that
-the receiver holds.
+1. **Characters.** Each copy that's kept is an unbroken stretch of what was pushed, and is lined up
+   with each of its characters once, in order. The bulletin takes its characters from those places,
+   in order and at most one from each. It skips a place only if most copies have nothing there.
+2. **Quantities.** Two copies have all of a confirmed quantity, beginning at its own place, with a
+   space or a marker on each side. They're from different sendings, which means that a marker or a
+   readable header came between them. A quantity is made of whole words, and never stops at a digit
+   when another word follows on its line. All of one that isn't confirmed is doubtful.
+3. **Serial numbers.** A header is read as a number just when its first 23 characters have two
+   whole tags for one, and a header like that is noticed even if its marker was lost. No bulletin
+   has copies whose headers were read as different numbers, and it shows only its copies' number.
+   No two bulletins share an `id`, and an `id` that has a number keeps it.
+4. **Digits.** Each one is doubtful or part of a confirmed quantity. That covers 0 to 9, ¼, ½, ¾,
+   and the Sinhala and Tamil digits and number signs.
+5. **Doubt.** A character is doubtful unless at least two copies have it at its place. They must
+   outnumber those with any other one character there, and those that plainly lack it, which means
+   in a gap of up to three places that isn't at a lost start or end.
+6. **Limits.** The bulletins, their copies and the buffered characters stay within the limits that
+   you gave. A copy has at most one character over `copy_size`, and a bulletin has no more places
+   than its copies have characters. `push` and `flush` always end, and never panic unless a 64-bit
+   count of markers or bulletins runs out.
+
+`marked_text` is proved too. Reading its brackets and escapes gives back the bulletin's letters in
+order, with a return as a space. Each doubtful letter and each control character's code is in
+brackets, and `[...]` stands for a missing start or end. It always ends, and never panics.
+
+## Where the proofs stop
+- They don't say that a copy was put with the right bulletin, or lined up well. If the lining up
+  puts one camp's `50 KG` opposite another's, they count as the same place.
+- They take the word of the code that finds markers. Damage that happens to look like a marker or a
+  header makes two sendings of one, and a header that's split by `flush` or the size limit may be
+  unreadable.
+- They say what may be shown, and not that anything is. A receiver that returned nothing, or marked
+  everything, would meet them.
+- They don't limit time, or the memory that's used during a call. Both grow with the square of
+  `copy_size`, and running out of memory isn't ruled out if you set it very high.
 
 ## What's only tested
-Finding markers, reading headers, counting each copy once, grouping, lining up, gathering each
-place's votes, deciding where a quantity begins and ends, that its two copies have it at the same
-place, and drawing the brackets. So is that bulletins come out and get better at all, and that no
-input makes the library panic. Indexes and sums that aren't proved safe are checked at run time.
+Finding markers, where a header ends and its text begins, grouping by similarity, how good the
+lining up is, and whether a longer gap is a fade or a vote for nothing. So are the other rules for
+units, the digits of other scripts, holding back a quantity for a close vote or a doubtful space,
+marking whole Sinhala and Tamil signs, `frame`, the C caller, and that bulletins come out and get
+better at all. The C tests run long streams of static and of copies in a 256 KB heap.
+
+Limits, serial numbers and UTF-8 that come from C are checked at run time.
 
 This is how 300 bulletins of about 80 characters fared, in a longer run of the simulated radio in
 tests/channel.tests:

@@ -82,7 +82,8 @@ export fn Receiver.push(edit self, code: u32) -> Bulletin? {
 
 // Call this when a transmission is over. If a copy's end marker was lost, this ends the copy and
 // returns its bulletin, which would otherwise wait for the next marker. Pushing can go on
-// afterward.
+// afterward, but text that comes before the next marker may be more of the same sending, so it
+// can't vote with that copy.
 export fn Receiver.flush(edit self) -> Bulletin? {
   claim never panics except [counter.ran_out]
   claim terminates

@@ -39,6 +39,13 @@ pub fn align(text: [Char], places: [List<Ballot>]) -> List<Step> {
   claim counts_to(result.map(step => step.place), places.size)
   claim counts_to(result.map(step => step.at), text.size)
   claim every step in result { step.place is not none or step.at is not none }
+  claim every step in result {
+    if step.place is some(place) { place < places.size }
+  }
+
+  claim every step in result {
+    if step.at is some(at) { at < text.size }
+  }
 
   choices = choose_moves(text, places)
   var steps = List<Step>(), place = places.size, at = text.size, is_jumping = false

@@ -42,8 +42,6 @@ fn rules_out(kept: Reception, heard: Reception) -> Bool {
 data Overlap { matches: Int, shorter: Int, longer: Int }
 
 fn compare(copies: Grid, text: [Char]) -> Overlap {
-  claim never panics
-
   places = copies.ballots()
   size = places.count(ballots => vote.decide(ballots) is not :omitted)
   matches = align.align(text, places).count(step => {

@@ -95,6 +95,23 @@ test "the rest of an overlong sending never joins a bulletin with another serial
   ]
 }
 
+test "the last letters of an end marker aren't the next copy's text, or the edge of its number" {
+  var receiver = Receiver.new(Limits {})
+  _ = receiver.hear(sender.frame(7, "GO"))
+  expect receiver.hear("50 KG RICE\nQXQXQXQX\n".repeat(2))[1] == "2: [...][50 KG] RICE"
+}
+
+test "the last letters of a start marker aren't text when the header is lost" {
+  var receiver = Receiver.new(Limits {})
+  expect receiver.hear("ZCZCZCZCBOIL WATER\nQXQXQXQX\n".repeat(2))[1] == "1: BOIL WATER"
+}
+
+test "an end marker that's cut by the size limit isn't text" {
+  var receiver = Receiver.new(Limits { copy_size: 64 })
+  text = "BOIL ALL WELL WATER BEFORE YOU DRINK IT"
+  expect receiver.hear(sender.frame(7, text).repeat(2))[1] == "1: {text}[...]"
+}
+
 type Piece = start | end | tag(Bool) | line_break | words(Bool) | code(u32) | flush
 
 test "any jumble of markers and text gives one version for each copy" (pieces: List<Piece>) {

@@ -23,8 +23,8 @@
 
 ## Other rules
 - Text with neither a start nor an end is static, and is dropped. Space around a copy is trimmed.
-- A copy whose start was lost begins with any static since the last marker, which may include that
-  marker's last two characters.
+- A copy whose start was lost begins with any static since the line of the last end marker. A copy
+  whose end was lost doesn't keep a last line that's just the beginning of an end marker.
 - A copy that's over the size limit is cut there, and its rest counts as a copy with no start.
 - Only a marker or a readable header begins a new sending. The size limit and `flush` don't, and
   two pieces of one sending never join the same bulletin. A later piece shows no serial number, but

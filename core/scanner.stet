@@ -125,7 +125,11 @@ pub fn Scanner.push(edit self, heard: Char) -> Reception? {
   @pending.remove_range(0, cut.rest_start)
   if cut.is_end_marker or cut.begins_copy {
     @earlier = proof_only(@earlier + [@sending.transcript])
-    @sending = Sending { number: counter.next(@sending.number), is_open: cut.begins_copy }
+    @sending = Sending {
+      number: counter.next(@sending.number),
+      is_open: cut.begins_copy,
+      is_just_after_end: cut.is_end_marker,
+    }
   }
 
   reception
@@ -196,6 +200,9 @@ data Sending {
 
   // Whether its start was heard, and no piece of it has been read since.
   is_open: Bool = false,
+
+  // Whether an end marker began it, and no piece of it has been read since.
+  is_just_after_end: Bool = false,
   transcript: ProofOnly<Transcript> = proof_only(Transcript {}),
 }
 
@@ -233,12 +240,14 @@ fn Sending.read_piece(edit self, pending: [Char], cut: Cut) -> Reception? {
     }
   )
 
-  (header, text) = if has_start { wire.split_header(heard) } else { (copy @header, heard) }
+  rest = if replace(edit @is_just_after_end, false) { wire.after_end_marker(heard) } else { heard }
+  (header, text) = if has_start { wire.split_header(heard) } else { (copy @header, rest) }
   @header = header
   if not has_end and (not has_start or heard.size <= wire.header_span) { return none }
 
-  first = try text.find_where(c => not c.is_space())
-  last = try text.find_last_where(c => not c.is_space())
+  size = if has_end { text.size } else { wire.size_before_broken_end(text) }
+  first = try text[..size].find_where(c => not c.is_space())
+  last = try text[..size].find_last_where(c => not c.is_space())
   spec start = heard.size - text.size + first
   prove is_stretch_at(text[first..last + 1], heard, start)
   prove has_start

@@ -38,8 +38,14 @@ test "a copy whose end was lost ends at the next start, or at a flush" {
 test "a copy whose start was lost is found by its end" {
   expect scan("IL WATER{ending}") == "~IL WATER>"
 
-  // A marker is found at its sixth character, so its last two are static like any other.
-  expect scan("{start_7}GO{ending}50 KG{ending}") == "7<GO> ~QX\n50 KG>"
+  // A marker is found before its last letters, which may be damaged or have lost their line break.
+  marker = each("QXQXQXQX\n", "QXQXQXQX\r\n", "QXkXQXQX\n", "QXQXQXkX\n", "QXQXQXQX")
+  expect scan("{start_7}GO\n{marker}50 KG{ending}") == "7<GO> ~50 KG>"
+}
+
+test "a later piece keeps letters that only look like the rest of a marker" {
+  expect scan("{start_7}GO{ending}{start_7}STOP CARS QX 1 AND 2{ending}", 30)
+    == "7<GO> 7<STOP CARS~ ~QX 1 AND 2>"
 }
 
 test "a readable header begins a copy even without its marker" {

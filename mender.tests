@@ -112,6 +112,21 @@ test "an end marker that's cut by the size limit isn't text" {
   expect receiver.hear(sender.frame(7, text).repeat(2))[1] == "1: {text}[...]"
 }
 
+test "two copies that break off after a sentence don't erase the rest" {
+  var receiver = Receiver.new(Limits {})
+  cut_off = "ZCZCZCZC #0007 #0007 #0007\nTHE BRIDGE IS OPEN."
+  whole = sender.frame(7, "THE BRIDGE IS OPEN. DO NOT DRINK THE WATER.")
+  expect receiver.hear("{cut_off}{cut_off}{whole}")[2]
+    == "1: THE BRIDGE IS OPEN.[ DO NOT DRINK THE WATER.]"
+}
+
+test "a copy that breaks off after one camp doesn't confirm the next camp's quantity" {
+  var receiver = Receiver.new(Limits {})
+  _ = receiver.hear("ZCZCZCZC #0007 #0007 #0007\nGALLE 250 KG RICE.")
+  expect receiver.hear(sender.frame(7, "GALLE 250 KG RICE. MATARA 250 KG RICE."))[1]
+    == "1: GALLE 250 KG RICE.[ MATARA 250 KG RICE.]"
+}
+
 type Piece = start | end | tag(Bool) | line_break | words(Bool) | code(u32) | flush
 
 test "any jumble of markers and text gives one version for each copy" (pieces: List<Piece>) {

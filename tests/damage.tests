@@ -42,3 +42,39 @@ test "wherever the size limit falls, what's shown is a stretch of the text" {
   expect versions.size >= 2
   for mended in versions { expect appeal.contains(words_of(mended)) }
 }
+
+// Its lines begin alike and end alike, so the edge of a piece often resembles an edge of the whole.
+const camps = "CAMP A NEEDS 100\nCAMP B NEEDS 100\nCAMP C NEEDS 100"
+
+// Whether the text has all of these characters in this order, perhaps with others between them.
+fn has_in_order(text: Str, wanted: Str) -> Bool {
+  var found = 0
+  for c in text.bytes {
+    if wanted.get(found) == c { found += 1 }
+  }
+
+  found == wanted.size
+}
+
+test "copies that are cut off erase nothing from a whole one, and settle only what they heard" {
+  set_time_limit(120s)
+
+  // A fragment of under twenty characters is too short to join a bulletin.
+  size = each(21..camps.size)
+  is_end_lost = each(true, false)
+  noises = each(("", ""), ("k", "j"), ("kjv", "vj"))
+  var heard = [noises.0, noises.1].map(noise => if is_end_lost {
+    "{start_marker}\n{camps.first_bytes(size)}{noise}"
+  } else {
+    "{noise}{camps.last_bytes(size)}{ending}"
+  })
+
+  // No copy has a serial number, since that would let the whole one outvote the others.
+  heard.insert(each(0..3), "{start_marker}\n{camps}{ending}")
+  mended = mend_all(heard).last() else panic("a copy gives a version")
+  expect mended.copies == 3 and has_in_order(words_of(mended), camps)
+
+  letters = mended.letters.filter(letter => letter.value is not 'a'..='z')
+  missed = if is_end_lost { letters[size..] } else { letters[..camps.size - size] }
+  expect missed.all(letter => letter.is_doubtful)
+}

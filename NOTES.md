@@ -36,7 +36,8 @@
 - Unnumbered copies can't settle a place against all of the numbered ones, and one of a confirmed
   quantity's copies has to be numbered if the bulletin is.
 - A character is left out only if most of the copies that vote there lack it. A copy has no vote
-  where it was cut off or faded out.
+  where it was cut off or faded out. If a copy that was cut off fits several lines of a list
+  equally well, it's taken for the one nearest to the marker that it has.
 - A quantity takes in the next word, unless the number ends in `.`, `,` or `;`, or that word is a
   number on a new line. It takes in the word before if that's Sinhala or a known currency.
 - A quantity isn't confirmed while a space beside it is in doubt, or while a digit, point or minus

@@ -2,17 +2,29 @@
 //
 // This is Needleman-Wunsch alignment with one more move, a jump, which passes over any number of
 // characters and places for a fixed penalty. Fades and bursts of static are jumped, so their
-// characters aren't paired with whatever they happen to match.
+// characters aren't paired with whatever they happen to match. A jump at a lost start or end costs
+// less, so a copy that was cut off stays in one piece, and isn't stretched to reach the edge.
 
 import ./vote { Ballot }
 
 // A place, a position in the copy's text, or both if they're paired.
 pub data Step { place: Size?, at: Size? }
 
+// Whether a text's start and end were heard. If one wasn't, the text may be cut off on that side.
+pub data Edges { has_start: Bool = true, has_end: Bool = true }
+
 // The reward for a match, and the penalty for a wrong, missing or spurious character. It's large so
 // that it can be split among a place's ballots.
 const point = 1000
 const jump_penalty = 5 * point
+
+// Being cut off is a likelier story than having lost even one character just before the edge.
+const cut_off_penalty = point * 9 / 10
+
+// The penalty for a jump that touches an edge, which one of the two sides may not have heard.
+fn edge_penalty(is_heard_by_both: Bool) -> Int {
+  if is_heard_by_both { jump_penalty } else { cut_off_penalty }
+}
 
 // The numbers rise, and are all below `size`.
 pub spec fn rises_to(slots: [Size?], size: Int) -> Bool {
@@ -33,7 +45,7 @@ pub spec fn counts_to(slots: [Size?], size: Int) -> Bool {
 }
 
 // Returns the best alignment, which has each place and each position once, in order.
-pub fn align(text: [Char], places: [List<Ballot>]) -> List<Step> {
+pub fn align(text: [Char], heard: Edges, places: [List<Ballot>], known: Edges) -> List<Step> {
   claim never panics
   claim terminates
   claim counts_to(result.map(step => step.place), places.size)
@@ -47,8 +59,8 @@ pub fn align(text: [Char], places: [List<Ballot>]) -> List<Step> {
     if step.at is some(at) { at < text.size }
   }
 
-  choices = choose_moves(text, places)
-  var steps = List<Step>(), place = places.size, at = text.size, is_jumping = false
+  (choices, ends_in_jump) = choose_moves(text, heard, places, known)
+  var steps = List<Step>(), place = places.size, at = text.size, is_jumping = ends_in_jump
   while place > 0 or at > 0 {
     invariant counts_down(steps.map(step => step.place), places.size, place)
     invariant counts_down(steps.map(step => step.at), text.size, at)
@@ -129,9 +141,19 @@ fn Best.offer(edit self, score: Int, move: Move) {
 }
 
 // Returns a table with a row for each prefix of the places, and a column for each one of the text.
-fn choose_moves(text: [Char], places: [List<Ballot>]) -> List<List<Choice>> {
-  claim result.size == places.size + 1
-  claim every place, row in result { row.size == text.size + 1 and leads_back(row, place) }
+// It also says whether the best alignment ends in a jump.
+fn choose_moves(
+  text: [Char],
+  heard: Edges,
+  places: [List<Ballot>],
+  known: Edges,
+) -> (List<List<Choice>>, Bool) {
+  claim result.0.size == places.size + 1
+  claim every place, row in result.0 { row.size == text.size + 1 and leads_back(row, place) }
+
+  // Static at a lost start or end has to stay beside its own text. If a jump left it on the far
+  // side of the words that were cut off, they'd look like a gap in the middle of that copy.
+  jumps_places_first = not heard.has_start or (heard.has_end and not known.has_end)
 
   var choices = List<List<Choice>>()
 
@@ -157,11 +179,17 @@ fn choose_moves(text: [Char], places: [List<Ballot>]) -> List<List<Choice>> {
       }
 
       var walk = Best {}, jump = Best {}
-      if place == 0 and at == 0 { walk.score = 0 }
+      if place == 0 and at == 0 {
+        walk.score = 0
+        jump.score = -edge_penalty(heard.has_start and known.has_start)
+      }
+
       if place > 0 and at > 0 {
         walk.offer(diagonal + pair_score(text[at - 1], ballots), :pair)
       }
 
+      // The first offer wins a tie, and so is the jump's last move.
+      if at > 0 and jumps_places_first { jump.offer(jumping[at - 1], :pass_char) }
       if place > 0 {
         walk.offer(walking[at] - missing, :pass_place)
         jump.offer(jumping[at], :pass_place)
@@ -183,7 +211,8 @@ fn choose_moves(text: [Char], places: [List<Ballot>]) -> List<List<Choice>> {
     choices.push(row)
   }
 
-  choices
+  refund = jump_penalty - edge_penalty(heard.has_end and known.has_end)
+  (choices, jumping[text.size] + refund > walking[text.size])
 }
 
 // A match earns more the more copies it's with, but always at least half a point. Otherwise copies

@@ -8,7 +8,7 @@ fn places_of(known: [Char]) -> List<List<Ballot>> {
 fn lined_up(known: Str, heard: Str) -> (Text, Text) {
   (top, bottom) = (known.char_list(), heard.char_list())
   var lines: (Text, Text) = ("", "")
-  for step in align(bottom, places_of(top)) {
+  for step in align(bottom, Edges {}, places_of(top), Edges {}) {
     lines.0.push_char(step.place.map(place => top[place]) else '-')
     lines.1.push_char(step.at.map(at => bottom[at]) else '-')
   }
@@ -32,9 +32,13 @@ test "static in place of a phrase isn't paired with it, despite some matching le
     )
 }
 
-test "every place and every character is used once, in order" (known: [Bool], heard: [Bool]) {
+test "every place and every character is used once, in order" (
+  known: [Bool],
+  heard: [Bool],
+  edges: (Edges, Edges),
+) {
   places = places_of(known.map(bit => Char(if bit { 'A' } else { 'B' })))
-  steps = align(heard.map(bit => Char(if bit { 'A' } else { 'B' })), places)
+  steps = align(heard.map(bit => Char(if bit { 'A' } else { 'B' })), edges.0, places, edges.1)
   expect steps.filter_map(step => step.place) == List.filled_by(known.size, place => place)
   expect steps.filter_map(step => step.at) == List.filled_by(heard.size, at => at)
 }

@@ -2,7 +2,7 @@
 
 part proofs/grid
 
-import ./align { counts_to, rises_to }
+import ./align { Edges, counts_to, rises_to }
 import ./scanner { Reception }
 import ./vote { Ballot, Verdict }
 import ./wire { Serial, have_different_serials }
@@ -86,6 +86,13 @@ pub fn Grid.serial(self) -> Serial? {
   numbered.reception.serial()
 }
 
+pub fn Grid.edges(self) -> Edges {
+  Edges {
+    has_start: @rows.any(row => row.reception.has_start),
+    has_end: @rows.any(row => row.reception.has_end),
+  }
+}
+
 pub fn Grid.add(edit self, take reception: Reception) {
   proved require @accepts(reception)
   claim @receptions() == (old self).receptions() + [old reception]
@@ -106,7 +113,7 @@ fn Grid.append(edit self, take reception: Reception) {
   proved require @accepts(reception)
   claim @receptions() == (old self).receptions() + [old reception]
 
-  steps = align.align(reception.text, @ballots())
+  steps = align.align(reception.text, reception.edges(), @ballots(), @edges())
   rearrange(edit @rows, steps.map(step => step.place), proof_only(@width))
   @rows.push(Row { reception, positions: steps.map(step => step.at) })
   @width = steps.size

@@ -17,7 +17,7 @@ pub fn choose(bulletins: [Grid], heard: Reception) -> Size? {
     if copies.rows.any(row => rules_out(row.reception, heard)) { continue }
 
     is_named = copies.rows.any(row => row.reception.header.shares_number(heard.header))
-    overlap = compare(copies, heard.text)
+    overlap = compare(copies, heard)
     if overlap.is_convincing(is_named) {
       is_numbered = copies.serial() is not none
       fits.push(Fit { index, is_named, is_numbered, matches: overlap.matches })
@@ -41,10 +41,11 @@ fn rules_out(kept: Reception, heard: Reception) -> Bool {
 // How many characters two texts have in common, and their sizes.
 data Overlap { matches: Int, shorter: Int, longer: Int }
 
-fn compare(copies: Grid, text: [Char]) -> Overlap {
+fn compare(copies: Grid, heard: Reception) -> Overlap {
+  text = heard.text
   places = copies.ballots()
   size = places.count(ballots => vote.decide(ballots) is not :omitted)
-  matches = align.align(text, places).count(step => {
+  matches = align.align(text, heard.edges(), places, copies.edges()).count(step => {
     step.place is some(place)
       and step.at is some(at)
       and places[place].any(ballot => ballot.choice == text[at])

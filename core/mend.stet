@@ -142,8 +142,8 @@ pub fn mend(copies: Grid) -> Bulletin {
     copies: copies.rows.size,
     letters: mark_unconfirmed(draft.letters, found),
     quantities: found,
-    has_start: copies.rows.any(row => row.reception.has_start),
-    has_end: copies.rows.any(row => row.reception.has_end),
+    has_start: copies.edges().has_start,
+    has_end: copies.edges().has_end,
   }
 }
 

@@ -1,5 +1,6 @@
 // Cuts the radio's stream of characters into copies of bulletins.
 
+import ./align { Edges }
 import ./counter
 import ./wire { Header, Serial }
 
@@ -23,6 +24,8 @@ pub data Reception {
 pub fn Reception.serial(self) -> Serial? {
   if @has_start { @header.serial() } else { none }
 }
+
+pub fn Reception.edges(self) -> Edges { Edges { has_start: @has_start, has_end: @has_end } }
 
 // A copy may include the character that took it over the limit.
 pub spec fn Reception.fits_in(self, capacity: Int) -> Bool {

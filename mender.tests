@@ -127,6 +127,16 @@ test "a copy that breaks off after one camp doesn't confirm the next camp's quan
     == "1: GALLE 250 KG RICE.[ MATARA 250 KG RICE.]"
 }
 
+test "a quantity isn't confirmed by a copy in which it's just part of one" {
+  (damaged, sent, shown) = each(
+    ("SEND I 500 KG RICE", "SEND 1 500 KG RICE", "SEND [I] [500 KG] RICE"),
+    ("PAY UST 500 EACH", "PAY USD 500 EACH", "PAY US[T] [500 EACH]"),
+    ("GIVE 250\n5G DAILY", "GIVE 250\nMG DAILY", "GIVE [250]\n[5G DAILY]"),
+  )
+  var receiver = Receiver.new(Limits {})
+  expect receiver.hear(sender.frame(7, damaged) + sender.frame(7, sent))[1] == "1: {shown}"
+}
+
 type Piece = start | end | tag(Bool) | line_break | words(Bool) | code(u32) | flush
 
 test "any jumble of markers and text gives one version for each copy" (pieces: List<Piece>) {

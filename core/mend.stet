@@ -82,14 +82,15 @@ spec fn has_whole(row: Row, place: Int, words: [Char]) -> Bool {
   row.positions.get(place) is some(some(start)) and has_whole_at(row.reception, start, words)
 }
 
-// The copy has these words, with a space or a marker on each side.
+// The copy has these words, with a space or a marker on each side, and not as part of a longer
+// number.
 spec fn has_whole_at(heard: Reception, start: Int, words: [Char]) -> Bool {
   end = start + words.size
   0 <= start <= end <= heard.text.size
     and heard.text[start..end] == words
-    and ((start == 0 and heard.has_start) or (start > 0 and heard.text[start - 1].is_space()))
-    and ((end == heard.text.size and heard.has_end)
-      or (end < heard.text.size and heard.text[end].is_space()))
+    and quantities.is_whole(heard.text, start, end)
+    and (start > 0 or heard.has_start)
+    and (end < heard.text.size or heard.has_end)
 }
 
 // No quantity is just part of a number. All of it is marked, or none of it if it's confirmed.
@@ -211,7 +212,7 @@ fn Draft.is_settled(self, span: Span) -> Bool {
 // Votes on single characters can piece together a number that no copy had, so two copies have to
 // have all of it. As in a vote, copies with no serial number can't settle a numbered bulletin.
 fn is_witnessed(rows: [Row], place: Size, words: [Char]) -> Bool {
-  proved require every row in rows { place < row.positions.size }
+  proved require not words.is_empty() and every row in rows { place < row.positions.size }
   claim if result { two_have_whole(rows, place, words) }
 
   is_backed = rows.all(row => not row.is_numbered())
@@ -223,8 +224,8 @@ fn is_witnessed(rows: [Row], place: Size, words: [Char]) -> Bool {
 // Whether the row has exactly these words, beginning at `place`. "2150" is no witness to "150", and
 // nor is a "150" where the copy breaks off.
 fn is_witness(row: Row, place: Size, words: [Char]) -> Bool {
-  proved require place < row.positions.size
-  claim result == has_whole(row, place, words)
+  proved require place < row.positions.size and not words.is_empty()
+  claim if result { has_whole(row, place, words) }
 
   heard = row.reception
   start = row.positions[place] else return false

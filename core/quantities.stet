@@ -21,13 +21,22 @@ pub fn is_numeral(c: Char) -> Bool {
   not c.is_space() and unicode.category(c) is :decimal_number | :other_number
 }
 
-// The stretch is made of whole words, and doesn't stop at a digit when its unit, or more of its
-// number, may follow on the same line.
+// The stretch is made of whole words. It doesn't stop at a digit when its unit, or more of its
+// number, may follow on the same line, and it doesn't begin right after a digit on its line.
 pub spec fn is_whole(text: [Char], start: Int, end: Int) -> Bool {
   0 <= start < end <= text.size
     and (start == 0 or text[start - 1].is_space())
     and (end == text.size or text[end].is_space())
+    and not follows_digit(text, start)
     and if is_digit(text[end - 1]) { ends_line(text, end) }
+}
+
+spec fn follows_digit(text: [Char], start: Int) -> Bool {
+  any digit in 0..min(start, text.size) {
+    is_digit(text[digit]) and every at in digit + 1..min(start, text.size) {
+      text[at].is_space() and text[at] != '\n'
+    }
+  }
 }
 
 spec fn ends_line(text: [Char], end: Int) -> Bool {

@@ -40,6 +40,7 @@
   equally well, it's taken for the one nearest to the marker that it has.
 - A quantity takes in the next word, unless the number ends in `.`, `,` or `;`, or that word is a
   number on a new line. It takes in the word before if that's Sinhala or a known currency.
+- A copy confirms a quantity only if, read on its own, it has no more digits or units attached.
 - A quantity isn't confirmed while a space beside it is in doubt, or while a digit, point or minus
   sign in it has been voted out by just one vote.
 - In the marked text, a control character is shown by its code, as in `[\u{1b}]`, and always in

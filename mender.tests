@@ -14,7 +14,9 @@ test "a better version comes out after each copy" {
     == ["1: [SEMD 250 KG RICE]"]
   expect receiver.hear("ZCZZC7C #041 #0417 #0x17\nSEND 280 KG RICE\nQXQQXQX\nkk")
     == ["1: SE[M]D [250 KG] RICE"]
-  expect receiver.hear("t4ND 250 KG RICE\nQXQXQXQX\n") == ["1: SE[M]D 250 KG RICE"]
+
+  // This copy has a digit just before the number, so it doesn't confirm where the number begins.
+  expect receiver.hear("t4ND 250 KG RICE\nQXQXQXQX\n") == ["1: SE[M]D [250 KG] RICE"]
   expect receiver.hear("ZCZCZCZC #0417 #0417 #0417\nSEND 250 KG RIC").is_empty()
   expect receiver.flush()?.marked_text() == "SEND 250 KG RICE"
   expect receiver.flush() is none

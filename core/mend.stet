@@ -71,11 +71,14 @@ spec fn is_witnessed_by(mended: Bulletin, rows: [Row], places: [Size]) -> Bool {
   }
 }
 
-// If any copy's serial number is readable, then so is that of one of the two.
 spec fn two_have_whole(rows: [Row], place: Int, words: [Char]) -> Bool {
-  rows.count(row => has_whole(row, place, words)) >= 2
-    and (rows.all(row => row.reception.serial() is none)
-      or rows.any(row => row.reception.serial() is not none and has_whole(row, place, words)))
+  rows.count(row => has_whole(row, place, words)) >= 2 and has_numbered_witness(rows, place, words)
+}
+
+// If any copy's serial number is readable, then so is that of one which has the words.
+spec fn has_numbered_witness(rows: [Row], place: Int, words: [Char]) -> Bool {
+  rows.all(row => row.reception.serial() is none)
+    or rows.any(row => row.reception.serial() is not none and has_whole(row, place, words))
 }
 
 spec fn has_whole(row: Row, place: Int, words: [Char]) -> Bool {
@@ -215,14 +218,22 @@ fn is_witnessed(rows: [Row], place: Size, words: [Char]) -> Bool {
   proved require not words.is_empty() and every row in rows { place < row.positions.size }
   claim if result { two_have_whole(rows, place, words) }
 
-  is_backed = rows.all(row => not row.is_numbered())
-    or rows.any(row => row.is_numbered() and is_witness(row, place, words))
+  var witnesses = 0, is_backed = rows.all(row => not row.is_numbered())
+  for done, row in rows {
+    invariant 0 <= witnesses <= rows[..done].count(each => has_whole(each, place, words))
+    invariant if is_backed { has_numbered_witness(rows, place, words) }
 
-  is_backed and rows.count(row => is_witness(row, place, words)) >= 2
+    if is_witness(row, place, words) {
+      witnesses += 1
+      if row.is_numbered() { is_backed = true }
+    }
+  }
+
+  is_backed and witnesses >= 2
 }
 
-// Whether the row has exactly these words, beginning at `place`. "2150" is no witness to "150", and
-// nor is a "150" where the copy breaks off.
+// Whether the row has these words as one of its own quantities, beginning at `place`. "2150" and
+// "2 150" are no witnesses to "150", and nor is a "150" where the copy breaks off.
 fn is_witness(row: Row, place: Size, words: [Char]) -> Bool {
   proved require place < row.positions.size and not words.is_empty()
   claim if result { has_whole(row, place, words) }
@@ -232,9 +243,9 @@ fn is_witness(row: Row, place: Size, words: [Char]) -> Bool {
   end = start + words.size
   if end > heard.text.size or heard.text[start..end] != words { return false }
 
-  begins = if start == 0 { heard.has_start } else { heard.text[start - 1].is_space() }
-  ends = if end == heard.text.size { heard.has_end } else { heard.text[end].is_space() }
-  begins and ends
+  (start > 0 or heard.has_start)
+    and (end < heard.text.size or heard.has_end)
+    and quantities.find(heard.text).has(Span { start, end })
 }
 
 fn mark_unconfirmed(letters: [Letter], found: [Quantity]) -> List<Letter> {

@@ -40,6 +40,11 @@ test "part of a longer number is no witness" {
   expect marked(["SEND 150 KG", "SEND 2150 KG", "SEND 170 KG"]) == "SEND [150 KG]"
 }
 
+test "a wrong letter in the word before doesn't spoil a witness, but a digit does" {
+  expect marked(["SEND 250 KG", "SEND 280 KG", "~txND 250 KG"]) == "SEND 250 KG"
+  expect marked(["SEND 250 KG", "SEND 280 KG", "~t4ND 250 KG"]) == "SEND [250 KG]"
+}
+
 test "the same number somewhere else is no witness" {
   expect marked(["RICE 50 KG DHAL 50 KG", "RICE 50 KG DHAL 60 KG", "RICE 50 KG DHAL 57 KG"])
     == "RICE 50 KG DHAL [50 KG]"

@@ -33,9 +33,8 @@ pub spec fn is_whole(text: [Char], start: Int, end: Int) -> Bool {
 
 spec fn follows_digit(text: [Char], start: Int) -> Bool {
   any digit in 0..min(start, text.size) {
-    is_digit(text[digit]) and every at in digit + 1..min(start, text.size) {
-      text[at].is_space() and text[at] != '\n'
-    }
+    is_digit(text[digit])
+      and every at in digit + 1..min(start, text.size) { text[at].is_space() and text[at] != '\n' }
   }
 }
 
@@ -63,6 +62,8 @@ pub fn find(text: [Char]) -> List<Span> {
       or start == text.size
       or text[start - 1].is_space()
       or text[start].is_space()
+    invariant start == text.size or not follows_digit(text, start) or ends_line(text, start)
+    invariant every span in spans { is_whole(text, span.start, span.end) }
 
     if text[start].is_space() {
       start += 1
@@ -81,11 +82,13 @@ pub fn find(text: [Char]) -> List<Span> {
 fn phrase_end(text: [Char], start: Size) -> Size {
   require start < text.size and not text[start].is_space()
   claim start < result <= text.size and (result == text.size or text[result].is_space())
+  claim not text[result - 1].is_space()
   claim if is_digit(text[result - 1]) { ends_line(text, result) }
 
   var word = start, end = word_end(text, start)
   while text[end..].find_where(c => not c.is_space()) is some(spaces) {
     invariant start <= word < end <= text.size and (end == text.size or text[end].is_space())
+    invariant not text[end - 1].is_space()
 
     next = end + spaces
     next_end = word_end(text, next)

@@ -139,6 +139,21 @@ test "a quantity isn't confirmed by a copy in which it's just part of one" {
   expect receiver.hear(sender.frame(7, damaged) + sender.frame(7, sent))[1] == "1: {shown}"
 }
 
+test "a header whose marker was lost doesn't take the first words of the text" {
+  (heard, shown) = each(
+    ("\n#0416 IS CANCELED", "#0416 IS CANCELED"),
+    ("STOP\nDRINKING WELL WATER", "STOP\nDRINKING WELL WATER"),
+  )
+  var receiver = Receiver.new(Limits {})
+  expect receiver.hear("#0417 #0417 #0417{heard}\nQXQXQXQX\n".repeat(2))[1] == "1: {shown}"
+}
+
+test "a short copy whose end was lost isn't dropped" {
+  var receiver = Receiver.new(Limits {})
+  _ = receiver.hear("#0417 #0417\nEVACUATE")
+  expect receiver.flush()?.marked_text() == "[EVACUATE][...]"
+}
+
 type Piece = start | end | tag(Bool) | line_break | words(Bool) | code(u32) | flush
 
 test "any jumble of markers and text gives one version for each copy" (pieces: List<Piece>) {

@@ -90,3 +90,25 @@ test "whichever character one of two copies has wrong, only a quantity that was 
     expect sent.has(words_of(mended)[quantity.start..quantity.end])
   }
 }
+
+// These begin like more of a header, or would fit inside one.
+const short_texts: List<Text> = ["#0416 IS CANCELED", "NO\nENTRY", "1.\n2.", "GO"]
+
+test "whatever stretch of a header is lost, all of the text after its line break is kept" {
+  header = "{start_marker} #0417 #0417 #0417"
+  start = each(0..header.size)
+  left = header[..start] + header[each(start..=header.size)..]
+  text = each(short_texts)
+
+  // Text with neither a start nor an end is static.
+  has_start = left.starts_with(start_marker) or left.count("#0417") >= 2
+  end = if has_start { each(ending, "") } else { ending }
+  versions = mend_all(["{left}\n{text}{end}"])
+  expect versions.size == 1 and words_of(versions[0]).ends_with(text)
+}
+
+test "all of the text after three tags is kept, though the line break was lost" {
+  text = each(short_texts)
+  versions = mend_all(["{each(start_marker, "")} #0417 #0417 #0417{text}{ending}"])
+  expect versions.map(words_of) == [text]
+}

@@ -25,6 +25,8 @@
 - Text with neither a start nor an end is static, and is dropped. Space around a copy is trimmed.
 - A copy whose start was lost begins with any static since the line of the last end marker. A copy
   whose end was lost doesn't keep a last line that's just the beginning of an end marker.
+- A header ends at its line break or its third tag. If both were lost, a short first line may be
+  taken for the rest of it.
 - A copy that's over the size limit is cut there, and its rest counts as a copy with no start.
 - Only a marker or a readable header begins a new sending. The size limit and `flush` don't, and
   two pieces of one sending never join the same bulletin. A later piece shows no serial number, but

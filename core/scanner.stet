@@ -246,7 +246,8 @@ fn Sending.read_piece(edit self, pending: [Char], cut: Cut) -> Reception? {
   rest = if replace(edit @is_just_after_end, false) { wire.after_end_marker(heard) } else { heard }
   (header, text) = if has_start { wire.split_header(heard) } else { (copy @header, rest) }
   @header = header
-  if not has_end and (not has_start or heard.size <= wire.header_span) { return none }
+  is_all_header = heard.size <= wire.header_span and not heard.has('\n')
+  if not has_end and (not has_start or is_all_header) { return none }
 
   size = if has_end { text.size } else { wire.size_before_broken_end(text) }
   first = try text[..size].find_where(c => not c.is_space())

@@ -17,10 +17,11 @@ pub type Serial = Int where 0 <= it <= 9999
 
 // A tag is one sending of the serial number, such as "#0417".
 const tag_size = 5
+const tags_sent = 3
 
 // How far a header can reach past the point where its marker was recognized. That covers the rest
 // of the marker, three tags with their spaces, the line break and two spurious characters.
-pub const header_span = max_marker_errors + 3 * (1 + tag_size) + 1 + 2
+pub const header_span = max_marker_errors + tags_sent * (1 + tag_size) + 1 + 2
 
 pub fn wrap(serial: Serial, text: Str) -> Text {
   tag = "#{serial.zero_pad(tag_size - 1)}"
@@ -98,15 +99,35 @@ pub spec fn have_different_serials(a: Header, b: Header) -> Bool {
   a.serial() is some(first) and b.serial() is some(second) and first != second
 }
 
-// Splits what followed a start marker into its header and its text. If the line break between them
-// was lost, whatever follows the last tag counts as text, since a vote can remove stray characters
-// but can't restore ones that were thrown away.
+// Splits what followed a start marker into its header and its text. The header ends at a line break
+// or with its third tag, unless it takes a later tag to make it readable. If it has neither,
+// whatever follows the last tag counts as text, since a vote can remove stray characters but can't
+// restore ones that were thrown away.
 pub fn split_header(heard: [Char]) -> (Header, [Char]) {
   claim result.0.is_read_from(heard) and result.0.tags.size <= header_span
   claim result.1.size <= heard.size and result.1 == heard[heard.size - result.1.size..]
 
+  (header, after_tags) = read_tags(heard)
+  for end in 0..min(heard.size, header_span) {
+    (so_far, _) = read_tags(heard[..end])
+    if so_far.serial() != header.serial() { continue }
+    if heard[end] == '\n' { return (header, heard[end + 1..]) }
+
+    // One character before a line break is more likely a spurious one than a whole first line.
+    is_line_ending = heard.get(end + 1) == '\n'
+    if so_far.tags.size >= tags_sent and not is_line_ending { return (header, heard[end..]) }
+  }
+
+  (header, heard[max(after_tags, marker_tail(heard, start_marker))..])
+}
+
+// Returns the tags that are near enough to the start to be a header, and where the last one ends.
+fn read_tags(heard: [Char]) -> (Header, Size) {
+  claim result.0.is_read_from(heard) and result.0.tags.size <= header_span
+  claim result.1 <= heard.size
+
   window = heard.first_items(header_span)
-  var header = Header {}, end = marker_tail(window, start_marker)
+  var header = Header {}, end = 0
   for at in 0..window.size {
     invariant every serial: Serial {
       times = header.tags.count(tag => tag == serial)
@@ -120,8 +141,7 @@ pub fn split_header(heard: [Char]) -> (Header, [Char]) {
     }
   }
 
-  if window[end..].find('\n') is some(offset) { end += offset + 1 }
-  (header, heard[end..])
+  (header, end)
 }
 
 fn tag_at(heard: [Char], at: Int) -> Serial? {

@@ -154,6 +154,13 @@ test "a short copy whose end was lost isn't dropped" {
   expect receiver.flush()?.marked_text() == "[EVACUATE][...]"
 }
 
+test "an update that has lost its marker and two tags is still kept apart by the third" {
+  var receiver = Receiver.new(Limits {})
+  _ = receiver.hear(sender.frame(7, "THE BRIDGE AT RATNAPURA IS OPEN").repeat(2))
+  expect receiver.hear("#0008\nTHE BRIDGE AT RATNAPURA IS SHUT\nQXQXQXQX\n")
+    == ["2: [...][#0008\nTHE BRIDGE AT RATNAPURA IS SHUT]"]
+}
+
 type Piece = start | end | tag(Bool) | line_break | words(Bool) | code(u32) | flush
 
 test "any jumble of markers and text gives one version for each copy" (pieces: List<Piece>) {

@@ -112,3 +112,29 @@ test "all of the text after three tags is kept, though the line break was lost" 
   versions = mend_all(["{each(start_marker, "")} #0417 #0417 #0417{text}{ending}"])
   expect versions.map(words_of) == [text]
 }
+
+const bridge = "THE BRIDGE AT RATNAPURA IS"
+
+// Returns a sending whose first `lost` characters are replaced by static.
+fn late(sent: Text, lost: Size, noise: Str) -> Text { "{noise}{sent[lost..]}" }
+
+// Losing any more than this costs part of the last tag.
+const before_last_tag = 21
+
+test "two bulletins are kept apart while each has a whole tag, however late it was picked up" {
+  noise = each("", "k3 j", "{start_marker} a long burst of static")
+  versions = mend_all([
+    late(frame(7, "{bridge} OPEN"), each(0..=before_last_tag), noise),
+    late(frame(8, "{bridge} SHUT"), each(0..=before_last_tag), noise),
+  ])
+
+  ends = versions.filter(mended => mended.has_end)
+  expect ends.size == 2 and ends.all(mended => mended.copies == 1)
+}
+
+test "a copy that's picked up late joins its own bulletin, even if that mentions another" {
+  sent = frame(8, each("{bridge} SHUT", "#0007 IS WRONG. {bridge} SHUT"))
+  picked_up = late(sent, each(0..=before_last_tag + 6), "")
+  versions = mend_all(each([sent, picked_up], [picked_up, sent], [picked_up, picked_up]))
+  expect versions.map(mended => mended.copies) == [1, 2]
+}

@@ -35,6 +35,8 @@
 - A copy joins a bulletin only if about half of the shorter text matches, even under the same number.
 - A copy with an unreadable serial number never joins a bulletin that's ruled out by the tags it has
   left. With no tags, it joins neither of two numbered bulletins that it resembles.
+- If a copy has no header, the first tags in its text can rule a bulletin out, unless that
+  bulletin's text has them too. They stay in the text, and can't choose between two bulletins.
 - Unnumbered copies can't settle a place against all of the numbered ones, and one of a confirmed
   quantity's copies has to be numbered if the bulletin is.
 - A character is left out only if most of the copies that vote there lack it. A copy has no vote

@@ -4,9 +4,10 @@ import ./align
 import ./grid { Grid }
 import ./scanner { Reception }
 import ./vote
+import ./wire { Header }
 
 // How well a copy fits the bulletin at `index`, and whether their headers have a number in common.
-data Fit { index: Size, is_named: Bool, is_numbered: Bool, matches: Int }
+data Fit { index: Size, is_named: Bool, is_numbered: Bool, has_conflict: Bool, matches: Int }
 
 // Returns the index of the copy's bulletin, or none if it should begin a new one.
 pub fn choose(bulletins: [Grid], heard: Reception) -> Size? {
@@ -20,7 +21,8 @@ pub fn choose(bulletins: [Grid], heard: Reception) -> Size? {
     overlap = compare(copies, heard)
     if overlap.is_convincing(is_named) {
       is_numbered = copies.serial() is not none
-      fits.push(Fit { index, is_named, is_numbered, matches: overlap.matches })
+      has_conflict = has_conflicting_tags(copies, heard)
+      fits.push(Fit { index, is_named, is_numbered, has_conflict, matches: overlap.matches })
     }
   }
 
@@ -30,12 +32,35 @@ pub fn choose(bulletins: [Grid], heard: Reception) -> Size? {
     fits.retain(fit => fit.is_named or not fit.is_numbered)
   }
 
+  // This comes last, since a tag in the text is too weak a sign to choose between bulletins.
+  fits.retain(fit => not fit.has_conflict)
+
   fits.max_by(fit => (fit.is_named, fit.is_numbered, fit.matches))?.index
 }
 
 // Two pieces of one sending are different parts of its text, however alike they look.
 fn rules_out(kept: Reception, heard: Reception) -> Bool {
   kept.sending == heard.sending or kept.header.contradicts(heard.header)
+}
+
+// A copy with no header may have what's left of one in its text. A tag that the other side's text
+// has too is more likely a mention of another bulletin, and doesn't count.
+fn has_conflicting_tags(copies: Grid, heard: Reception) -> Bool {
+  var header = copy heard.header
+  if header.tags.is_empty() {
+    header = wire.first_tags(heard.text)
+    header.tags.retain(tag => not copies.rows.any(row => wire.has_tag(row.reception.text, tag)))
+  }
+
+  if copies.rows.any(row => not row.reception.header.tags.is_empty()) {
+    return copies.rows.any(row => row.reception.header.contradicts(header))
+  }
+
+  copies.rows.any(row => {
+    var kept = wire.first_tags(row.reception.text)
+    kept.tags.retain(tag => not wire.has_tag(heard.text, tag))
+    kept.contradicts(header)
+  })
 }
 
 // How many characters two texts have in common, and their sizes.

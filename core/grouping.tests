@@ -61,3 +61,13 @@ test "a shared tag counts first, then having a number, and then the closer text"
   expect choice([update, river], river) == 1
   expect choice([river, update], river) == 0
 }
+
+test "a tag in the text rules a bulletin out, but doesn't choose one" {
+  expect choice(["7 7|{river}"], "~#0008 {update}") is none
+  expect choice(["7 7|{river}", "8 8|{update}"], "~REPLACES #0007 {update}") is none
+}
+
+test "a numbered copy stays with its bulletin, whatever tag an earlier copy has in its text" {
+  known = grid_of(["7 7|SEE #0006 {river}", "~SEE #0006 {river}"])
+  expect choose([known], reception_of("7 7|SEE #0x06 {river}")) == 0
+}

@@ -154,6 +154,23 @@ fn tag_at(heard: [Char], at: Int) -> Serial? {
   Serial.of(number)
 }
 
+// Returns the first tag in a text and those just after it, which may be what's left of a header.
+pub fn first_tags(text: [Char]) -> Header {
+  for at in 0..text.size {
+    if tag_at(text, at) is not none { return read_tags(text[at..]).0 }
+  }
+
+  Header {}
+}
+
+pub fn has_tag(text: [Char], serial: Serial) -> Bool {
+  for at in 0..text.size {
+    if tag_at(text, at) == serial { return true }
+  }
+
+  false
+}
+
 // If `heard` ends with the second of two matching tags, returns their number and where the first
 // one begins. That shows a header even when its marker was destroyed.
 pub fn repeated_tag(heard: [Char]) -> (Serial, Int)? {

@@ -125,7 +125,7 @@ test "two bulletins are kept apart while each has a whole tag, however late it w
   noise = each("", "k3 j", "{start_marker} a long burst of static")
   versions = mend_all([
     late(frame(7, "{bridge} OPEN"), each(0..=before_last_tag), noise),
-    late(frame(8, "{bridge} SHUT"), each(0..=before_last_tag), noise),
+    late(frame(8, "{bridge} SHUT"), each(0..=before_last_tag), noise.upper_ascii()),
   ])
 
   ends = versions.filter(mended => mended.has_end)

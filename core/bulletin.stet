@@ -31,8 +31,6 @@ pub data Bulletin {
 export fn Bulletin.marked_text(self) -> Text {
   claim never panics
   claim terminates
-  claim never panics
-  claim terminates
   claim marks.reads_as(result.char_list(), @has_start, @letters, @has_end)
 
   Text.from_chars(marks.draw(@has_start, @letters, @has_end))

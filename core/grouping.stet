@@ -6,7 +6,8 @@ import ./scanner { Reception }
 import ./vote
 import ./wire { Header }
 
-// How well a copy fits the bulletin at `index`, and whether their headers have a number in common.
+// How well a copy fits the bulletin at `index`, whether their headers have a number in common, and
+// whether a tag in a text speaks against it.
 data Fit { index: Size, is_named: Bool, is_numbered: Bool, has_conflict: Bool, matches: Int }
 
 // Returns the index of the copy's bulletin, or none if it should begin a new one.

@@ -169,6 +169,8 @@ fn count_votes(copies: Grid) -> Draft {
   var draft = Draft {}
   for place, ballots in copies.ballots() {
     invariant is_drawn_from(draft.letters, copies.rows, draft.places, place)
+
+    // Rule 5 holds of the places that have been counted.
     invariant has_only_winners_unmarked(draft.letters, copies.rows, draft.places)
 
     verdict = vote.decide(ballots)

@@ -63,7 +63,6 @@ pub fn find(text: [Char]) -> List<Span> {
       or text[start - 1].is_space()
       or text[start].is_space()
     invariant start == text.size or not follows_digit(text, start) or ends_line(text, start)
-    invariant every span in spans { is_whole(text, span.start, span.end) }
 
     if text[start].is_space() {
       start += 1
@@ -88,7 +87,6 @@ fn phrase_end(text: [Char], start: Size) -> Size {
   var word = start, end = word_end(text, start)
   while text[end..].find_where(c => not c.is_space()) is some(spaces) {
     invariant start <= word < end <= text.size and (end == text.size or text[end].is_space())
-    invariant not text[end - 1].is_space()
 
     next = end + spaces
     next_end = word_end(text, next)

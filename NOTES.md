@@ -1,6 +1,14 @@
 # Notes
 
 ## Open questions
+- **Should a stretch that's voted out leave a mark?** If two of three copies fade over just the same
+  words, `IS NOT SAFE` comes out as `IS SAFE`, unmarked. That looks exactly like a burst of static
+  in the third copy. Marking both would be safer, but bursts would stay in doubt for more copies.
+- **Should a copy that's outvoted be reported?** An update that says `SHUT`, and has lost its whole
+  header or kept the old number, joins the old bulletin and gives a fresh, unmarked `OPEN`.
+- **Should any close vote hold a quantity back?** Two copies with `5 G` or `12 TABLET` confirm it
+  against a third with `5 MG` or `1/2 TABLET`. Only a lost digit, point or minus sign needs a lead
+  of two. Asking that of every character would stop most wrong confirmations, and delay right ones.
 - **What does the sender put on the air?** SPEC.md names markers, a header and serial numbers, but
   gives no format. The library has one of its own, in core/wire.stet, and the sender has to use it.
 - **What is a quantity?** Here it's a number in digits, with a unit of one word. A number that's
@@ -11,6 +19,13 @@
 - **Can the program flush during a fade?** The library assumes that it may, so the text after a
   `flush` counts as the same sending until a marker or a header comes. That costs a vote when one
   copy loses its end and the next loses its start.
+- **Does the program flush when the signal goes?** If it pushes long static instead, two copies that
+  both lose their ends can fail to match, and come out as two bulletins with one number.
+- **Can a text be over the size limit?** It comes as two bulletins, and loses its middle if it's over
+  twice the limit. `frame` doesn't know the limit. The other way is for it to refuse long texts.
+- **Will texts list serial numbers side by side?** One wrong digit turns `#0415 #0416` into a header,
+  and the rest of the text comes out under that number. Likewise, damage that forms a start marker
+  lets two halves of one sending confirm each other. Ruling that out needs a change on the air.
 
 ## Rules that must always hold
 1. Every character in a mended bulletin comes from at least one received copy.
@@ -36,7 +51,8 @@
 - A copy with an unreadable serial number never joins a bulletin that's ruled out by the tags it has
   left. With no tags, it joins neither of two numbered bulletins that it resembles.
 - If a copy has no header, the first tags in its text can rule a bulletin out, unless that
-  bulletin's text has them too. They stay in the text, and can't choose between two bulletins.
+  bulletin's text has them too. They can't choose between two bulletins. They stay in the text, so
+  two copies with the same piece of a header show it as if it had been sent.
 - Unnumbered copies can't settle a place against all of the numbered ones, and one of a confirmed
   quantity's copies has to be numbered if the bulletin is.
 - A character is left out only if most of the copies that vote there lack it. A copy has no vote

@@ -62,8 +62,9 @@ as the rules are in [NOTES.md](NOTES.md). A *place* is a column of the copies on
    in order and at most one from each. It skips a place only if most copies have nothing there.
 2. **Quantities.** Two copies have all of a confirmed quantity, beginning at its own place, with a
    space or a marker on each side. They're from different sendings, which means that a marker or a
-   readable header came between them. A quantity is made of whole words, and never stops at a digit
-   when another word follows on its line. All of one that isn't confirmed is doubtful.
+   readable header came between them. In the bulletin and in both copies, it's whole words, doesn't
+   stop at a digit when another word follows on its line, and doesn't begin right after a digit on
+   its line. All of a quantity that isn't confirmed is doubtful.
 3. **Serial numbers.** A header is read as a number just when its first 23 characters have two
    whole tags for one, and a header like that is noticed even if its marker was lost. No bulletin
    has copies whose headers were read as different numbers, and it shows only its copies' number.
@@ -85,6 +86,8 @@ brackets, and `[...]` stands for a missing start or end. It always ends, and nev
 ## Where the proofs stop
 - They don't say that a copy was put with the right bulletin, or lined up well. If the lining up
   puts one camp's `50 KG` opposite another's, they count as the same place.
+- They don't say that a copy keeps all of the text that was heard, or that it's free of static and
+  of pieces of its header.
 - They take the word of the code that finds markers. Damage that happens to look like a marker or a
   header makes two sendings of one, and a header that's split by `flush` or the size limit may be
   unreadable.
@@ -95,10 +98,11 @@ brackets, and `[...]` stands for a missing start or end. It always ends, and nev
 
 ## What's only tested
 Finding markers, where a header ends and its text begins, grouping by similarity, how good the
-lining up is, and whether a longer gap is a fade or a vote for nothing. So are the other rules for
-units, the digits of other scripts, holding back a quantity for a close vote or a doubtful space,
-marking whole Sinhala and Tamil signs, `frame`, the C caller, and that bulletins come out and get
-better at all. The C tests run long streams of static and of copies in a 256 KB heap.
+lining up is, that a copy has no vote where it was cut off, and whether a longer gap is a fade or a
+vote for nothing. So are keeping bulletins apart by a single tag, the other rules for units, the
+digits of other scripts, holding back a quantity for a close vote or a doubtful space, marking whole
+Sinhala and Tamil signs, `frame`, the C caller, and that bulletins come out and get better at all.
+The C tests run long streams of static and of copies in a 256 KB heap.
 
 Limits, serial numbers and UTF-8 that come from C are checked at run time.
 
@@ -108,9 +112,13 @@ tests/channel.tests:
 | Characters damaged | Copies with a fade | Exact after 3 copies | After 5 | After 9 |
 |-|-|-|-|-|
 | 3% | none | 92% | 100% | 100% |
-| 5% | 25% | 50% | 90% | 99% |
+| 5% | 25% | 52% | 90% | 99% |
 | 10% | 25% | 9% | 53% | 94% |
 
 **Confirmed doesn't mean certain.** Two copies that both lose a zero agree on `100 KG` for
 `1000 KG`. In those runs, up to about 1 confirmed quantity in 200 differed from what was sent, and
 up to 2% of bulletins had an error and no mark. Later copies can overturn a confirmation.
+
+**Unmarked doesn't mean complete.** If two of three copies lose just the same words, those are taken
+for static in the third, and left out with no mark. And an update that loses its whole header can be
+outvoted by the bulletin that it replaces.

@@ -8,7 +8,7 @@
   header or kept the old number, joins the old bulletin and gives a fresh, unmarked `OPEN`.
 - **Should any close vote hold a quantity back?** Two copies with `5 G` or `12 TABLET` confirm it
   against a third with `5 MG` or `1/2 TABLET`. Only a lost digit, point or minus sign needs a lead
-  of two. Asking that of every character would stop most wrong confirmations, and delay right ones.
+  of two. Asking that of every character would stop these, and delay right confirmations.
 - **What does the sender put on the air?** SPEC.md names markers, a header and serial numbers, but
   gives no format. The library has one of its own, in core/wire.stet, and the sender has to use it.
 - **What is a quantity?** Here it's a number in digits, with a unit of one word. A number that's
@@ -21,11 +21,11 @@
   copy loses its end and the next loses its start.
 - **Does the program flush when the signal goes?** If it pushes long static instead, two copies that
   both lose their ends can fail to match, and come out as two bulletins with one number.
-- **Can a text be over the size limit?** It comes as two bulletins, and loses its middle if it's over
-  twice the limit. `frame` doesn't know the limit. The other way is for it to refuse long texts.
-- **Will texts list serial numbers side by side?** One wrong digit turns `#0415 #0416` into a header,
-  and the rest of the text comes out under that number. Likewise, damage that forms a start marker
-  lets two halves of one sending confirm each other. Ruling that out needs a change on the air.
+- **Can a text be over the size limit?** It comes as two bulletins, and loses its middle if it's
+  over twice the limit. `frame` doesn't know the limit. It could be told, and refuse long texts.
+- **Will texts list serial numbers side by side?** One wrong digit turns `#0415 #0416` into a
+  header, and the rest of the text comes out under that number. Likewise, damage that forms a start
+  marker lets two halves of one sending confirm each other. Both come from the format on the air.
 
 ## Rules that must always hold
 1. Every character in a mended bulletin comes from at least one received copy.

@@ -90,10 +90,10 @@ fn Score.judge_quantities(edit self, mended: Bulletin) {
   }
 }
 
-// Sends 60 bulletins in all.
-fn trial(errors: Int, fades: Int, copies: Int) -> Score {
+// Sends three bulletins in each round.
+fn trial(errors: Int, fades: Int, copies: Int, rounds: Int = 20) -> Score {
   var channel = Channel { rng: random.new(1), errors, fades }, score = Score {}
-  for _ in 0..20 { score.broadcast(edit channel, copies) }
+  for _ in 0..rounds { score.broadcast(edit channel, copies) }
   score
 }
 
@@ -108,10 +108,12 @@ test "five copies mend every bulletin when 3% of characters are damaged" {
 
 test "nine copies mend nearly every bulletin despite 10% damage and fades" {
   set_time_limit(120s)
-  score = trial(10, 25, 9)
-  expect score.exact >= 54
+
+  // About 280 of these 300 come out exact, give or take five from one sample to another.
+  score = trial(10, 25, 9, rounds: 100)
+  expect score.exact >= 270
 
   // Now and then, two copies are damaged in the same way, which no receiver could tell.
-  expect score.wrong_with_no_mark <= 1
-  expect score.confirmed >= 500 and score.wrongly_confirmed * 200 <= score.confirmed
+  expect score.wrong_with_no_mark <= 5
+  expect score.confirmed >= 2500 and score.wrongly_confirmed * 200 <= score.confirmed
 }

@@ -20,6 +20,7 @@ spec fn is_read_at(mended: Bulletin, copies: Grid, places: [Size]) -> Bool {
   is_drawn_from(mended.letters, copies.rows, places, copies.width)
     and has_only_winners_unmarked(mended.letters, copies.rows, places)
     and is_witnessed_by(mended, copies.rows, places)
+    and confirms_no_close_call(mended.quantities, copies.ballots(), places)
 }
 
 // The bulletin shows a serial number just when a copy's is readable, and then every such copy has
@@ -94,6 +95,24 @@ spec fn has_whole_at(heard: Reception, start: Int, words: [Char]) -> Bool {
     and quantities.is_whole(heard.text, start, end)
     and (start > 0 or heard.has_start)
     and (end < heard.text.size or heard.has_end)
+}
+
+// Whatever was left out of a confirmed quantity, or right at either edge, lost by at least two.
+spec fn confirms_no_close_call(found: [Quantity], polls: [List<Ballot>], places: [Size]) -> Bool {
+  every quantity in found {
+    every place, ballots in polls {
+      if quantity.is_confirmed and is_left_out_of(places, place, quantity.start, quantity.end) {
+        vote.lead_for_nothing(ballots) >= 2
+      }
+    }
+  }
+}
+
+// The place gave no letter, and lies between the letter before `start` and the one at `end`.
+spec fn is_left_out_of(places: [Size], place: Int, start: Int, end: Int) -> Bool {
+  not places.has(place)
+    and (if places.get(start - 1) is some(before) { before < place })
+    and if places.get(end) is some(after) { place < after }
 }
 
 // No quantity is just part of a number. All of it is marked, or none of it if it's confirmed.

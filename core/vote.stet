@@ -8,6 +8,11 @@ pub data Ballot { choice: Char?, is_numbered: Bool }
 
 pub type Verdict = agreed(Char) | doubtful(Char) | omitted
 
+// How many more of the votes are for nothing than for a character.
+pub spec fn lead_for_nothing(ballots: [Ballot]) -> Int {
+  2 * ballots.count(ballot => ballot.choice == none) - ballots.size
+}
+
 pub fn decide(ballots: [Ballot]) -> Verdict {
   claim if result is :agreed(c) | :doubtful(c) { ballots.count(ballot => ballot.choice == c) >= 1 }
 

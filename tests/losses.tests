@@ -40,3 +40,22 @@ test "two copies confirm a quantity against one that has a different character" 
   expect mended.marked_text() == "SEND 280 KG RICE TO GALLE."
   expect mended.quantities.map(quantity => quantity.is_confirmed) == [true]
 }
+
+test "whichever character of a quantity is left out, it takes a lead of two to confirm it" {
+  written = each("15 MG", "(1/2 TABLET)", "-2.5m³", "Rs1,500 EACH", "12 500 KG", "මීටර් 35 ක්")
+  sent = written.char_list()
+  at = each(0..sent.size)
+  (before, after) = each(("GIVE THEM ", " DAILY."), ("", " IS NEEDED."), ("THEY NEED ", ""))
+  whole = "{before}{Text.from_chars(sent)}{after}"
+  lossy = "{before}{Text.from_chars(sent[..at] + sent[at + 1..])}{after}"
+
+  for close in [
+    mended_from([whole, lossy, lossy]),
+    mended_from([lossy, whole, lossy, whole, lossy]),
+  ] {
+    expect close.quantities.map(quantity => quantity.is_confirmed) == [false]
+  }
+
+  settled = mended_from([lossy, lossy, whole, lossy])
+  expect settled.marked_text() == lossy and settled.quantities.size == 1
+}

@@ -6,9 +6,6 @@
   in the third copy. Marking both would be safer, but bursts would stay in doubt for more copies.
 - **Should a copy that's outvoted be reported?** An update that says `SHUT`, and has lost its whole
   header or kept the old number, joins the old bulletin and gives a fresh, unmarked `OPEN`.
-- **Should any close vote hold a quantity back?** Two copies with `5 G` or `12 TABLET` confirm it
-  against a third with `5 MG` or `1/2 TABLET`. Only a lost digit, point or minus sign needs a lead
-  of two. Asking that of every character would stop these, and delay right confirmations.
 - **What does the sender put on the air?** SPEC.md names markers, a header and serial numbers, but
   gives no format. The library has one of its own, in core/wire.stet, and the sender has to use it.
 - **What is a quantity?** Here it's a number in digits, with a unit of one word. A number that's
@@ -35,6 +32,7 @@
 4. I never see an unmarked digit, in any script, that isn't part of a confirmed quantity.
 5. If I'm shown a character that only one copy has, or that the copies are tied on, it's marked.
 6. Nothing that the radio picks up stops the receiver or fills its memory.
+7. No quantity is confirmed while a character of it has been left out by a lead of one vote.
 
 ## Other rules
 - Text with neither a start nor an end is static, and is dropped. Space around a copy is trimmed.
@@ -61,7 +59,8 @@
 - A quantity takes in the next word, unless the number ends in `.`, `,` or `;`, or that word is a
   number on a new line. It takes in the word before if that's Sinhala or a known currency.
 - A copy confirms a quantity only if, read on its own, it has no more digits or units attached.
-- A quantity isn't confirmed while a space beside it is in doubt, or while a digit, point or minus
-  sign in it has been voted out by just one vote.
+- A quantity isn't confirmed while a space beside it is in doubt, or while any character inside it
+  or right at either edge has been left out by a lead of one. The *lead* at a place is how many more
+  copies vote for nothing there than for any character at all.
 - In the marked text, a control character is shown by its code, as in `[\u{1b}]`, and always in
   brackets, since the code has digits.

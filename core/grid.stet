@@ -298,6 +298,6 @@ fn Row.has_static_at(self, start: Int, verdicts: [Verdict]) -> Bool {
   proved require start <= verdicts.size == @positions.size
 
   [start, start + 1].all(
-    place => verdicts.get(place) is some(:omitted) and @positions[place] is not none
+    place => verdicts.get(place)?.is_voted_out() == true and @positions[place] is not none
   )
 }

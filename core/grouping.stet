@@ -70,7 +70,7 @@ data Overlap { matches: Int, shorter: Int, longer: Int }
 fn compare(copies: Grid, heard: Reception) -> Overlap {
   text = heard.text
   places = copies.ballots()
-  size = places.count(ballots => vote.decide(ballots) is not :omitted)
+  size = places.count(ballots => not vote.decide(ballots).is_voted_out())
   matches = align.align(text, heard.edges(), places, copies.edges()).count(step => {
     step.place is some(place)
       and step.at is some(at)

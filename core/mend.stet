@@ -177,17 +177,33 @@ data Draft {
   // The place in the grid that each letter came from.
   places: List<Size> = [],
 
-  // The positions in `letters` where part of a number was only just voted out.
+  // The positions in `letters` where a character was voted out by a lead of one. Two copies that
+  // lose the M of "5 MG" agree on a thousand times the dose. That happens far more often than two
+  // that get the same wrong character, so it takes a lead of two to rule it out.
   close_calls: List<Size> = [],
+}
+
+// It has one for each place before `end` that gave no letter, unless that lost by at least two.
+spec fn Draft.has_close_calls_of(self, polls: [List<Ballot>], end: Int) -> Bool {
+  every place, ballots in polls {
+    if place < end and not @places.has(place) and vote.lead_for_nothing(ballots) < 2 {
+      any at in @close_calls {
+        at <= @places.size and is_left_out_of(@places, place, at, at)
+      }
+    }
+  }
 }
 
 fn count_votes(copies: Grid) -> Draft {
   claim is_drawn_from(result.letters, copies.rows, result.places, copies.width)
   claim has_only_winners_unmarked(result.letters, copies.rows, result.places)
+  claim result.has_close_calls_of(copies.ballots(), copies.width)
 
   var draft = Draft {}
   for place, ballots in copies.ballots() {
     invariant is_drawn_from(draft.letters, copies.rows, draft.places, place)
+
+    invariant draft.has_close_calls_of(copies.ballots(), place)
 
     // Rule 5 holds of the places that have been counted.
     invariant has_only_winners_unmarked(draft.letters, copies.rows, draft.places)
@@ -200,25 +216,17 @@ fn count_votes(copies: Grid) -> Draft {
     match verdict {
       :agreed(value) => draft.letters.push(Letter { value, is_doubtful: false })
       :doubtful(value) => draft.letters.push(Letter { value, is_doubtful: true })
-      :omitted => {
-        if is_close_call(ballots) { draft.close_calls.push(draft.letters.size) }
+      :narrowly_omitted => {
+        draft.close_calls.push(draft.letters.size)
         continue
       }
+      :omitted => continue
     }
 
     draft.places.push(place)
   }
 
   draft
-}
-
-// Two copies that lose the same digit agree on a tenth of the amount. That happens far more often
-// than two that get the same wrong digit, so it takes a lead of two votes to rule it out.
-fn is_close_call(ballots: [Ballot]) -> Bool {
-  for_number = ballots.count(
-    ballot => ballot.choice is some(c) and (quantities.is_numeral(c) or c is '.' | '-')
-  )
-  for_number > 0 and ballots.count(ballot => ballot.choice is none) - for_number < 2
 }
 
 // This includes the space on each side, since if that's in doubt, the number may really go on.

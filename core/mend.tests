@@ -56,11 +56,13 @@ test "two copies against two confirm nothing" {
   expect marked(["AT 5 M UP", "AT 5 M UP", "AT 5 MLUP", "AT 5 MLUP"]) == "AT [5 M ]UP"
 }
 
-test "a digit or a point that two copies lack is ruled out only by a third" {
+test "a character that two copies lack is ruled out only by a third" {
   expect marked(["USE 2 L", "USE 20 L", "USE 2 L"]) == "USE [2 L]"
   expect marked(["USE 25 ML", "USE 2.5 ML", "USE 25 ML"]) == "USE [25 ML]"
   expect marked(["USE 2 L", "USE 20 L", "USE 2 L", "USE 2 L"]) == "USE 2 L"
-  expect marked(["USE 2 L", "USE 2x L", "USE 2 L"]) == "USE 2 L"
+  expect marked(["USE 2 L", "USE 2x L", "USE 2 L"]) == "USE [2 L]"
+  expect marked(["USE 2 L NOW", each("USEx 2 L NOW", "USE 2 L xNOW"), "USE 2 L NOW"])
+    == "USE 2 L NOW"
 }
 
 test "that goes for a sign, for a digit at either end, and for any script" {

@@ -6,7 +6,10 @@ pub const unreadable: Char = '\u{fffd}'
 // What one copy has at the place, which may be nothing, and whether its serial number was readable.
 pub data Ballot { choice: Char?, is_numbered: Bool }
 
-pub type Verdict = agreed(Char) | doubtful(Char) | omitted
+// A character is narrowly omitted if the votes for nothing lead by only one.
+pub type Verdict = agreed(Char) | doubtful(Char) | narrowly_omitted | omitted
+
+pub fn Verdict.is_voted_out(self) -> Bool { self is :narrowly_omitted | :omitted }
 
 // How many more of the votes are for nothing than for a character.
 pub spec fn lead_for_nothing(ballots: [Ballot]) -> Int {
@@ -25,13 +28,18 @@ pub fn decide(ballots: [Ballot]) -> Verdict {
   }
 
   // A character that was heard never vanishes unless most copies have nothing there.
-  claim if result is :omitted and not ballots.is_empty() {
-    2 * ballots.count(ballot => ballot.choice == none) > ballots.size
+  claim if result is :narrowly_omitted { lead_for_nothing(ballots) == 1 }
+  claim if result is :omitted and not ballots.is_empty() { lead_for_nothing(ballots) >= 1 }
+  claim if result is :omitted and ballots.count(ballot => ballot.choice == none) < ballots.size {
+    lead_for_nothing(ballots) >= 2
   }
 
   best = ballots.max_by(ballot => rank(ballots, ballot)) else return :omitted
   leader = best.choice else return :omitted
-  if 2 * votes(ballots, none) > ballots.size and is_backed(ballots, none) { return :omitted }
+  margin = 2 * votes(ballots, none) - ballots.size
+  if margin >= 1 and is_backed(ballots, none) {
+    return if margin == 1 { :narrowly_omitted } else { :omitted }
+  }
 
   lead = votes(ballots, leader)
   is_settled = lead >= 2

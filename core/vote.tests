@@ -8,24 +8,26 @@ fn verdict(numbered: Str, unnumbered: Str) -> Verdict {
 }
 
 test verdict {
-  "", ""     => :omitted
-  "A", ""    => :doubtful('A')
-  "AA", ""   => :agreed('A')
-  "AB", ""   => :doubtful('A')
-  "BAA", ""  => :agreed('A')
-  "AABB", "" => :doubtful('A')
-  "AABC", "" => :agreed('A')
-  "-A", ""   => :doubtful('A')
-  "--A", ""  => :omitted
-  "--AA", "" => :doubtful('A')
-  "--AB", "" => :doubtful('A')
-  "", "AA"   => :agreed('A')
-  "A", "A"   => :agreed('A')
-  "A", "B"   => :doubtful('A')
-  "A", "BB"  => :doubtful('A')
-  "AB", "B"  => :agreed('B')
-  "-", "AA"  => :doubtful('A')
-  "A", "--"  => :doubtful('A')
+  "", ""      => :omitted
+  "A", ""     => :doubtful('A')
+  "AA", ""    => :agreed('A')
+  "AB", ""    => :doubtful('A')
+  "BAA", ""   => :agreed('A')
+  "AABB", ""  => :doubtful('A')
+  "AABC", ""  => :agreed('A')
+  "-A", ""    => :doubtful('A')
+  "--A", ""   => :narrowly_omitted
+  "---A", ""  => :omitted
+  "---AB", "" => :narrowly_omitted
+  "--AA", ""  => :doubtful('A')
+  "--AB", ""  => :doubtful('A')
+  "", "AA"    => :agreed('A')
+  "A", "A"    => :agreed('A')
+  "A", "B"    => :doubtful('A')
+  "A", "BB"   => :doubtful('A')
+  "AB", "B"   => :agreed('B')
+  "-", "AA"   => :doubtful('A')
+  "A", "--"   => :doubtful('A')
 }
 
 test "an unreadable character never wins, and is never agreed on" {

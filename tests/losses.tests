@@ -59,3 +59,42 @@ test "whichever character of a quantity is left out, it takes a lead of two to c
   settled = mended_from([lossy, lossy, whole, lossy])
   expect settled.marked_text() == lossy and settled.quantities.size == 1
 }
+
+const warning = "THE WATER AT GALLE IS NOT SAFE TO DRINK."
+const its_opposite = "THE WATER AT GALLE IS SAFE TO DRINK."
+
+test "a word that's outvoted by one stays, marked, and a lead of two removes it" {
+  marked = "THE WATER AT GALLE IS[ NOT] SAFE TO DRINK."
+  (has, lacks, shown) = each((1, 2, marked), (2, 3, marked), (1, 3, its_opposite), (3, 2, warning))
+  with_it = List<Text>.filled(has, warning)
+  without = List<Text>.filled(lacks, its_opposite)
+  expect mended_from(each(with_it + without, without + with_it)).marked_text() == shown
+}
+
+test "so does part of a word, a first or last word, and part of a number" {
+  (once, other, shown) = each(
+    ("THE BRIDGE IS UNSAFE TODAY.", "THE BRIDGE IS SAFE TODAY.", "THE BRIDGE IS [UN]SAFE TODAY."),
+    (
+      "NO ENTRY TO THE TOWN BY ROAD.",
+      "ENTRY TO THE TOWN BY ROAD.",
+      "[NO ]ENTRY TO THE TOWN BY ROAD.",
+    ),
+    ("THE RIVER IS OPEN TO BOATS", "THE RIVER IS OPEN", "THE RIVER IS OPEN[ TO BOATS]"),
+    ("SEND 1000 KG RICE TO GALLE.", "SEND 10 KG RICE TO GALLE.", "SEND [1000 KG] RICE TO GALLE."),
+  )
+  expect one_against(once, other, 2).marked_text() == shown
+}
+
+test "a quantity in a stretch that stays is listed, but not confirmed" {
+  mended = one_against("SEND 250 KG RICE AND 40 KG DHAL TO GALLE.", "SEND 250 KG RICE TO GALLE.", 2)
+  expect mended.marked_text() == "SEND 250 KG RICE[ AND 40 KG DHAL] TO GALLE."
+  expect mended.quantities.map(quantity => quantity.is_confirmed) == [true, false]
+}
+
+test "one spurious character goes, and so does static in place of lost words" {
+  (once, other) = each(
+    ("BOIL ALL WELxL WATER.", "BOIL ALL WELL WATER."),
+    ("THE WATER AT kjvwqzz SAFE TO DRINK.", warning),
+  )
+  expect one_against(once, other, 2).marked_text() == other
+}

@@ -52,7 +52,7 @@ pub spec fn Row.plainly_lacks(self, place: Int) -> Bool {
   }
 }
 
-spec fn Row.is_heard_at(self, place: Int) -> Bool {
+pub spec fn Row.is_heard_at(self, place: Int) -> Bool {
   @is_present_at(place)
     or (place == -1 and @reception.has_start)
     or (place == @positions.size and @reception.has_end)
@@ -193,6 +193,9 @@ pub fn Grid.ballots(self) -> List<List<Ballot>> {
   verdicts = @poll(none).map(ballots => vote.decide(ballots))
   @poll(verdicts)
 }
+
+// Returns the outcome of the vote at each place.
+pub fn Grid.verdicts(self) -> List<Verdict> { @ballots().map(ballots => vote.decide(ballots)) }
 
 fn Grid.poll(self, verdicts: [Verdict]?) -> List<List<Ballot>> {
   proved require if verdicts is some(first_count) { first_count.size == @width }

@@ -5,7 +5,8 @@ import ./grid { Grid, Row }
 import ./marks { Letter }
 import ./quantities { Span }
 import ./scanner { Reception }
-import ./vote { Ballot }
+import ./stretches
+import ./vote { Ballot, Verdict }
 import ./wire { Serial }
 
 pub spec fn is_faithful(mended: Bulletin, copies: Grid) -> Bool {
@@ -19,6 +20,8 @@ pub spec fn is_faithful(mended: Bulletin, copies: Grid) -> Bool {
 spec fn is_read_at(mended: Bulletin, copies: Grid, places: [Size]) -> Bool {
   is_drawn_from(mended.letters, copies.rows, places, copies.width)
     and has_only_winners_unmarked(mended.letters, copies.rows, places)
+    and keeps_disputed(copies.rows, copies.verdicts(), places, copies.width)
+    and has_only_agreed_unmarked(mended.letters, copies.verdicts(), places)
     and is_witnessed_by(mended, copies.rows, places)
     and confirms_no_close_call(mended.quantities, copies.ballots(), places)
 }
@@ -58,6 +61,21 @@ spec fn wins_at(rows: [Row], place: Int, c: Char) -> Bool {
   lead = rows.count(row => row.has_at(place, c))
   lead >= 2 and rows.count(row => row.plainly_lacks(place)) < lead and every rival: Char {
     rival == c or rows.count(row => row.has_at(place, rival)) < lead
+  }
+}
+
+// A place that's voted out gives a letter just if it's in a disputed stretch.
+spec fn keeps_disputed(rows: [Row], verdicts: [Verdict], places: [Size], width: Int) -> Bool {
+  every place, verdict in verdicts {
+    if place < width and verdict.is_voted_out() {
+      places.has(place) == stretches.must_stay(rows, verdicts, place)
+    }
+  }
+}
+
+spec fn has_only_agreed_unmarked(letters: [Letter], verdicts: [Verdict], places: [Size]) -> Bool {
+  places.size == letters.size and every at, letter in letters {
+    letter.is_doubtful or verdicts.get(places[at]) is some(:agreed(_))
   }
 }
 

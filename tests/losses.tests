@@ -98,3 +98,31 @@ test "one spurious character goes, and so does static in place of lost words" {
   )
   expect one_against(once, other, 2).marked_text() == other
 }
+
+// Its words share letters with their neighbors, so a gap can often be lined up in several ways.
+const notice = "DO NOT GO ON, YOU CANNOT GET TO THE TOWN."
+
+test "whichever two or more characters are outvoted by one, they all stay, and are marked" {
+  set_time_limit(120s)
+  size = each(2..=7)
+  start = each(0..=notice.size - size)
+  lossy = notice[..start] + notice[start + size..]
+
+  // A receiver trims the space around a copy, so it would have lost more.
+  if lossy.trim() != lossy { return }
+
+  of_five = mended_from([notice, lossy, lossy, notice, lossy])
+  for mended in [one_against(notice, lossy, 2), of_five] {
+    expect mended.letters.map(letter => letter.value) == notice.char_list()
+    sure = mended.letters.filter(letter => not letter.is_doubtful)
+    expect sure.map(letter => letter.value) == lossy.char_list()
+  }
+
+  expect mended_from([lossy, notice, lossy, lossy]).marked_text() == lossy
+}
+
+test "wherever static stands in place of words, two whole copies remove it" {
+  start = each(0..=warning.size - 5)
+  noisy = warning[..start] + each("kjv", "kjvwqzzpf") + warning[start + 5..]
+  expect one_against(noisy, warning, 2).marked_text() == warning
+}

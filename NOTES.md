@@ -1,9 +1,6 @@
 # Notes
 
 ## Open questions
-- **Should a stretch that's voted out leave a mark?** If two of three copies fade over just the same
-  words, `IS NOT SAFE` comes out as `IS SAFE`, unmarked. That looks exactly like a burst of static
-  in the third copy. Marking both would be safer, but bursts would stay in doubt for more copies.
 - **Should a copy that's outvoted be reported?** An update that says `SHUT`, and has lost its whole
   header or kept the old number, joins the old bulletin and gives a fresh, unmarked `OPEN`.
 - **What does the sender put on the air?** SPEC.md names markers, a header and serial numbers, but
@@ -33,6 +30,8 @@
 5. If I'm shown a character that only one copy has, or that the copies are tied on, it's marked.
 6. Nothing that the radio picks up stops the receiver or fills its memory.
 7. No quantity is confirmed while a character of it has been left out by a lead of one vote.
+8. Two or more characters in a row never vanish on a lead of one vote, if their copy lacks nothing
+   beside them. They stay, marked.
 
 ## Other rules
 - Text with neither a start nor an end is static, and is dropped. Space around a copy is trimmed.
@@ -56,6 +55,8 @@
 - A character is left out only if most of the copies that vote there lack it. A copy has no vote
   where it was cut off or faded out. If a copy that was cut off fits several lines of a list
   equally well, it's taken for the one nearest to the marker that it has.
+- A copy *lacks* something beside a stretch if it has nothing at the next place that wasn't voted
+  out, or the stretch reaches a start or an end that it didn't hear. A wrong character isn't a lack.
 - A quantity takes in the next word, unless the number ends in `.`, `,` or `;`, or that word is a
   number on a new line. It takes in the word before if that's Sinhala or a known currency.
 - A copy confirms a quantity only if, read on its own, it has no more digits or units attached.

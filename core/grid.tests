@@ -5,7 +5,7 @@ fn voted(sketches: [Str]) -> Text {
   text_of(grid_of(sketches).ballots().filter_map(ballots => match vote.decide(ballots) {
     :agreed(c) => some(c)
     :doubtful(c) => some(c.lower_ascii())
-    :narrowly_omitted | :omitted => none
+    :narrowly_omitted(_) | :omitted => none
   }))
 }
 

@@ -177,7 +177,7 @@ pub fn mend(copies: Grid) -> Bulletin {
     }
   }
 
-  Bulletin {
+  mended = Bulletin {
     id: copies.id,
     serial: copies.serial(),
     copies: copies.rows.size,
@@ -186,6 +186,14 @@ pub fn mend(copies: Grid) -> Bulletin {
     has_start: copies.edges().has_start,
     has_end: copies.edges().has_end,
   }
+
+  prove is_drawn_from(mended.letters, copies.rows, draft.places, copies.width)
+  prove has_only_winners_unmarked(mended.letters, copies.rows, draft.places)
+  prove has_only_agreed_unmarked(mended.letters, copies.verdicts(), draft.places)
+  prove is_witnessed_by(mended, copies.rows, draft.places)
+  prove confirms_no_close_call(mended.quantities, copies.ballots(), draft.places)
+  prove is_read_at(mended, copies, draft.places)
+  mended
 }
 
 // The outcome of the votes.
@@ -206,7 +214,7 @@ spec fn Draft.has_close_calls_of(self, polls: [List<Ballot>], end: Int) -> Bool 
   every place, ballots in polls {
     if place < end and not @places.has(place) and vote.lead_for_nothing(ballots) < 2 {
       any at in @close_calls {
-        at <= @places.size and is_left_out_of(@places, place, at, at)
+        at <= @places.size and every i, kept in @places { (kept < place) == (i < at) }
       }
     }
   }
@@ -215,26 +223,32 @@ spec fn Draft.has_close_calls_of(self, polls: [List<Ballot>], end: Int) -> Bool 
 fn count_votes(copies: Grid) -> Draft {
   claim is_drawn_from(result.letters, copies.rows, result.places, copies.width)
   claim has_only_winners_unmarked(result.letters, copies.rows, result.places)
+  claim keeps_disputed(copies.rows, copies.verdicts(), result.places, copies.width)
+  claim has_only_agreed_unmarked(result.letters, copies.verdicts(), result.places)
   claim result.has_close_calls_of(copies.ballots(), copies.width)
 
+  verdicts = copies.verdicts()
+  stays = stretches.find(copies.rows, verdicts)
   var draft = Draft {}
-  for place, ballots in copies.ballots() {
+  for place, verdict in verdicts {
     invariant is_drawn_from(draft.letters, copies.rows, draft.places, place)
-
+    invariant keeps_disputed(copies.rows, verdicts, draft.places, place)
+    invariant has_only_agreed_unmarked(draft.letters, verdicts, draft.places)
     invariant draft.has_close_calls_of(copies.ballots(), place)
 
     // Rule 5 holds of the places that have been counted.
     invariant has_only_winners_unmarked(draft.letters, copies.rows, draft.places)
 
-    verdict = vote.decide(ballots)
-    prove if verdict is :agreed(c) | :doubtful(c) {
+    prove if verdict is :agreed(c) | :doubtful(c) | :narrowly_omitted(c) {
       copies.rows.count(row => row.has_at(place, c)) >= 1
     }
 
     match verdict {
       :agreed(value) => draft.letters.push(Letter { value, is_doubtful: false })
       :doubtful(value) => draft.letters.push(Letter { value, is_doubtful: true })
-      :narrowly_omitted => {
+      :narrowly_omitted(value) if stays[place] =>
+        draft.letters.push(Letter { value, is_doubtful: true })
+      :narrowly_omitted(_) => {
         draft.close_calls.push(draft.letters.size)
         continue
       }

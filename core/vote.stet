@@ -7,9 +7,9 @@ pub const unreadable: Char = '\u{fffd}'
 pub data Ballot { choice: Char?, is_numbered: Bool }
 
 // A character is narrowly omitted if the votes for nothing lead by only one.
-pub type Verdict = agreed(Char) | doubtful(Char) | narrowly_omitted | omitted
+pub type Verdict = agreed(Char) | doubtful(Char) | narrowly_omitted(Char) | omitted
 
-pub fn Verdict.is_voted_out(self) -> Bool { self is :narrowly_omitted | :omitted }
+pub fn Verdict.is_voted_out(self) -> Bool { self is :narrowly_omitted(_) | :omitted }
 
 // How many more of the votes are for nothing than for a character.
 pub spec fn lead_for_nothing(ballots: [Ballot]) -> Int {
@@ -17,7 +17,9 @@ pub spec fn lead_for_nothing(ballots: [Ballot]) -> Int {
 }
 
 pub fn decide(ballots: [Ballot]) -> Verdict {
-  claim if result is :agreed(c) | :doubtful(c) { ballots.count(ballot => ballot.choice == c) >= 1 }
+  claim if result is :agreed(c) | :doubtful(c) | :narrowly_omitted(c) {
+    ballots.count(ballot => ballot.choice == c) >= 1
+  }
 
   // Neither a lone copy nor a tie settles anything.
   claim if result is :agreed(c) {
@@ -28,7 +30,7 @@ pub fn decide(ballots: [Ballot]) -> Verdict {
   }
 
   // A character that was heard never vanishes unless most copies have nothing there.
-  claim if result is :narrowly_omitted { lead_for_nothing(ballots) == 1 }
+  claim if result is :narrowly_omitted(_) { lead_for_nothing(ballots) == 1 }
   claim if result is :omitted and not ballots.is_empty() { lead_for_nothing(ballots) >= 1 }
   claim if result is :omitted and ballots.count(ballot => ballot.choice == none) < ballots.size {
     lead_for_nothing(ballots) >= 2
@@ -38,7 +40,7 @@ pub fn decide(ballots: [Ballot]) -> Verdict {
   leader = best.choice else return :omitted
   margin = 2 * votes(ballots, none) - ballots.size
   if margin >= 1 and is_backed(ballots, none) {
-    return if margin == 1 { :narrowly_omitted } else { :omitted }
+    return if margin == 1 { :narrowly_omitted(leader) } else { :omitted }
   }
 
   lead = votes(ballots, leader)

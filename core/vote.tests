@@ -16,9 +16,9 @@ test verdict {
   "AABB", ""  => :doubtful('A')
   "AABC", ""  => :agreed('A')
   "-A", ""    => :doubtful('A')
-  "--A", ""   => :narrowly_omitted
+  "--A", ""   => :narrowly_omitted('A')
   "---A", ""  => :omitted
-  "---AB", "" => :narrowly_omitted
+  "---AB", "" => :narrowly_omitted('A')
   "--AA", ""  => :doubtful('A')
   "--AB", ""  => :doubtful('A')
   "", "AA"    => :agreed('A')

@@ -57,6 +57,7 @@
   equally well, it's taken for the one nearest to the marker that it has.
 - A copy *lacks* something beside a stretch if it has nothing at the next place that wasn't voted
   out, or the stretch reaches a start or an end that it didn't hear. A wrong character isn't a lack.
+  Where a gap could be lined up equally well in one piece or in several, it's kept in one.
 - A quantity takes in the next word, unless the number ends in `.`, `,` or `;`, or that word is a
   number on a new line. It takes in the word before if that's Sinhala or a known currency.
 - A copy confirms a quantity only if, read on its own, it has no more digits or units attached.

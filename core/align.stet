@@ -61,12 +61,14 @@ pub fn align(text: [Char], heard: Edges, places: [List<Ballot>], known: Edges) -
 
   (choices, ends_in_jump) = choose_moves(text, heard, places, known)
   var steps = List<Step>(), place = places.size, at = text.size, is_jumping = ends_in_jump
+  var move = Move.switch
   while place > 0 or at > 0 {
     invariant counts_down(steps.map(step => step.place), places.size, place)
     invariant counts_down(steps.map(step => step.at), text.size, at)
-    decreases (place + at, Int(choices[place][at].move(is_jumping) is :switch))
+    decreases (place + at, Int(choices[place][at].move(is_jumping, move) is :switch))
 
-    match choices[place][at].move(is_jumping) {
+    move = choices[place][at].move(is_jumping, move)
+    match move {
       :switch => is_jumping = not is_jumping
       :pair => {
         (place, at) = (place - 1, at - 1)
@@ -105,11 +107,14 @@ spec fn counts_down(slots: [Size?], from: Int, to: Int) -> Bool {
 type Move = pair | pass_place | pass_char | switch
 
 // The last move of the best way to align two prefixes, both outside a jump and in the middle of
-// one.
-data Choice { walking: Move, jumping: Move }
+// one. If `walking` is a pair and a pass is just as good, `tied` is that pass.
+data Choice { walking: Move, tied: Move, jumping: Move }
 
-fn Choice.move(self, is_jumping: Bool) -> Move {
-  if is_jumping { @jumping } else { @walking }
+// On a tie, a gap is kept in one piece. Otherwise "DO GO" would have its first O paired with the
+// one in the NOT of "DO NOT GO", and the T would be voted out as a single spurious character.
+fn Choice.move(self, is_jumping: Bool, following: Move) -> Move {
+  if is_jumping { return @jumping }
+  if following is :pass_place | :pass_char and @tied == following { @tied } else { @walking }
 }
 
 // Following the row's choices never leaves the table, and never switches back and forth.
@@ -117,6 +122,7 @@ spec fn leads_back(row: [Choice], place: Int) -> Bool {
   every at, choice in row {
     (place == 0 and at == 0)
       or (is_possible(choice.walking, place, at)
+        and is_possible(choice.tied, place, at)
         and is_possible(choice.jumping, place, at)
         and (choice.walking is not :switch or choice.jumping is not :switch))
   }
@@ -168,7 +174,8 @@ fn choose_moves(
 
     ballots: [Ballot] = if place > 0 { places[place - 1] } else { [] }
     missing = missing_penalty(ballots)
-    var row = List.filled(text.size + 1, Choice { walking: :switch, jumping: :switch })
+    var row =
+      List.filled(text.size + 1, Choice { walking: :switch, tied: :switch, jumping: :switch })
     var diagonal = 0
     for at in 0..text.size + 1 {
       invariant row.size == walking.size == jumping.size == text.size + 1
@@ -203,9 +210,15 @@ fn choose_moves(
       jump.offer(walk.score - jump_penalty, :switch)
       walk.offer(jump.score, :switch)
 
+      var tied = walk.move
+      if walk.move is :pair {
+        if walking[at] - missing == walk.score { tied = :pass_place }
+        if walking[at - 1] - point == walk.score { tied = :pass_char }
+      }
+
       diagonal = walking[at]
       (walking[at], jumping[at]) = (walk.score, jump.score)
-      row[at] = Choice { walking: walk.move, jumping: jump.move }
+      row[at] = Choice { walking: walk.move, tied, jumping: jump.move }
     }
 
     choices.push(row)

@@ -22,6 +22,8 @@ test lined_up {
   "", "GO"                   => ("--", "GO")
   "BOIL WATER", "BOxL WATER" => ("BOIL WATER", "BOxL WATER")
   "BOIL WATER", "BIL WATxER" => ("BOIL WAT-ER", "B-IL WATxER")
+  "DO NOT GO", "DO GO"       => ("DO NOT GO", "DO---- GO")
+  "CAN GO", "CANNOT GO"      => ("CAN--- GO", "CANNOT GO")
 }
 
 test "static in place of a phrase isn't paired with it, despite some matching letters" {

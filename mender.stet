@@ -5,19 +5,16 @@
 import ./core/bulletin { Bulletin }
 import ./core/counter
 import ./core/mend { is_faithful }
-import ./core/scanner { Reception, Scanner }
+import ./core/scanner { CopySizeLimit, Reception, Scanner }
 import ./core/sender  // This exports `frame`.
 import ./core/shelf { BulletinLimit, CopyLimit, Shelf }
 import ./core/vote
-
-// A copy's markers and header alone take nearly 40 characters.
-pub type CopySizeLimit = Int where it >= 64
 
 // How much a receiver remembers. The time and memory that it takes to line up a copy grow with the
 // square of its size.
 pub data Limits {
   // The characters in one copy, counting its markers and header. A longer one is cut off.
-  copy_size: CopySizeLimit = 2048,
+  copy_size: CopySizeLimit = scanner.standard_copy_size,
 
   // The copies of one bulletin. The oldest is forgotten, taking unnumbered ones first.
   copies: CopyLimit = 9,

@@ -34,6 +34,10 @@ pub spec fn Reception.fits_in(self, capacity: Int) -> Bool {
 
 pub type Capacity = Int where it >= 0
 
+// A copy's markers and header alone take nearly 40 characters.
+pub type CopySizeLimit = Int where it >= 64
+pub const standard_copy_size = 2048
+
 // All the characters of one sending. `opening` runs from its start to the first cut, and is empty
 // if its start wasn't heard.
 spec data Transcript { opening: List<Char> = [], rest: List<Char> = [] }

@@ -1,15 +1,19 @@
 // Prepares a bulletin for the air.
 
 import unicode
-import ./scanner { Scanner }
+import ./scanner { CopySizeLimit, Scanner }
 import ./wire { Serial }
 
 // A text looks like a marker if a receiver would take part of it for the start or the end of a
 // copy.
-pub type Unsendable = blank | looks_like_marker
+pub type Unsendable = blank | looks_like_marker | too_long
 
 // Returns one copy of a bulletin as it should be sent, with its markers and header, in UTF-8.
-export fn frame(serial: Serial, text: Str) -> Text fails Unsendable {
+export fn frame(
+  serial: Serial,
+  text: Str,
+  _copy_size: CopySizeLimit = scanner.standard_copy_size,
+) -> Text fails Unsendable {
   body = unicode.trim(text)
   if body.is_empty() { fail :blank }
 

@@ -2,6 +2,7 @@
 
 import ../core/bulletin { Bulletin }
 import ../core/sender { frame }
+import ../core/wire
 import ../mender { Limits, Receiver }
 
 const english = "CAMP NEEDS 250 KG RICE, "
@@ -27,4 +28,21 @@ test "a long text is refused, or else comes back whole" {
   text = text_of_size(each(2000, 5000), each(english, sinhala))
   sent = frame(7, text) catch _ { return }
   expect comes_back_whole(sent, text, 2048)
+}
+
+test "a text is refused as too long just when a receiver with that limit wouldn't give it back" {
+  copy_size = each(64, 65, 100, 257)
+  start = text_of_size(each(copy_size - 40..copy_size + 4), each(english, sinhala, "🌊\n"))
+
+  // An ending that resembles the end marker could change where that's found.
+  text = start + each("", " BOX", "\nQ", " #0007")
+  sent = wire.wrap(7, text)
+  if comes_back_whole(sent, text, copy_size) {
+    // The space around a text isn't sent, so it takes no room.
+    expect frame(7, " {text}\n", copy_size) == sent
+  } else if comes_back_whole(sent, text, 2 * copy_size) {
+    expect frame(7, text, copy_size) fails :too_long
+  } else {
+    expect frame(7, text, copy_size) fails :looks_like_marker
+  }
 }

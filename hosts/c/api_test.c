@@ -5,7 +5,7 @@
 #include "mender.h"
 
 static mender_TextOrUnsendable frame(int64_t serial, const char *text) {
-  return mender_frame(serial, (mender_Str){text, strlen(text)});
+  return mender_frame(serial, (mender_Str){text, strlen(text)}, mender_Limits_standard().copy_size);
 }
 
 // Sends one copy of an ASCII text, which has to give exactly one bulletin.

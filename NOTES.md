@@ -15,8 +15,6 @@
   copy loses its end and the next loses its start.
 - **Does the program flush when the signal goes?** If it pushes long static instead, two copies that
   both lose their ends can fail to match, and come out as two bulletins with one number.
-- **Can a text be over the size limit?** It comes as two bulletins, and loses its middle if it's
-  over twice the limit. `frame` doesn't know the limit. It could be told, and refuse long texts.
 - **Will texts list serial numbers side by side?** One wrong digit turns `#0415 #0416` into a
   header, and the rest of the text comes out under that number. Likewise, damage that forms a start
   marker lets two halves of one sending confirm each other. Both come from the format on the air.
@@ -32,6 +30,7 @@
 7. No quantity is confirmed while a character of it has been left out by a lead of one vote.
 8. Two or more characters in a row never vanish on a lead of one vote, if their copy lacks nothing
    beside them. They stay, marked.
+9. A text that `frame` accepts comes back whole on a clear channel, under the limit that it was given.
 
 ## Other rules
 - Text with neither a start nor an end is static, and is dropped. Space around a copy is trimmed.
@@ -40,6 +39,7 @@
 - A header ends at its line break or its third tag. If both were lost, a short first line may be
   taken for the rest of it.
 - A copy that's over the size limit is cut there, and its rest counts as a copy with no start.
+- `frame` refuses a text that looks like a marker for that reason, even if it's too long as well.
 - Only a marker or a readable header begins a new sending. The size limit and `flush` don't, and
   two pieces of one sending never join the same bulletin. A later piece shows no serial number, but
   never joins a bulletin that its sending's header rules out.

@@ -71,7 +71,7 @@ test "the two pieces of an overlong sending don't confirm each other" {
 test "one sending of a long list confirms nothing under the standard limits" {
   list = List.filled_by(55, camp => "CAMP {camp + 1} NEEDS 250 KG RICE AND 40 KG DHAL").join("\n")
   var receiver = Receiver.new(Limits {}), versions = List<Bulletin>()
-  for c in sender.frame(9, list).chars {
+  for c in sender.frame(9, list, 4096).chars {
     if receiver.push(u32(Int(c))) is some(mended) { versions.push(mended) }
   }
 

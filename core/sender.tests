@@ -10,3 +10,7 @@ test "a text that wouldn't arrive as it was sent is refused" {
   expect frame(1, each("", " \n")) fails :blank
   expect frame(1, each("A QXQXQX B", "A ZCZCZC B", "SEE #0002 #0002")) fails :looks_like_marker
 }
+
+test "a text that looks like a marker is refused for that, however long it is" {
+  expect frame(1, "{"GO ".repeat(1000)}QXQXQX B") fails :looks_like_marker
+}

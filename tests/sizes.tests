@@ -30,6 +30,15 @@ test "a long text is refused, or else comes back whole" {
   expect comes_back_whole(sent, text, 2048)
 }
 
+test "a text has to leave room for its header and end marker, counted in characters" {
+  phrase = each(english, sinhala)
+  expect frame(7, text_of_size(each(2022, 2048, 5000), phrase), 2048) fails :too_long
+
+  (size, copy_size) = each((2000, 2048), (2021, 2048), (5000, 8192))
+  text = text_of_size(size, phrase)
+  expect comes_back_whole(frame(7, text, copy_size), text, copy_size)
+}
+
 test "a text is refused as too long just when a receiver with that limit wouldn't give it back" {
   copy_size = each(64, 65, 100, 257)
   start = text_of_size(each(copy_size - 40..copy_size + 4), each(english, sinhala, "🌊\n"))

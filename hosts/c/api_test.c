@@ -56,11 +56,22 @@ static void test_bad_arguments_are_refused(void) {
   assert(framed.kind == mender_TextOrUnsendable_failed);
   assert(framed.failed == mender_Unsendable_looks_like_marker);
 
+  static char long_text[5001];
+  memset(long_text, 'A', sizeof long_text - 1);
+  framed = frame(1, long_text);
+  assert(framed.kind == mender_TextOrUnsendable_failed);
+  assert(framed.failed == mender_Unsendable_too_long);
+  framed = mender_frame(1, (mender_Str){long_text, strlen(long_text)}, 8192);
+  assert(framed.kind == mender_TextOrUnsendable_ok);
+  mender_drop_Text(&framed.ok);
+
   mender_Receiver receiver;
   mender_Limits limits = {.copy_size = 2048, .copies = 1, .bulletins = 64};
   mender_TryStatus status = mender_TRY(NULL, mender_Receiver_new(&limits, &receiver));
   assert(status != mender_RETURNED);
   status = mender_TRY(NULL, frame(10000, "GO"));
+  assert(status != mender_RETURNED);
+  status = mender_TRY(NULL, mender_frame(1, (mender_Str){"GO", 2}, 63));
   assert(status != mender_RETURNED);
 }
 

@@ -70,6 +70,26 @@ test "that goes for a sign, for a digit at either end, and for any script" {
   expect marked(["LEVEL {lossy}", "LEVEL {sent}", "LEVEL {lossy}"]) == "LEVEL [{lossy}]"
 }
 
+test "static goes at a lost start or end, and stays at one that was heard" {
+  (noisy, shown) = each(
+    ("~kjvBOIL THE WATER", "BOIL THE WATER"),
+    ("BOIL THE WATERkjv~", "BOIL THE WATER"),
+    ("kjvBOIL THE WATER~", "[kjv]BOIL THE WATER"),
+    ("~BOIL THE WATERkjv", "BOIL THE WATER[kjv]"),
+  )
+  expect marked([noisy, "BOIL THE WATER", "BOIL THE WATER"]) == shown
+}
+
+test "neither a wrong character nor another copy's static is a lack beside a stretch" {
+  expect marked(["IT IS NOT xAFE", "IT IS SAFE", "IT IS SAFE"]) == "IT IS[ NOT] SAFE"
+  expect marked(["IT IS NEVER SAFE", "IT ISkjvwqzz SAFE", "IT IS SAFE"]).contains(" NEVER")
+}
+
+test "a copy that has no vote doesn't add to the lead" {
+  copies = ["7 7|THE WATER IS NOT SAFE", "THE WATER IS SAFE", "7 7|THE WATER IS SAFE", "THE WAT~"]
+  expect marked(copies) == "THE WATER IS[ NOT] SAFE"
+}
+
 test "a number where both copies break off isn't confirmed" {
   expect marked(["SEND 15~", "SEND 15~"]) == "SEND [15][...]"
   expect marked(["~50 KG RICE", "~50 KG RICE"]) == "[...][50 KG] RICE"

@@ -1,23 +1,13 @@
 # Notes
 
 ## Open questions
-- **Should a copy that's outvoted be reported?** An update that says `SHUT`, and has lost its whole
-  header or kept the old number, joins the old bulletin and gives a fresh, unmarked `OPEN`.
-- **What does the sender put on the air?** SPEC.md names markers, a header and serial numbers, but
-  gives no format. The library has one of its own, in core/wire.stet, and the sender has to use it.
-- **What is a quantity?** Here it's a number in digits, with a unit of one word. A number that's
-  spelled out is voted on like any other word, and is never listed as a confirmed quantity. Someone
-  who reads Sinhala and Tamil should check the rule for units below.
-- **Could the sender add a checksum?** Two copies can lose the same digit, and so confirm a wrong
-  quantity. No vote can detect that.
-- **Can the program flush during a fade?** The library assumes that it may, so the text after a
-  `flush` counts as the same sending until a marker or a header comes. That costs a vote when one
-  copy loses its end and the next loses its start.
-- **Does the program flush when the signal goes?** If it pushes long static instead, two copies that
-  both lose their ends can fail to match, and come out as two bulletins with one number.
-- **Will texts list serial numbers side by side?** One wrong digit turns `#0415 #0416` into a
-  header, and the rest of the text comes out under that number. Likewise, damage that forms a start
-  marker lets two halves of one sending confirm each other. Both come from the format on the air.
+- **Should a word stay when its copy is garbled right beside it?** A few characters do stay, as in
+  `IS NOT xAFE`, so short static in place of a shorter word can leave a mark too. But five or more
+  are lined up as static in place of the garbled ones, so `IS NEVER xAFE` against `IS SAFE` twice
+  loses `NEVER` unmarked. Keeping those would also keep the static that stands for lost words.
+- **Should a character that's lost beyond a quantity's space hold it back?** If two copies lose the
+  `1` of `1 500 KG` and keep both spaces, or the `S` of `USD 500`, the rest is confirmed against the
+  third. The character isn't inside the quantity that's shown, or at its edge.
 
 ## Rules that must always hold
 1. Every character in a mended bulletin comes from at least one received copy.
@@ -30,7 +20,8 @@
 7. No quantity is confirmed while a character of it has been left out by a lead of one vote.
 8. Two or more characters in a row never vanish on a lead of one vote, if their copy lacks nothing
    beside them. They stay, marked.
-9. A text that `frame` accepts comes back whole on a clear channel, under the limit that it was given.
+9. A text that `frame` accepts comes back whole on a clear channel, under the limit that it was
+   given.
 
 ## Other rules
 - Text with neither a start nor an end is static, and is dropped. Space around a copy is trimmed.

@@ -24,22 +24,29 @@ Start from [hosts/c/listen.c](hosts/c/listen.c). The generated out/mender.h docu
 | `mender_Limits_standard` | Gives limits that you may change: 2,048 characters in a copy, 9 copies of a bulletin and 64 bulletins |
 | `mender_Receiver_new` | Makes a receiver for one channel. Use it from one thread at a time |
 | `mender_Receiver_push` | Takes a code point, or U+FFFD for one that couldn't be decoded. Returns a bulletin if that ended a copy |
-| `mender_Receiver_flush` | Says that a transmission is over. Returns a bulletin if a copy's end marker was lost. Text that follows before the next marker can't vote with that copy |
+| `mender_Receiver_flush` | Call it when the signal goes, and during a fade if you like. Returns a bulletin if a copy's end marker was lost. Text that follows before the next marker can't vote with that copy |
 | `mender_Bulletin_marked_text` | Gives UTF-8 for a person to read, with a size and no zero byte. `[...]` is a start or an end that wasn't heard |
-| `mender_frame` | Gives the sender one copy of a bulletin, ready to send |
+| `mender_frame` | Takes a serial number, a text and the receivers' `copy_size`, and gives the sender one copy, ready to send. It refuses a text that's `blank`, `looks_like_marker` or is `too_long` |
 
 A bulletin has its `letters`, each with `is_doubtful`, and its `quantities`, each with
-`is_confirmed`. It replaces any earlier one with the same `id`. A text that's over the size limit
-comes as two bulletins, and only the first shows its serial number. If it's over twice the limit,
-its middle is lost. Free what you get with `mender_drop_Bulletin`, `mender_drop_Text` and
-`mender_drop_Receiver`.
+`is_confirmed`. It replaces any earlier one with the same `id`. Free what you get with
+`mender_drop_Bulletin`, `mender_drop_Text` and `mender_drop_Receiver`.
+
+If you push long static instead of flushing, two copies that both lose their ends can come out as
+two bulletins with one number. A flush during a fade costs a vote if one copy loses its end there
+and the next loses its start.
+
+A text can have 27 characters fewer than `copy_size`, so 2,021 under the standard limits. Give
+`frame` the smallest limit that any receiver has. A copy that's over a receiver's limit comes as two
+bulletins, and only the first shows its serial number. If it's over twice the limit, its middle is
+lost.
 
 `push` accepts any code. A limit or a serial number out of range, invalid UTF-8 for `frame`, or a
 lack of memory aborts the process, unless the call is inside `mender_TRY`. If you give that a heap,
 free the call's results inside a `mender_TRY` with the same heap.
 
 The push that ends a copy does the work, so don't make it from an audio callback. With nine copies
-it takes about 10 ms for 300 characters. For 2,000 it takes half a second and 14 MB, or two seconds
+it takes about 10 ms for 300 characters. For 2,000 it takes half a second and 16 MB, or two seconds
 or so if it's badly garbled or has no header and has to be compared with 64 others.
 
 ## On the air
@@ -49,9 +56,16 @@ or so if it's badly garbled or has no header and has to be compared with 64 othe
 
 A marker is found with up to two errors. The serial number, from 0000 to 9999, is *readable* when
 two of its three sendings agree, and then it begins a copy even if the marker was lost. **Give any
-changed text a new serial number,** or the old copies will outvote the change.
+changed text a new serial number,** or the old copies will outvote the change. An update that loses
+its whole header may be outvoted too.
 
-A *quantity* is a word with a digit in it, together with its unit: `9.4m`, `250 KG`, `Rs 5 million`.
+Damage that forms a marker or a header may split a sending, and with a marker, the halves can
+confirm each other. There is no checksum. **Put a word between two serial numbers in a text,** since
+one wrong digit turns `#0415 #0416` into a header. It takes 14 characters between them to rule that
+out, as in `#0415 AND BULLETIN #0416`.
+
+A *quantity* is a word with a digit in it, together with a unit of one word: `9.4m`, `250 KG`,
+`Rs 5 million`. A number that's spelled out is voted on like any other word, and is never listed.
 
 ## What's proved
 These hold whatever is pushed, for every bulletin that `push` or `flush` returns. They're numbered
@@ -78,6 +92,15 @@ as the rules are in [NOTES.md](NOTES.md). A *place* is a column of the copies on
    you gave. A copy has at most one character over `copy_size`, and a bulletin has no more places
    than its copies have characters. `push` and `flush` always end, and never panic unless a 64-bit
    count of markers or bulletins runs out.
+7. **Close votes.** Any place that's left out inside a confirmed quantity, or right at either edge,
+   has at least two more votes for nothing than for characters.
+8. **Stretches.** If a copy has two or more characters in a row that are each voted out by a lead of
+   one, and it lacks nothing right beside them, each of their places gives a doubtful character. A
+   start or an end that it heard counts as nothing lacking. No other place that's voted out gives
+   one.
+
+Rule 9, that a text which `frame` accepts comes back whole, isn't proved. `frame` checks on every
+call that a receiver's scanner reads it back whole, and the rest is tested.
 
 `marked_text` is proved too. Reading its brackets and escapes gives back the bulletin's letters in
 order, with a return as a space. Each doubtful letter and each control character's code is in
@@ -86,6 +109,8 @@ brackets, and `[...]` stands for a missing start or end. It always ends, and nev
 ## Where the proofs stop
 - They don't say that a copy was put with the right bulletin, or lined up well. If the lining up
   puts one camp's `50 KG` opposite another's, they count as the same place.
+- Rules 7 and 8 count the votes that were cast. Which copies have no vote, because they were cut
+  off or faded, is only tested.
 - They don't say that a copy keeps all of the text that was heard, or that it's free of static and
   of pieces of its header.
 - They take the word of the code that finds markers. Damage that happens to look like a marker or a
@@ -98,27 +123,35 @@ brackets, and `[...]` stands for a missing start or end. It always ends, and nev
 
 ## What's only tested
 Finding markers, where a header ends and its text begins, grouping by similarity, how good the
-lining up is, that a copy has no vote where it was cut off, and whether a longer gap is a fade or a
-vote for nothing. So are keeping bulletins apart by a single tag, the other rules for units, the
-digits of other scripts, holding back a quantity for a close vote or a doubtful space, marking whole
-Sinhala and Tamil signs, `frame`, the C caller, and that bulletins come out and get better at all.
-The C tests run long streams of static and of copies in a 256 KB heap.
+lining up is, that it keeps a lost stretch in one piece, that a copy has no vote where it was cut
+off, and whether a longer gap is a fade or a vote for nothing. So are keeping bulletins apart by a
+single tag, the other rules for units, the digits of other scripts, holding back a quantity for a
+doubtful space, marking whole Sinhala and Tamil signs, which texts `frame` refuses, the C caller,
+and that bulletins come out and get better at all. The C tests run long streams of static and of
+copies in a 256 KB heap.
 
 Limits, serial numbers and UTF-8 that come from C are checked at run time.
 
-This is how 300 bulletins of about 80 characters fared, in a longer run of the simulated radio in
-tests/channel.tests:
+This is how 300 bulletins of about 80 characters fared on the simulated radio in
+tests/channel.tests, with `rounds: 100`:
 
 | Characters damaged | Copies with a fade | Exact after 3 copies | After 5 | After 9 |
 |-|-|-|-|-|
-| 3% | none | 92% | 100% | 100% |
-| 5% | 25% | 52% | 90% | 99% |
-| 10% | 25% | 9% | 53% | 94% |
+| 3% | none | 90% | 100% | 100% |
+| 5% | 25% | 46% | 89% | 99% |
+| 10% | 25% | 8% | 51% | 94% |
 
 **Confirmed doesn't mean certain.** Two copies that both lose a zero agree on `100 KG` for
-`1000 KG`. In those runs, up to about 1 confirmed quantity in 200 differed from what was sent, and
-up to 2% of bulletins had an error and no mark. Later copies can overturn a confirmation.
+`1000 KG`, until a copy that has it arrives. And two with the same wrong digit outvote a third. In
+those runs, up to about 1 confirmed quantity in 300 differed from what was sent, and up to 4 of the
+300 bulletins had an error and no mark. Later copies can overturn a confirmation.
 
-**Unmarked doesn't mean complete.** If two of three copies lose just the same words, those are taken
-for static in the third, and left out with no mark. And an update that loses its whole header can be
-outvoted by the bulletin that it replaces.
+**Unmarked doesn't mean complete.** If two of three copies lose the same `NOT`, it stays, as
+`IS[ NOT] SAFE`, and so does a burst of static in the third. But these can still vanish unmarked:
+- A single character that most copies lack. Inside a quantity or at its edge, a lead of one leaves
+  that unconfirmed. Beyond the space, as with the `1` of `1 500 KG`, it doesn't.
+- Anything that's voted out by a lead of two, as when three of four copies lose it.
+- Words whose copy lacks something right beside them, or that are at a start or an end that it lost.
+  Those look just like static. So can five or more characters with any other damage within a
+  character or two of them.
+- Anything that every copy lost, and the changes in an update that's outvoted.

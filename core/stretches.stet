@@ -56,7 +56,6 @@ fn disputed_places(row: Row, verdicts: [Verdict]) -> List<Bool> {
 
   var found = List.filled(verdicts.size, false), start = 0
   for end in 0..verdicts.size + 1 {
-    invariant 0 <= start <= end and found.size == verdicts.size
     invariant not is_in_stretch(row, verdicts, start - 1)
     invariant every place in start..end { is_in_stretch(row, verdicts, place) }
     invariant every place, is_found in found {

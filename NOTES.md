@@ -1,13 +1,13 @@
 # Notes
 
 ## Open questions
-- **Should a word stay when its copy is garbled right beside it?** A few characters do stay, as in
-  `IS NOT xAFE`, so short static in place of a shorter word can leave a mark too. But five or more
-  are lined up as static in place of the garbled ones, so `IS NEVER xAFE` against `IS SAFE` twice
-  loses `NEVER` unmarked. Keeping those would also keep the static that stands for lost words.
-- **Should a character that's lost beyond a quantity's space hold it back?** If two copies lose the
-  `1` of `1 500 KG` and keep both spaces, or the `S` of `USD 500`, the rest is confirmed against the
-  third. The character isn't inside the quantity that's shown, or at its edge.
+- **Is `[...]` enough of a mark for a mismatched bulletin?** I took it that it isn't, and nor is a
+  control character's code, since neither says that the words are wrong. So two copies with `280`
+  for `250` that both break off after the check give `[SEND 280 KG RICE TO GALLE.][...]`.
+- **Should any small mark spare a mismatched bulletin?** As the ticket has it, one does. If two
+  copies share `280` and one has `RxCE`, only the `x` is marked, and `280 KG` is confirmed.
+- **Does a sending have all of a verified quantity if something is stuck to it?** I kept today's
+  meaning, so `1250 KG` and `SENDx250 KG` don't count toward `250 KG`.
 
 ## Rules that must always hold
 1. Every character in a mended bulletin comes from at least one received copy.
@@ -15,13 +15,19 @@
    sendings, and not two pieces of one.
 3. Bulletins with different readable serial numbers are never merged.
 4. I never see an unmarked digit, in any script, that isn't part of a confirmed quantity.
-5. If I'm shown a character that only one copy has, or that the copies are tied on, it's marked.
+5. If an unverified bulletin shows a character that only one copy has, or that the copies are tied
+   on, it's marked.
 6. Nothing that the radio picks up stops the receiver or fills its memory.
-7. No quantity is confirmed while a character of it has been left out by a lead of one vote.
-8. Two or more characters in a row never vanish on a lead of one vote, if their copy lacks nothing
-   beside them. They stay, marked.
+7. No quantity of an unverified bulletin is confirmed while a character of it has been left out by a
+   lead of one vote.
+8. Two or more characters in a row never vanish from an unverified bulletin on a lead of one vote,
+   if their copy lacks nothing beside them. They stay, marked.
 9. A text that `frame` accepts comes back whole on a clear channel, under the limit that it was
-   given.
+   given. So does one that `frame_with_check` accepts, and it's verified.
+10. A bulletin is verified only if exactly the text that I'm shown, under its number, matches a
+    check drawn from its copies.
+11. Once a bulletin is verified, its text never changes.
+12. A mismatched bulletin is never shown without a mark.
 
 ## Other rules
 - Text with neither a start nor an end is static, and is dropped. Space around a copy is trimmed.
@@ -41,8 +47,8 @@
 - If a copy has no header, the first tags in its text can rule a bulletin out, unless that
   bulletin's text has them too. They can't choose between two bulletins. They stay in the text, so
   two copies with the same piece of a header show it as if it had been sent.
-- Unnumbered copies can't settle a place against all of the numbered ones, and one of a confirmed
-  quantity's copies has to be numbered if the bulletin is.
+- Until a bulletin is verified, unnumbered copies can't settle a place against all of the numbered
+  ones, and one of a confirmed quantity's copies has to be numbered if the bulletin is.
 - A character is left out only if most of the copies that vote there lack it. A copy has no vote
   where it was cut off or faded out. If a copy that was cut off fits several lines of a list
   equally well, it's taken for the one nearest to the marker that it has.
@@ -52,8 +58,18 @@
 - A quantity takes in the next word, unless the number ends in `.`, `,` or `;`, or that word is a
   number on a new line. It takes in the word before if that's Sinhala or a known currency.
 - A copy confirms a quantity only if, read on its own, it has no more digits or units attached.
-- A quantity isn't confirmed while a space beside it is in doubt, or while any character inside it
-  or right at either edge has been left out by a lead of one. The *lead* at a place is how many more
-  copies vote for nothing there than for any character at all.
+- Until its bulletin is verified, a quantity isn't confirmed while a space beside it is in doubt, or
+  while any character inside it or right at either edge has been left out by a lead of one. The
+  *lead* at a place is how many more copies vote for nothing there than for any character at all.
 - In the marked text, a control character is shown by its code, as in `[\u{1b}]`, and always in
   brackets, since the code has digits.
+- Only the capitals A to P make a readable check. The space before a check's line is trimmed.
+- An unverified bulletin hides a place if at least half of the characters there are in readable
+  checks. If it has nothing but a check, it's shown as `[...]`.
+- A bulletin's readable checks are those of the copies that it keeps, and the one that verified it,
+  or else the one that the vote gives. They count toward how similar a copy is, like any text.
+- The vote is tried first, then each copy alone, then the vote with each copy's readable check, and
+  then the readings that go against the fewest votes. All of those count toward the 4,096.
+- A verified bulletin remembers which sendings had each quantity, even once their copies are
+  forgotten, so a confirmation there is final. Copies forgotten before it was verified don't count.
+- If a quantity comes just before the check, a copy's next line is never taken for its unit.

@@ -6,7 +6,7 @@ import ./core/bulletin { Bulletin }
 import ./core/counter
 import ./core/mend { is_faithful }
 import ./core/scanner { CopySizeLimit, Reception, Scanner }
-import ./core/sender  // This exports `frame`.
+import ./core/sender  // This exports `frame` and `frame_with_check`.
 import ./core/shelf { BulletinLimit, CopyLimit, Shelf }
 import ./core/vote
 

@@ -23,8 +23,10 @@ const tags_sent = 3
 // of the marker, three tags with their spaces, the line break and two spurious characters.
 pub const header_span = max_marker_errors + tags_sent * (1 + tag_size) + 1 + 2
 
+pub fn digits(serial: Serial) -> Text { serial.zero_pad(tag_size - 1) }
+
 pub fn wrap(serial: Serial, text: Str) -> Text {
-  tag = "#{serial.zero_pad(tag_size - 1)}"
+  tag = "#{digits(serial)}"
   "{start_text} {tag} {tag} {tag}\n{text}\n{end_text}\n"
 }
 

@@ -1,0 +1,55 @@
+// The check that a sender may put on the line after a text, such as "=JDOPHFOD".
+
+import crc
+import ./wire { Serial }
+
+// The hex digits of a CRC-32, highest first, with A to P for 0 to F.
+pub data Check { letters: List<Char> }
+
+pub const sign: Char = '='
+const letter_count = 8
+pub const line_size = 1 + letter_count
+
+// It covers the serial number too, so a text can't be verified under another one.
+pub fn Check.of(serial: Serial, text: [Char]) -> Check {
+  sum = crc.crc32(crc.crc32(0, wire.digits(serial)), Text.from_chars(text))
+  Check { letters: List.filled_by(letter_count, at => Char('A' + u8((sum >> (28 - 4 * at)) & 15))) }
+}
+
+// Returns the text with this check on a line after it.
+pub fn Check.after(self, text: [Char]) -> List<Char> {
+  opening: List<Char> = ['\n', sign]
+  text + opening + @letters
+}
+
+// The last line is "=" and these eight letters, and there's only space between it and the text.
+pub spec fn is_text_with(heard: [Char], text: [Char], check: Check) -> Bool {
+  start = heard.size - 9
+  text.size <= start
+    and heard[..text.size] == text
+    and (every at in text.size..start { heard[at].is_space() })
+    and (start == 0 or heard[start - 1] == '\n')
+    and heard[start] == '='
+    and heard[start + 1..] == check.letters
+    and every letter in check.letters { letter is 'A'..='P' }
+}
+
+// If the last line is a readable check, returns the text before it, trimmed at its end, and the
+// check. Otherwise it's all text.
+pub fn split(heard: [Char]) -> ([Char], Check?) {
+  claim if result.1 is some(check) {
+    is_text_with(heard, result.0, check)
+  } else {
+    result.0 == heard
+  }
+
+  start = heard.size - line_size
+  is_readable = start >= 0
+    and (start == 0 or heard[start - 1] == '\n')
+    and heard[start] == sign
+    and heard[start + 1..].all(c => c is 'A'..='P')
+  if not is_readable { return (heard, none) }
+
+  size = heard[..start].find_last_where(c => not c.is_space()).map(last => last + 1) else 0
+  (heard[..size], Check { letters: heard[start + 1..] })
+}

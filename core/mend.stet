@@ -4,10 +4,11 @@ import ./bulletin { Bulletin, Quantity }
 import ./grid { Grid, Row }
 import ./marks { Letter }
 import ./quantities { Span }
-import ./scanner { Reception }
+import ./readings
 import ./stretches
 import ./vote { Ballot, Verdict }
 import ./wire { Serial }
+import ./witness
 
 pub spec fn is_faithful(mended: Bulletin, copies: Grid) -> Bool {
   is_labeled_as(mended, copies)
@@ -16,36 +17,48 @@ pub spec fn is_faithful(mended: Bulletin, copies: Grid) -> Bool {
     and any places: List<Size> { is_read_at(mended, copies, places) }
 }
 
-// `places` gives the place in the grid that each letter came from.
+// `places` gives the place in the grid that each letter came from. A check's places are hidden.
 spec fn is_read_at(mended: Bulletin, copies: Grid, places: [Size]) -> Bool {
-  is_drawn_from(mended.letters, copies.rows, places, copies.width)
+  hidden = readings.check_places(copies)
+  is_drawn_from(mended.letters, copies.rows, places, hidden, copies.width)
     and has_only_winners_unmarked(mended.letters, copies.rows, places)
-    and keeps_disputed(copies.rows, copies.verdicts(), places, copies.width)
+    and keeps_disputed(copies.rows, copies.verdicts(), places, hidden, copies.width)
     and has_only_agreed_unmarked(mended.letters, copies.verdicts(), places)
     and is_witnessed_by(mended, copies.rows, places)
-    and confirms_no_close_call(mended.quantities, copies.ballots(), places)
+    and confirms_no_close_call(mended.quantities, copies.ballots(), places, hidden)
 }
 
 // The bulletin shows a serial number just when a copy's is readable, and then every such copy has
-// that one. It shows a start or an end only if a copy had it.
+// that one. It shows a start or an end only if a copy had it, and no start if it's just a check.
 spec fn is_labeled_as(mended: Bulletin, copies: Grid) -> Bool {
   (mended.id, mended.copies) == (copies.id, copies.rows.size)
-    and mended.has_start == copies.rows.any(row => row.reception.has_start)
+    and mended.has_start
+      == (copies.rows.any(row => row.reception.has_start)
+        and (not mended.letters.is_empty() or readings.checks(copies).is_empty()))
     and mended.has_end == copies.rows.any(row => row.reception.has_end)
     and every serial: Serial { (mended.serial == serial) == copies.has_serial(serial) }
 }
 
 // Each letter is one that a copy has at its place. No place is used twice or out of order, and one
-// is left out only if most of the copies have nothing there.
-spec fn is_drawn_from(letters: [Letter], rows: [Row], places: [Size], width: Int) -> Bool {
+// is left out only if it's hidden or most of the copies have nothing there.
+spec fn is_drawn_from(
+  letters: [Letter],
+  rows: [Row],
+  places: [Size],
+  hidden: [Bool],
+  width: Int,
+) -> Bool {
   places.size == letters.size
     and (every at, place in places {
       place < width
+        and hidden.get(place) == false
         and (at == 0 or places[at - 1] < place)
         and rows.count(row => row.has_at(place, letters[at].value)) >= 1
     })
     and every place in 0..width {
-      places.has(place) or 2 * rows.count(row => row.is_present_at(place)) < rows.size
+      places.has(place)
+        or hidden.get(place) == true
+        or 2 * rows.count(row => row.is_present_at(place)) < rows.size
     }
 }
 
@@ -65,9 +78,15 @@ spec fn wins_at(rows: [Row], place: Int, c: Char) -> Bool {
 }
 
 // A place that's voted out gives a letter just if it's in a disputed stretch.
-spec fn keeps_disputed(rows: [Row], verdicts: [Verdict], places: [Size], width: Int) -> Bool {
+spec fn keeps_disputed(
+  rows: [Row],
+  verdicts: [Verdict],
+  places: [Size],
+  hidden: [Bool],
+  width: Int,
+) -> Bool {
   every place, verdict in verdicts {
-    if place < width and verdict.is_voted_out() {
+    if place < width and hidden.get(place) == false and verdict.is_voted_out() {
       places.has(place) == stretches.must_stay(rows, verdicts, place)
     }
   }
@@ -101,26 +120,21 @@ spec fn has_numbered_witness(rows: [Row], place: Int, words: [Char]) -> Bool {
 }
 
 spec fn has_whole(row: Row, place: Int, words: [Char]) -> Bool {
-  row.positions.get(place) is some(some(start)) and has_whole_at(row.reception, start, words)
-}
-
-// The copy has these words, with a space or a marker on each side, and not as part of a longer
-// number.
-spec fn has_whole_at(heard: Reception, start: Int, words: [Char]) -> Bool {
-  end = start + words.size
-  0 <= start <= end <= heard.text.size
-    and heard.text[start..end] == words
-    and quantities.is_whole(heard.text, start, end)
-    and (start > 0 or heard.has_start)
-    and (end < heard.text.size or heard.has_end)
+  row.positions.get(place) is some(some(start))
+    and witness.has_whole_at(row.reception, start, words)
 }
 
 // Whatever was left out of a confirmed quantity, or right at either edge, lost by at least two.
-spec fn confirms_no_close_call(found: [Quantity], polls: [List<Ballot>], places: [Size]) -> Bool {
+spec fn confirms_no_close_call(
+  found: [Quantity],
+  polls: [List<Ballot>],
+  places: [Size],
+  hidden: [Bool],
+) -> Bool {
   every quantity in found {
     every place, ballots in polls {
       if quantity.is_confirmed and is_left_out_of(places, place, quantity.start, quantity.end) {
-        vote.lead_for_nothing(ballots) >= 2
+        hidden.get(place) == true or vote.lead_for_nothing(ballots) >= 2
       }
     }
   }
@@ -159,13 +173,20 @@ pub fn mend(copies: Grid) -> Bulletin {
   claim never panics
   claim is_faithful(result, copies)
 
-  draft = count_votes(copies)
+  has_check = not readings.checks(copies).is_empty()
+  hidden = readings.check_places(copies)
+  draft = count_votes(copies, hidden)
   text = draft.letters.map(letter => letter.value)
   found = quantities.find(text).map(span => Quantity {
     start: span.start,
     end: span.end,
     is_confirmed: draft.is_settled(span)
-      and is_witnessed(copies.rows, draft.places[span.start], text[span.start..span.end]),
+      and is_witnessed(
+        copies.rows,
+        draft.places[span.start],
+        text[span.start..span.end],
+        is_before_check: has_check and span.end == text.size,
+      ),
   })
 
   // The quantities don't overlap, so marking one leaves the confirmed ones alone.
@@ -183,15 +204,17 @@ pub fn mend(copies: Grid) -> Bulletin {
     copies: copies.rows.size,
     letters: mark_unconfirmed(draft.letters, found),
     quantities: found,
-    has_start: copies.edges().has_start,
+
+    // A check with no text before it would otherwise be shown as a blank bulletin, with no mark.
+    has_start: copies.edges().has_start and not (has_check and text.is_empty()),
     has_end: copies.edges().has_end,
   }
 
-  prove is_drawn_from(mended.letters, copies.rows, draft.places, copies.width)
+  prove is_drawn_from(mended.letters, copies.rows, draft.places, hidden, copies.width)
   prove has_only_winners_unmarked(mended.letters, copies.rows, draft.places)
   prove has_only_agreed_unmarked(mended.letters, copies.verdicts(), draft.places)
   prove is_witnessed_by(mended, copies.rows, draft.places)
-  prove confirms_no_close_call(mended.quantities, copies.ballots(), draft.places)
+  prove confirms_no_close_call(mended.quantities, copies.ballots(), draft.places, hidden)
   prove is_read_at(mended, copies, draft.places)
   mended
 }
@@ -209,10 +232,12 @@ data Draft {
   close_calls: List<Size> = [],
 }
 
-// It has one for each place before `end` that gave no letter, unless that lost by at least two.
-spec fn Draft.has_close_calls_of(self, polls: [List<Ballot>], end: Int) -> Bool {
+// It has one for each place before `end` that gave no letter, unless that's hidden or lost by at
+// least two.
+spec fn Draft.has_close_calls_of(self, polls: [List<Ballot>], hidden: [Bool], end: Int) -> Bool {
   every place, ballots in polls {
-    if place < end and not @places.has(place) and vote.lead_for_nothing(ballots) < 2 {
+    is_left_out = place < end and hidden.get(place) == false and not @places.has(place)
+    if is_left_out and vote.lead_for_nothing(ballots) < 2 {
       any at in @close_calls {
         at <= @places.size and every i, kept in @places { (kept < place) == (i < at) }
       }
@@ -220,27 +245,38 @@ spec fn Draft.has_close_calls_of(self, polls: [List<Ballot>], end: Int) -> Bool 
   }
 }
 
-fn count_votes(copies: Grid) -> Draft {
-  claim is_drawn_from(result.letters, copies.rows, result.places, copies.width)
+fn count_votes(copies: Grid, hidden: [Bool]) -> Draft {
+  proved require hidden.size == copies.width
+  claim is_drawn_from(result.letters, copies.rows, result.places, hidden, copies.width)
   claim has_only_winners_unmarked(result.letters, copies.rows, result.places)
-  claim keeps_disputed(copies.rows, copies.verdicts(), result.places, copies.width)
+  claim keeps_disputed(copies.rows, copies.verdicts(), result.places, hidden, copies.width)
   claim has_only_agreed_unmarked(result.letters, copies.verdicts(), result.places)
-  claim result.has_close_calls_of(copies.ballots(), copies.width)
+  claim result.has_close_calls_of(copies.ballots(), hidden, copies.width)
 
   verdicts = copies.verdicts()
   stays = stretches.find(copies.rows, verdicts)
   var draft = Draft {}
   for place, verdict in verdicts {
-    invariant is_drawn_from(draft.letters, copies.rows, draft.places, place)
-    invariant keeps_disputed(copies.rows, verdicts, draft.places, place)
+    invariant is_drawn_from(draft.letters, copies.rows, draft.places, hidden, place)
+    invariant keeps_disputed(copies.rows, verdicts, draft.places, hidden, place)
     invariant has_only_agreed_unmarked(draft.letters, verdicts, draft.places)
-    invariant draft.has_close_calls_of(copies.ballots(), place)
+    invariant draft.has_close_calls_of(copies.ballots(), hidden, place)
 
     // Rule 5 holds of the places that have been counted.
     invariant has_only_winners_unmarked(draft.letters, copies.rows, draft.places)
 
     prove if verdict is :agreed(c) | :doubtful(c) | :narrowly_omitted(c) {
       copies.rows.count(row => row.has_at(place, c)) >= 1
+    }
+
+    if hidden[place] {
+      // The line break before a check is the space beside a last quantity, and may be in doubt.
+      is_first = place == 0 or not hidden[place - 1]
+      if is_first and verdict is :doubtful(_) | :narrowly_omitted(_) {
+        draft.close_calls.push(draft.letters.size)
+      }
+
+      continue
     }
 
     match verdict {
@@ -275,7 +311,7 @@ fn Draft.is_settled(self, span: Span) -> Bool {
 
 // Votes on single characters can piece together a number that no copy had, so two copies have to
 // have all of it. As in a vote, copies with no serial number can't settle a numbered bulletin.
-fn is_witnessed(rows: [Row], place: Size, words: [Char]) -> Bool {
+fn is_witnessed(rows: [Row], place: Size, words: [Char], is_before_check: Bool) -> Bool {
   proved require not words.is_empty() and every row in rows { place < row.positions.size }
   claim if result { two_have_whole(rows, place, words) }
 
@@ -284,29 +320,14 @@ fn is_witnessed(rows: [Row], place: Size, words: [Char]) -> Bool {
     invariant 0 <= witnesses <= rows[..done].count(each => has_whole(each, place, words))
     invariant if is_backed { has_numbered_witness(rows, place, words) }
 
-    if is_witness(row, place, words) {
+    start = row.positions[place] else continue
+    if witness.has_quantity(row.reception, start, words, is_before_check) {
       witnesses += 1
       if row.is_numbered() { is_backed = true }
     }
   }
 
   is_backed and witnesses >= 2
-}
-
-// Whether the row has these words as one of its own quantities, beginning at `place`. "2150" and
-// "2 150" are no witnesses to "150", and nor is a "150" where the copy breaks off.
-fn is_witness(row: Row, place: Size, words: [Char]) -> Bool {
-  proved require place < row.positions.size and not words.is_empty()
-  claim if result { has_whole(row, place, words) }
-
-  heard = row.reception
-  start = row.positions[place] else return false
-  end = start + words.size
-  if end > heard.text.size or heard.text[start..end] != words { return false }
-
-  (start > 0 or heard.has_start)
-    and (end < heard.text.size or heard.has_end)
-    and quantities.find(heard.text).has(Span { start, end })
 }
 
 fn mark_unconfirmed(letters: [Letter], found: [Quantity]) -> List<Letter> {

@@ -117,3 +117,52 @@ test "the digits in a control character's code are marked, even if the copies ag
   expect marked(["SEND \u{15} BOATS", "SEND \u{15} BOATS"]) == `SEND [\u{15}] BOATS`
   expect marked(["A\u{7}B\u{202e}C", "A\u{7}B\u{202e}C"]) == `A[\u{07}]B[\u{202e}]C`
 }
+
+test "a readable check isn't shown, whether a copy has it or the vote mends it" {
+  expect marked(["BOIL WATER\n=ABCDEFGH"]) == "[BOIL WATER]"
+  expect marked(["BOIL WATER\r\n=ABCDEFGH", "BOIL WATER\r\n=ABCDEFGH"]) == "BOIL WATER"
+  expect marked(["BOIL WATER\n=AxCDEFGH", "BOIL WATER\n=ABCDxFGH", "BOIL WATERx=ABCDEFG"])
+    == "BOIL WATER"
+}
+
+test "one readable check hides a damaged one that's lined up with it" {
+  (whole, damaged) = ("GO NOW\n=ABCDEFGH", "GO NOW\n{each("=ABxDEFGH", "ABCDEFGH", "=ABC~")}")
+  expect marked(each([whole, damaged], [damaged, whole])) == "GO NOW"
+}
+
+test "a damaged check shows as text until it's mended" {
+  expect marked(["GO NOW\n=ABxDEFGH"]) == "[GO NOW\n=ABxDEFGH]"
+  expect marked(["GO NOW\n=ABCDEFGH", "GO NOW\n=ABCDEFGH kjv~"]) == "GO NOW\n[ kjv]"
+}
+
+test "a check isn't shown when only some of the sendings have one" {
+  var copies = List<Text>.filled(each(1..4), "BOIL WATER")
+  copies.insert(each(0..=copies.size), "BOIL WATER\n=ABCDEFGH")
+  expect marked(copies.map(text => text[..])) == "BOIL WATER"
+}
+
+test "another copy's words aren't hidden along with a check" {
+  (checked, longer) = ("THE WELL IS SAFE\n=ABCDEFGH", "THE WELL IS SAFE FOR WASHING ONLY")
+  shown = marked(each([checked, longer], [longer, checked]))
+  expect shown.contains(" FOR WASHING ONLY]") and not shown.contains("=")
+
+  whole = "THE CODE IS\n=ABCDEFGH\nDO NOT GO"
+  expect marked(["THE CODE IS\n=ABCDEFGH~", whole, whole]) == whole
+}
+
+test "a check is no part of a quantity, even in a copy where it's damaged" {
+  other = each("BOATS: 12\n=ABCDEFGH", "BOATS: 12\n=ABCDEFGH~", "BOATS: 12\n=AB7DEFGH")
+  expect mend(grid_of(["BOATS: 12\n=ABCDEFGH", other])).quantities
+    == [Quantity { start: 7, end: 9, is_confirmed: true }]
+}
+
+test "a quantity before a check is still held back by doubt at its edge" {
+  (short, long) = ("BOATS: 12\n=ABCDEFGH", each("BOATS: 125\n=ABCDEFGH", "BOATS: 125=ABCDEFGH"))
+  copies = if long.has('\n') { [short, long, short][..] } else { [short, long, short, long][..] }
+  expect marked(copies) == "BOATS: [12]"
+}
+
+test "a check with no text before it is shown as a missing start" {
+  expect marked(["=ABCDEFGH"]) == "[...]"
+  expect marked(["x=ABCDEFGH", "=ABCxDEFGH", "=ABCDEFGHx"]) == "[...]"
+}

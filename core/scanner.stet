@@ -1,6 +1,7 @@
 // Cuts the radio's stream of characters into copies of bulletins.
 
 import ./align { Edges }
+import ./check { Check }
 import ./counter
 import ./wire { Header, Serial }
 
@@ -24,6 +25,9 @@ pub data Reception {
 pub fn Reception.serial(self) -> Serial? {
   if @has_start { @header.serial() } else { none }
 }
+
+// Returns its last line, if that's a readable check. The line is still part of `text`.
+pub fn Reception.check(self) -> Check? { check.split(@text).1 }
 
 pub fn Reception.edges(self) -> Edges { Edges { has_start: @has_start, has_end: @has_end } }
 

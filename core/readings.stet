@@ -1,0 +1,63 @@
+// Reads a bulletin's lined-up copies, and finds its check among them. A copy's check is lined up
+// like the rest of its text, so that a damaged one can be mended by the others.
+
+import ./check { Check }
+import ./grid { Grid, Row }
+import ./stretches
+
+// What's taken at each place, which may be nothing.
+pub type Reading = List<Char?>
+
+pub fn spell(reading: [Char?]) -> List<Char> { reading.filter_map(choice => choice) }
+
+// Returns what the vote gives, including any check.
+pub fn voted(copies: Grid) -> Reading {
+  claim result.size == copies.width
+
+  verdicts = copies.verdicts()
+  stays = stretches.find(copies.rows, verdicts)
+  List.filled_by(copies.width, place => match verdicts[place] {
+    :agreed(c) | :doubtful(c) => some(c)
+    :narrowly_omitted(c) if stays[place] => some(c)
+    :narrowly_omitted(_) | :omitted => none
+  })
+}
+
+// Returns the readable checks, which are the copies' own and the one that the vote gives.
+pub fn checks(copies: Grid) -> List<Check> {
+  var found = copies.rows.filter_map(row => row.reception.check())
+  if check.split(spell(voted(copies))).1 is some(mended) { found.push(mended) }
+  found
+}
+
+// Says for each place whether it belongs to a readable check or the space before it. The rest of a
+// damaged check can't be told from text, and it's better to show it than to lose words.
+pub fn check_places(copies: Grid) -> List<Bool> {
+  claim result.size == copies.width
+  claim if result.has(true) { not checks(copies).is_empty() }
+
+  if checks(copies).is_empty() { return List.filled(copies.width, false) }
+
+  reading = voted(copies)
+  is_held = List.filled_by(copies.width, place => is_held_by_checks(copies.rows, place))
+  text_size = check.split(spell(reading)).0.size
+  places = List.filled_by(copies.width, place => place).filter(place => reading[place] is not none)
+  last = places.first_items(text_size)
+    .find_last_where(place => not is_held[place] and reading[place]?.is_space() == false)
+
+  end = places.get(last.map(at => at + 1) else 0) else copies.width
+  List.filled_by(copies.width, place => is_held[place] or place >= end)
+}
+
+// Whether at least half of the characters at the place are in their copies' readable checks.
+fn is_held_by_checks(rows: [Row], place: Size) -> Bool {
+  proved require every row in rows { place < row.positions.size }
+
+  in_checks = rows.count(row => {
+    row.positions[place] is some(at)
+      and at >= row.reception.text.size - check.line_size
+      and row.reception.check() is not none
+  })
+
+  2 * in_checks >= rows.count(row => row.positions[place] is not none)
+}

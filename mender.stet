@@ -4,10 +4,10 @@
 
 import ./core/bulletin { Bulletin }
 import ./core/counter
-import ./core/mend { is_faithful }
+import ./core/dossier { CopyLimit }
 import ./core/scanner { CopySizeLimit, Reception, Scanner }
 import ./core/sender  // This exports `frame` and `frame_with_check`.
-import ./core/shelf { BulletinLimit, CopyLimit, Shelf }
+import ./core/shelf { BulletinLimit, Shelf }
 import ./core/vote
 
 // How much a receiver remembers. The time and memory that it takes to line up a copy grow with the
@@ -40,8 +40,8 @@ spec fn Receiver.keeps_to(self, limits: Limits) -> Bool {
   @scanner.pending.size <= @scanner.capacity == limits.copy_size
     and @shelf.bulletins.size <= @shelf.max_bulletins == limits.bulletins
     and @shelf.max_copies == limits.copies
-    and every copies in @shelf.bulletins {
-      copies.rows.size <= limits.copies and copies.is_compact()
+    and every filed in @shelf.bulletins {
+      filed.copies.rows.size <= limits.copies and filed.copies.is_compact()
     }
     and every heard: Reception {
       if @shelf.has(heard) { heard.fits_in(limits.copy_size) }
@@ -50,7 +50,7 @@ spec fn Receiver.keeps_to(self, limits: Limits) -> Bool {
 
 // The bulletin is true to the copies that are kept for it.
 spec fn Receiver.vouches_for(self, mended: Bulletin) -> Bool {
-  @shelf.bulletins.last() is some(copies) and is_faithful(mended, copies)
+  @shelf.bulletins.last() is some(filed) and filed.vouches_for(mended)
 }
 
 export fn Receiver.new(limits: Limits) -> Receiver {

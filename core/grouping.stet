@@ -1,6 +1,7 @@
 // Decides which bulletin a copy belongs to.
 
 import ./align
+import ./dossier { Dossier }
 import ./grid { Grid }
 import ./scanner { Reception }
 import ./vote
@@ -11,11 +12,14 @@ import ./wire { Header }
 data Fit { index: Size, is_named: Bool, is_numbered: Bool, has_conflict: Bool, matches: Int }
 
 // Returns the index of the copy's bulletin, or none if it should begin a new one.
-pub fn choose(bulletins: [Grid], heard: Reception) -> Size? {
-  claim if result is some(index) { index < bulletins.size and bulletins[index].accepts(heard) }
+pub fn choose(bulletins: [Dossier], heard: Reception) -> Size? {
+  claim if result is some(index) {
+    index < bulletins.size and bulletins[index].copies.accepts(heard)
+  }
 
   var fits = List<Fit>()
-  for index, copies in bulletins {
+  for index, filed in bulletins {
+    copies = filed.copies
     if copies.rows.any(row => rules_out(row.reception, heard)) { continue }
 
     is_named = copies.rows.any(row => row.reception.header.shares_number(heard.header))

@@ -1,11 +1,11 @@
-import ./helpers { grid_of, reception_of }
+import ./helpers { dossier_of, reception_of }
 
 const river = "KALU GANGA AT RATNAPURA IS AT 9.4m AND RISING"
 const update = "KALU GANGA AT RATNAPURA IS AT 9.9m AND RISING"
 const clinic = "THE CLINIC AT THE TEMPLE OPENS AT DAWN"
 
 fn choice(known: [Text], heard: Str) -> Size? {
-  choose(known.map(sketch => grid_of([sketch])), reception_of(heard))
+  choose(known.map(sketch => dossier_of([sketch])), reception_of(heard))
 }
 
 test "a readable serial number decides between similar bulletins" {
@@ -40,8 +40,8 @@ test "a numbered copy joins earlier ones that had no number" {
 }
 
 test "a copy never joins another piece of its own sending" {
-  expect choose([grid_of(["7 7|{river}~"])], reception_of("~{river}", sending: 1)) is none
-  expect choose([grid_of(["7 7|{river}~"])], reception_of("~{river}", sending: 2)) == 0
+  expect choose([dossier_of(["7 7|{river}~"])], reception_of("~{river}", sending: 1)) is none
+  expect choose([dossier_of(["7 7|{river}~"])], reception_of("~{river}", sending: 2)) == 0
 }
 
 test "about half of the shorter text has to match" {
@@ -68,6 +68,6 @@ test "a tag in the text rules a bulletin out, but doesn't choose one" {
 }
 
 test "a numbered copy stays with its bulletin, whatever tag an earlier copy has in its text" {
-  known = grid_of(["7 7|SEE #0006 {river}", "~SEE #0006 {river}"])
+  known = dossier_of(["7 7|SEE #0006 {river}", "~SEE #0006 {river}"])
   expect choose([known], reception_of("7 7|SEE #0x06 {river}")) == 0
 }

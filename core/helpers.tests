@@ -1,3 +1,4 @@
+import ./dossier { Dossier }
 import ./grid { Grid }
 import ./scanner { Reception }
 import ./wire { Header, Serial }
@@ -27,4 +28,10 @@ pub fn grid_of(sketches: [Str]) -> Grid {
   var copies = Grid.new(1)
   for at, sketch in sketches { copies.add(reception_of(sketch, at + 1)) }
   copies
+}
+
+pub fn dossier_of(sketches: [Str]) -> Dossier {
+  var filed = Dossier.new(1)
+  for at, sketch in sketches { filed.add(reception_of(sketch, at + 1), max_copies: 9) }
+  filed
 }

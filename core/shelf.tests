@@ -2,7 +2,8 @@ import ./helpers { reception_of }
 
 // Files a copy from a new sending.
 fn Shelf.hear(edit self, sketch: Str) -> Bulletin {
-  latest = @bulletins.flat_map(copies => copies.rows.map(row => row.reception.sending)).max() else 0
+  latest =
+    @bulletins.flat_map(filed => filed.copies.rows.map(row => row.reception.sending)).max() else 0
   @file(reception_of(sketch, latest + 1))
 }
 

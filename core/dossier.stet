@@ -1,0 +1,56 @@
+// All that's kept of one bulletin.
+
+import ./bulletin { Bulletin }
+import ./grid { Grid }
+import ./mend
+import ./scanner { Reception }
+import ./wire { Serial }
+
+// With fewer than two copies, nothing could ever be confirmed.
+pub type CopyLimit = Int where it >= 2
+
+pub type Dossier { pub readonly copies: Grid }
+
+pub fn Dossier.new(id: Int) -> Dossier { Dossier { copies: Grid.new(id) } }
+
+pub spec fn Dossier.has(self, heard: Reception) -> Bool { @copies.receptions().has(heard) }
+
+// It has the same id as before, and still has any serial number that it had.
+pub spec fn Dossier.follows(self, before: Dossier) -> Bool {
+  @copies.id == before.copies.id and every serial: Serial {
+    if before.copies.has_serial(serial) { @copies.has_serial(serial) }
+  }
+}
+
+// The bulletin is true to the copies that are kept for it.
+pub spec fn Dossier.vouches_for(self, mended: Bulletin) -> Bool {
+  mend.is_faithful(mended, @copies)
+}
+
+pub fn Dossier.add(edit self, heard: Reception, max_copies: CopyLimit) {
+  proved require @copies.accepts(heard) and @copies.rows.size <= max_copies
+  claim @copies.rows.size <= max_copies and @copies.receptions().last() == heard
+  claim @follows(old self)
+  claim every kept: Reception {
+    if @has(kept) { kept == heard or (old self).has(kept) }
+  }
+
+  if @copies.rows.size == max_copies { forget_a_copy(edit @copies) }
+  @copies.add(heard)
+}
+
+// Unnumbered copies go first, so that they can never push out all of the numbered ones.
+fn forget_a_copy(edit copies: Grid) {
+  proved require copies.rows.size >= 2
+  claim every serial: Serial {
+    if (old copies).has_serial(serial) { copies.has_serial(serial) }
+  }
+
+  _ = copies.remove(copies.rows.find_where(row => not row.is_numbered()) else 0)
+}
+
+pub fn Dossier.bulletin(self) -> Bulletin {
+  claim @vouches_for(result)
+
+  mend.mend(@copies)
+}

@@ -7,6 +7,10 @@ import ./wire { Serial }
 // confirmed, all of those letters are doubtful.
 pub data Quantity { start: Size, end: Size, is_confirmed: Bool }
 
+// A bulletin is verified if its text and its serial number match a check. It's mismatched if it has
+// a serial number and a readable check, but nothing matched. Anything else is unchecked.
+pub type State = verified | mismatched | unchecked
+
 pub data Bulletin {
   // Each version of a bulletin has the same id, and replaces the one before.
   id: Int,
@@ -20,8 +24,12 @@ pub data Bulletin {
   quantities: List<Quantity>,
 
   // Whether any copy had its start, and its end. If none did, text may be missing on that side.
+  // A verified bulletin has both.
   has_start: Bool,
   has_end: Bool,
+
+  // Once it's verified, it stays so, and its text never changes.
+  state: State,
 }
 
 // Returns the text for a person to read, in UTF-8. Doubtful stretches are in [brackets], and [...]

@@ -53,3 +53,9 @@ pub fn split(heard: [Char]) -> ([Char], Check?) {
   size = heard[..start].find_last_where(c => not c.is_space()).map(last => last + 1) else 0
   (heard[..size], Check { letters: heard[start + 1..] })
 }
+
+// Whether the last line is a readable check of the text before it, under this serial number.
+pub fn matches(serial: Serial, heard: [Char]) -> Bool {
+  (text, check) = split(heard)
+  check is some(found) and found == Check.of(serial, text)
+}

@@ -4,12 +4,13 @@ import ./bulletin { Bulletin }
 import ./grid { Grid }
 import ./mend
 import ./scanner { Reception }
+import ./verified { Verified }
 import ./wire { Serial }
 
 // With fewer than two copies, nothing could ever be confirmed.
 pub type CopyLimit = Int where it >= 2
 
-pub type Dossier { pub readonly copies: Grid }
+pub type Dossier { pub readonly copies: Grid, pub readonly verified: Verified? = none }
 
 pub fn Dossier.new(id: Int) -> Dossier { Dossier { copies: Grid.new(id) } }
 
@@ -37,6 +38,11 @@ pub fn Dossier.add(edit self, heard: Reception, max_copies: CopyLimit) {
 
   if @copies.rows.size == max_copies { forget_a_copy(edit @copies) }
   @copies.add(heard)
+  if edit @verified is some(known) {
+    known.count(heard)
+  } else {
+    @verified = Verified.find(@copies)
+  }
 }
 
 // Unnumbered copies go first, so that they can never push out all of the numbered ones.
@@ -52,5 +58,6 @@ fn forget_a_copy(edit copies: Grid) {
 pub fn Dossier.bulletin(self) -> Bulletin {
   claim @vouches_for(result)
 
+  if @verified is some(known) { return known.bulletin(@copies.id, @copies.rows.size) }
   mend.mend(@copies)
 }

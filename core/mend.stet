@@ -1,4 +1,5 @@
-// Turns a bulletin's lined-up copies into one text, and decides which quantities are confirmed.
+// Turns an unverified bulletin's lined-up copies into one text, and decides which quantities are
+// confirmed.
 
 import ./bulletin { Bulletin, Quantity }
 import ./grid { Grid, Row }
@@ -12,6 +13,7 @@ import ./witness
 
 pub spec fn is_faithful(mended: Bulletin, copies: Grid) -> Bool {
   is_labeled_as(mended, copies)
+    and has_unverified_state(mended, copies)
     and has_whole_quantities(mended)
     and has_no_unchecked_digit(mended)
     and any places: List<Size> { is_read_at(mended, copies, places) }
@@ -37,6 +39,17 @@ spec fn is_labeled_as(mended: Bulletin, copies: Grid) -> Bool {
         and (not mended.letters.is_empty() or readings.checks(copies).is_empty()))
     and mended.has_end == copies.rows.any(row => row.reception.has_end)
     and every serial: Serial { (mended.serial == serial) == copies.has_serial(serial) }
+}
+
+// A mismatched bulletin always has a mark, which is a doubtful letter if it has any letters.
+spec fn has_unverified_state(mended: Bulletin, copies: Grid) -> Bool {
+  if mended.serial is none or readings.checks(copies).is_empty() {
+    return mended.state == :unchecked
+  }
+
+  mended.state == :mismatched
+    and (mended.letters.any(letter => letter.is_doubtful)
+      or (mended.letters.is_empty() and not mended.has_start))
 }
 
 // Each letter is one that a copy has at its place. No place is used twice or out of order, and one
@@ -173,6 +186,18 @@ pub fn mend(copies: Grid) -> Bulletin {
   claim never panics
   claim is_faithful(result, copies)
 
+  var mended = mend_by_vote(copies)
+
+  // Something is wrong, and the votes don't say where.
+  if mended.state is :mismatched and not mended.letters.any(letter => letter.is_doubtful) {
+    for edit letter in mended.letters { letter.is_doubtful = true }
+    for edit quantity in mended.quantities { quantity.is_confirmed = false }
+  }
+
+  mended
+}
+
+fn mend_by_vote(copies: Grid) -> Bulletin {
   has_check = not readings.checks(copies).is_empty()
   hidden = readings.check_places(copies)
   draft = count_votes(copies, hidden)
@@ -208,6 +233,7 @@ pub fn mend(copies: Grid) -> Bulletin {
     // A check with no text before it would otherwise be shown as a blank bulletin, with no mark.
     has_start: copies.edges().has_start and not (has_check and text.is_empty()),
     has_end: copies.edges().has_end,
+    state: if has_check and copies.serial() is not none { :mismatched } else { :unchecked },
   }
 
   prove is_drawn_from(mended.letters, copies.rows, draft.places, hidden, copies.width)
@@ -330,7 +356,7 @@ fn is_witnessed(rows: [Row], place: Size, words: [Char], is_before_check: Bool) 
   is_backed and witnesses >= 2
 }
 
-fn mark_unconfirmed(letters: [Letter], found: [Quantity]) -> List<Letter> {
+pub fn mark_unconfirmed(letters: [Letter], found: [Quantity]) -> List<Letter> {
   claim result.map(letter => letter.value) == letters.map(letter => letter.value)
   claim every at, letter in result {
     letter.is_doubtful == (letters[at].is_doubtful or is_unconfirmed_at(found, at))

@@ -1,0 +1,126 @@
+// Sends damaged copies of a text with its check, and looks at the versions that come out.
+
+import ../core/bulletin { Bulletin }
+import ../core/check { Check }
+import ../core/sender { frame, frame_with_check }
+import ../core/wire
+import ../mender { Limits, Receiver }
+
+// Returns the version that each transmission gives. Each is followed by a flush.
+fn versions_of(transmissions: [Text], limits: Limits = Limits {}) -> List<Bulletin> {
+  var receiver = Receiver.new(limits), versions = List<Bulletin>()
+  for heard in transmissions {
+    for c in heard.chars {
+      if receiver.push(u32(Int(c))) is some(mended) { versions.push(mended) }
+    }
+
+    if receiver.flush() is some(mended) { versions.push(mended) }
+  }
+
+  expect versions.size == transmissions.size
+  versions
+}
+
+fn describe(mended: Bulletin) -> Text { "{mended.state.name}: {mended.marked_text()}" }
+
+fn shown(transmissions: [Text]) -> List<Text> { versions_of(transmissions).map(describe) }
+
+fn last_shown(transmissions: [Text]) -> Text { shown(transmissions)[transmissions.size - 1] }
+
+// Returns a whole copy under #0007, with the undamaged check of the text that was meant.
+fn garbled(meant: Str, heard: Str) -> Text {
+  wire.wrap(7, Text.from_chars(Check.of(7, meant.char_list()).after(heard.char_list())))
+}
+
+fn whole(meant: Str) -> Text { frame_with_check(7, meant) }
+
+fn without_number(sent: Str) -> Text { sent.replace("#0007 #0007 #0007", "#00x7 #0y07 #xxxx") }
+
+fn without_end(sent: Str) -> Text { sent.trim_suffix("\nQXQXQXQX\n") }
+
+const rice = "SEND 250 KG RICE TO GALLE."
+const rice_unconfirmed = "verified: SEND [250 KG] RICE TO GALLE."
+const too_much_rice = "SEND 280 KG RICE TO GALLE."
+
+test "one undamaged copy is verified, and a second confirms its quantity" {
+  expect shown([whole(rice), whole(rice)]) == [rice_unconfirmed, "verified: {rice}"]
+  expect shown([whole("ජලය උතුරවා බොන්න.")]) == ["verified: ජලය උතුරවා බොන්න."]
+  expect shown([frame(7, rice)]) == ["unchecked: [{rice}]"]
+}
+
+test "a check matches only under its own serial number" {
+  expect shown([whole(rice).replace("#0007", "#0008")]) == ["mismatched: [{rice}]"]
+
+  unnumbered = versions_of([without_number(whole(rice))])[0]
+  expect describe(unnumbered) == "unchecked: [{rice}]" and unnumbered.serial is none
+}
+
+test "a mismatched bulletin that would have no mark is all doubtful" {
+  mended = versions_of(List.filled(2, garbled(rice, too_much_rice)))[1]
+  expect describe(mended) == "mismatched: [{too_much_rice}]"
+  expect mended.quantities.map(quantity => quantity.is_confirmed) == [false]
+
+  expect last_shown(List.filled(2, without_end(garbled(rice, too_much_rice))))
+    == "mismatched: [{too_much_rice}][...]"
+  expect shown([garbled(rice, "")]) == ["mismatched: [...]"]
+}
+
+test "a mismatched bulletin that has a mark is marked as any other is" {
+  copies = [garbled(rice, "SEND 250 KG RxCE TO GALE."), garbled(rice, "SEND 250 KG RICE TO GALE.")]
+  expect last_shown(copies) == "mismatched: SEND 250 KG R[x]CE TO GALE."
+}
+
+test "a damaged check leaves a bulletin unchecked, until the vote mends it" {
+  sent = garbled(rice, too_much_rice)
+  copies = ["=xDOPHFOD", "=JDOxHFOD", "=JDOPHFxD"].map(line => sent.replace("=JDOPHFOD", line))
+  versions = shown(copies)
+  expect versions[0] == "unchecked: [{too_much_rice}\n=xDOPHFOD]"
+  expect versions[2] == "mismatched: [{too_much_rice}]"
+}
+
+test "a verified bulletin has its end, although the end marker was lost" {
+  expect shown([without_end(whole(rice))]) == [rice_unconfirmed]
+}
+
+const boats = "BOATS AT GALLE: 12"
+
+test "a quantity just before the check is confirmed, whatever became of that in the other copy" {
+  other = each(
+    whole(boats),
+    without_end(whole(boats)),
+    whole(boats).replace("=CJJOJNAG", each("=CJxOJNAG", "CJJ0JNAG")),
+    frame(7, boats),
+  )
+  mended = versions_of([whole(boats), other])[1]
+  expect describe(mended) == "verified: {boats}"
+  expect mended.quantities.map(found => (found.start, found.end, found.is_confirmed))
+    == [(16, 18, true)]
+}
+
+test "a copy with more or less of the number doesn't confirm a verified quantity" {
+  other = each(
+    garbled(boats, "BOATS AT GALLE: {each("125", "112", "1", "12 000", "3 12", "12 DOZEN")}"),
+    without_end(frame(7, boats)),
+  )
+  expect last_shown([whole(boats), other]) == "verified: BOATS AT GALLE: [12]"
+}
+
+test "the same quantity somewhere else doesn't confirm a verified one" {
+  camps = "GALLE NEEDS 50 KG AND MATARA NEEDS 50 KG TODAY."
+  expect last_shown([whole(camps), garbled(camps, camps.replace("50 KG AND", "60 KG AND"))])
+    == "verified: GALLE NEEDS [50 KG] AND MATARA NEEDS 50 KG TODAY."
+}
+
+test "any two sendings confirm a verified quantity, whatever comes between them or after" {
+  wrong = List.filled(each(0, 3, 12), garbled(rice, each(too_much_rice, "SEND 2x50 KG RICE")))
+  second = each(whole(rice), without_number(frame(7, rice)))
+  first: List<Text> = [whole(rice)]
+  expect shown(first + wrong + [second] + wrong)
+    == List<Text>.filled(1 + wrong.size, rice_unconfirmed)
+      + List<Text>.filled(1 + wrong.size, "verified: {rice}")
+}
+
+test "the longest text with a check comes back whole and verified" {
+  text = "{"BOIL ALL WATER. ".repeat(126)[..2010]}."
+  expect shown([frame_with_check(7, text, 2048)]) == ["verified: {text}"]
+}

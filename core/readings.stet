@@ -4,7 +4,6 @@
 import ./check { Check }
 import ./grid { Grid, Row }
 import ./stretches
-import ./wire { Serial }
 
 // What's taken at each place, which may be nothing.
 pub type Reading = List<Char?>
@@ -22,12 +21,6 @@ pub fn voted(copies: Grid) -> Reading {
     :narrowly_omitted(c) if stays[place] => some(c)
     :narrowly_omitted(_) | :omitted => none
   })
-}
-
-// Returns a reading whose text matches its own check, if one is found.
-pub fn find_match(copies: Grid, serial: Serial) -> Reading? {
-  reading = voted(copies)
-  if check.matches(serial, spell(reading)) { reading } else { none }
 }
 
 // Returns the readable checks, which are the copies' own and the one that the vote gives.

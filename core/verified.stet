@@ -10,6 +10,7 @@ import ./mend
 import ./quantities { Span }
 import ./readings { Reading }
 import ./scanner { Reception }
+import ./search
 import ./vote { Ballot }
 import ./wire { Serial }
 import ./witness
@@ -27,7 +28,7 @@ pub type Verified {
 // Returns none unless some reading of the copies matches its own check, under their serial number.
 pub fn Verified.find(copies: Grid) -> Verified? {
   serial = try copies.serial()
-  chars = readings.spell(try readings.find_match(copies, serial))
+  chars = readings.spell(try search.find_match(copies, serial))
   (text, found) = check.split(chars)
   tallies = quantities.find(text).map(span => Tally { span })
   var verified = Verified { serial, text, check: try found, tallies }

@@ -91,7 +91,7 @@ test "a quantity just before the check is confirmed, whatever became of that in 
     whole(boats).replace("=CJJOJNAG", each("=CJxOJNAG", "CJJ0JNAG")),
     frame(7, boats),
   )
-  mended = versions_of([whole(boats), other])[1]
+  mended = versions_of(each([whole(boats), other], [other, whole(boats)]))[1]
   expect describe(mended) == "verified: {boats}"
   expect mended.quantities.map(found => (found.start, found.end, found.is_confirmed))
     == [(16, 18, true)]
@@ -123,4 +123,75 @@ test "any two sendings confirm a verified quantity, whatever comes between them 
 test "the longest text with a check comes back whole and verified" {
   text = "{"BOIL ALL WATER. ".repeat(126)[..2010]}."
   expect shown([frame_with_check(7, text, 2048)]) == ["verified: {text}"]
+}
+
+test "two damaged copies are verified if they hold every character between them" {
+  first = garbled(rice, "SEND 250 KG RxCE TO GALLE.")
+  second = garbled(rice, "SEND 250 KG RICE TO GALE.")
+  expect shown([first, second]) == ["mismatched: [SEND 250 KG RxCE TO GALLE.]", "verified: {rice}"]
+
+  damaged = [first.replace("=JDOPHFOD", "=JDxPHFOD"), second.replace("=JDOPHFOD", "=JDOPHFD")]
+  expect last_shown(damaged) == "verified: {rice}"
+}
+
+test "a mistake that two copies share is mended by a third, and stays mended" {
+  wrong = garbled(rice, too_much_rice)
+  var copies = List.filled(14, wrong)
+  copies.insert(2, garbled(rice, "SEND 250 KG RxCE TO GALLE."))
+  versions = versions_of(copies)
+  expect describe(versions[1]) == "mismatched: [{too_much_rice}]"
+  for at, mended in versions[2..] {
+    expect (mended.id, mended.copies, describe(mended)) == (1, min(at + 3, 9), rice_unconfirmed)
+  }
+}
+
+const warning = "THE WATER AT GALLE IS NOT SAFE TO DRINK."
+
+test "a word that three of four copies lack is restored" {
+  var copies = List.filled(3, garbled(warning, warning.replace("NOT ", "")))
+  copies.insert(each(0..=3), garbled(warning, warning.replace("WATER", "WATxR")))
+  expect last_shown(copies) == "verified: {warning}"
+}
+
+test "one undamaged copy is found, however far it is from the vote" {
+  wrong = garbled(warning, "THx WxTEx xT GxLxE xS SxFE xO xRIxK.")
+  var copies = List.filled(each(1, 8, 12), wrong)
+  copies.push(whole(warning))
+  expect last_shown(copies) == "verified: {warning}"
+}
+
+test "an undamaged text is verified once its serial number arrives" {
+  wrong = garbled(warning, "THx WxTEx xT GxLxE xS SxFE xO xRIxK.")
+  expect last_shown([without_number(whole(warning)), without_number(wrong), wrong])
+    == "verified: {warning}"
+}
+
+test "the vote is tried with a check that sendings without one have outvoted" {
+  plain = List.filled(4, frame(7, warning))
+  expect last_shown(plain + [garbled(warning, "THx WxTEx xT GxLxE xS SxFE xO xRIxK.")])
+    == "verified: {warning}"
+}
+
+// Makes every third character wrong, where `wrong` has the bit for it.
+fn with_errors(text: Str, wrong: Int) -> Text {
+  var chars = text.char_list()
+  for bit in 0..chars.size / 3 {
+    if ((wrong >> bit) & 1) == 1 { chars[3 * bit + 1] = 'x' }
+  }
+
+  Text.from_chars(chars)
+}
+
+test "any one of 4,096 readings is found" {
+  set_time_limit(120s)
+  in_first = each(1, 0x800, 0x555, 0xf0f, 0x7ff, 0xffe, 0xdff)
+  copies = [in_first, 0xfff - in_first].map(wrong => garbled(warning, with_errors(warning, wrong)))
+  expect last_shown(copies) == "verified: {warning}"
+}
+
+test "the search stops after 4,096 readings" {
+  // Of the 8,192 readings, the right one is among the furthest from the vote.
+  copies = [0x1ffe, 1].map(wrong => garbled(warning, with_errors(warning, wrong)))
+  expect last_shown(copies).starts_with("mismatched")
+  expect last_shown(copies.reversed()) == "verified: {warning}"
 }

@@ -1,0 +1,76 @@
+import ./helpers { grid_of, text_of }
+
+fn tried(copies: Grid, limit: Size) -> List<Reading> {
+  options = options_of(copies)
+  plan(copies, options.changes, limit).map(changes => options.apply(changes))
+}
+
+fn texts_tried(sketches: [Str]) -> List<Text> {
+  tried(grid_of(sketches), max_tries).map(reading => text_of(readings.spell(reading)))
+}
+
+test "the vote comes first, then each copy, and then what goes against the fewest votes" {
+  // The vote leads by one, three and five at the three places.
+  agreed = "A TO B OR C"
+  copies = ["a TO B OR C", "a TO b OR C", "a TO b OR c", agreed, agreed, agreed, agreed]
+  expect texts_tried(copies).map(text => text.replace(" TO ", "").replace(" OR ", ""))
+    == ["ABC", "abc", "abC", "aBC", "AbC", "ABc", "aBc", "Abc"]
+}
+
+test "what a copy that was cut off lacks is tried last, except as that copy alone" {
+  texts = texts_tried(["a TO b NOW", "a TO b NO~", "A TO B NOW", "A TO B NOW", "A TO B NOW"])
+  expect texts.map(text => text.ends_with("NOW"))
+    == [true, false, true, true, true, false, false, false]
+}
+
+// Lists every reading, straight from the ticket's words.
+fn all_readings(copies: Grid) -> List<Reading> {
+  var found = List<Reading>.filled(1, [])
+  for place in 0..copies.width {
+    var longer = Set<Reading>()
+    for start in found {
+      for row in copies.rows { longer.add(start + List.filled(1, row.char_at(place))) }
+    }
+
+    found = longer.keys()
+  }
+
+  found
+}
+
+type Sign = a | b | c | unreadable
+data Sketch { signs: List<Sign> where 1 <= it.size <= 3, is_cut_off: Bool }
+type Sketches = List<Sketch> where 1 <= it.size <= 3
+
+fn Sketch.text(self) -> Text {
+  signs = @signs.map(sign => if sign is :unreadable { "\u{fffd}" } else { sign.name })
+  "GO {signs.join("")}{if @is_cut_off { "~" } else { "" }}"
+}
+
+test "no reading is tried twice, and all are if the limit allows" (sketches: Sketches, few: u8) {
+  texts = sketches.map(sketch => sketch.text())
+  copies = grid_of(texts.map(text => text[..]))
+  all = Set.of(all_readings(copies))
+  for limit in [all.size, all.size + 1, all.size - 1, Int(few)] {
+    planned = tried(copies, limit)
+    expect planned.size == Set.of(planned).size == min(limit, all.size)
+    expect planned.all(reading => all.has(reading))
+  }
+}
+
+type Place = Int where 0 <= it <= 4
+type Costs = List<(Place, u8)> where it.size <= 12
+
+test "sets of changes come cheapest first, and none is skipped" (costs: Costs, limit: u8) {
+  changes = costs
+    .sorted_by(pair => pair.1)
+    .map(((place, cost)) => Change { place, choice: none, cost: F64(cost) })
+
+  totals = cheapest_sets(changes, max_tries).map(set => set.sum(index => changes[index].cost))
+  expect totals.is_sorted()
+  expect cheapest_sets(changes, Int(limit) + 1).size == min(Int(limit) + 1, totals.size)
+
+  var count = 1
+  for place in 0..=4 { count *= 1 + changes.count(change => change.place == place) }
+  expect totals.size == count
+}

@@ -59,3 +59,10 @@ pub fn matches(serial: Serial, heard: [Char]) -> Bool {
   (text, check) = split(heard)
   check is some(found) and found == Check.of(serial, text)
 }
+
+// Two checks that differ by more than this are taken to be of different texts.
+const max_errors = 3
+
+pub fn Check.resembles(self, other: Check) -> Bool {
+  wire.errors_between(@letters, other.letters) <= max_errors
+}

@@ -1,8 +1,10 @@
 // All that's kept of one bulletin.
 
 import ./bulletin { Bulletin }
+import ./check { Check }
 import ./grid { Grid }
 import ./mend
+import ./readings
 import ./scanner { Reception }
 import ./verified { Verified }
 import ./wire { Serial }
@@ -53,6 +55,14 @@ fn forget_a_copy(edit copies: Grid) {
   }
 
   _ = copies.remove(copies.rows.find_where(row => not row.is_numbered()) else 0)
+}
+
+// Returns its readable checks. Once it's verified, that check stands in for what the vote gives.
+pub fn Dossier.checks(self) -> List<Check> {
+  known = @verified else return readings.checks(@copies)
+  var found = @copies.rows.filter_map(row => row.reception.check())
+  found.push(known.check)
+  found
 }
 
 pub fn Dossier.bulletin(self) -> Bulletin {

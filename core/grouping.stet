@@ -1,6 +1,7 @@
 // Decides which bulletin a copy belongs to.
 
 import ./align
+import ./check
 import ./dossier { Dossier }
 import ./grid { Grid }
 import ./scanner { Reception }
@@ -21,6 +22,7 @@ pub fn choose(bulletins: [Dossier], heard: Reception) -> Size? {
   for index, filed in bulletins {
     copies = filed.copies
     if copies.rows.any(row => rules_out(row.reception, heard)) { continue }
+    if has_other_check(filed, heard) or verifies_other_text(filed, heard) { continue }
 
     is_named = copies.rows.any(row => row.reception.header.shares_number(heard.header))
     overlap = compare(copies, heard)
@@ -46,6 +48,20 @@ pub fn choose(bulletins: [Dossier], heard: Reception) -> Size? {
 // Two pieces of one sending are different parts of its text, however alike they look.
 fn rules_out(kept: Reception, heard: Reception) -> Bool {
   kept.sending == heard.sending or kept.header.contradicts(heard.header)
+}
+
+// A changed text has a wholly different check, so this keeps an update apart under its old number.
+fn has_other_check(filed: Dossier, heard: Reception) -> Bool {
+  own = heard.check() else return false
+  checks = filed.checks()
+  not checks.is_empty() and not checks.any(other => other.resembles(own))
+}
+
+// Now and then, two texts have checks that resemble each other.
+fn verifies_other_text(filed: Dossier, heard: Reception) -> Bool {
+  known = filed.verified else return false
+  serial = heard.serial() else return false
+  check.matches(serial, heard.text) and check.split(heard.text).0 != known.text
 }
 
 // A copy with no header may have what's left of one in its text. A tag that the other side's text

@@ -71,3 +71,26 @@ test "a numbered copy stays with its bulletin, whatever tag an earlier copy has 
   known = dossier_of(["7 7|SEE #0006 {river}", "~SEE #0006 {river}"])
   expect choose([known], reception_of("7 7|SEE #0x06 {river}")) == 0
 }
+
+test "a readable check rules a bulletin out if it's more than three errors from all of its own" {
+  known: List<Text> = ["7 7|{river}\n=ABCDEFGH"]
+  near = each("ABCDEFGH", "PBCPEFGP", "BCDEFGHP", "PABCDEPG")
+  expect choice(known, "7 7|{river}\n={near}") == 0
+
+  far = each("PBCPEPGP", "CDEFGHPP", "PONMLKJI")
+  expect choice(known, "{each("7 7|", "~")}{river}\n={far}") is none
+}
+
+test "one similar check is enough, whether it's a copy's or the vote's" {
+  two = dossier_of(["7 7|{river}\n=ABCDEFGH", "7 7|{river}\n=PPPDEFGH"])
+  expect choose([two], reception_of("7 7|{river}\n={each("ABCDEOOO", "PPPDEOOO")}")) == 0
+
+  mended = dossier_of(["{river}\n=xBCDEFGH", "{river}\n=ABCxEFGH", "{river}\n=ABCDEFxH"])
+  expect choose([mended], reception_of("{river}\n=ABCDEFGP")) == 0
+  expect choose([mended], reception_of("{river}\n=PONMLKJI")) is none
+}
+
+test "checks rule nothing out unless both sides have a readable one" {
+  (readable, other) = ("7 7|{river}\n=ABCDEFGH", "7 7|{update}{each("", "\n=PONxLKJI")}")
+  expect choice([readable], other) == 0 and choice([other], readable) == 0
+}

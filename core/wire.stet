@@ -228,6 +228,9 @@ pub fn size_before_broken_end(heard: [Char]) -> Size {
   if last_line == end_marker.first_items(last_line.size) { line_break } else { heard.size }
 }
 
+// Returns the fewest wrong, missing or spurious characters that would turn one text into the other.
+pub fn errors_between(a: [Char], b: [Char]) -> Int { suffix_distances(a, b)[a.size] }
+
 // Item n of the result is the edit distance between `pattern` and the last n characters of `text`.
 fn suffix_distances(text: [Char], pattern: [Char]) -> List<Int> {
   var distances = List.filled_by(text.size + 1, size => size)

@@ -195,3 +195,39 @@ test "the search stops after 4,096 readings" {
   expect last_shown(copies).starts_with("mismatched")
   expect last_shown(copies.reversed()) == "verified: {warning}"
 }
+
+const open = "THE BRIDGE AT GALLE IS OPEN."
+const shut = "THE BRIDGE AT GALLE IS SHUT."
+
+test "a check keeps an update apart under its old number" {
+  later = [garbled(shut, shut.replace("BRIDGE", "BRIDxE")), whole(shut), whole(open)]
+  versions = versions_of(List.filled(3, whole(open)) + later)
+  expect versions.all(mended => mended.serial == 7)
+  expect versions[3..].map(mended => "{mended.id}, {mended.copies}, {describe(mended)}") == [
+    "2, 1, mismatched: [THE BRIDxE AT GALLE IS SHUT.]",
+    "2, 2, verified: {shut}",
+    "1, 4, verified: {open}",
+  ]
+}
+
+test "a verified check keeps an update apart after the copies that had it are forgotten" {
+  plain = List.filled(9, frame(7, open))
+  update = garbled(shut, shut.replace("BRIDGE", "BRIDxE"))
+  first: List<Text> = [whole(open)]
+  expect versions_of(first + plain + [update]).last()?.id == 2
+}
+
+test "an update that verifies alone is kept apart, even if its check resembles the old one" {
+  update = "SEND 2151 KG RICE TO GALLE."
+  expect whole(update).contains("=MDGGHFOD") and whole(rice).contains("=JDOPHFOD")
+  expect versions_of([whole(rice), whole(update), whole(rice)]).map(mended => mended.id)
+    == [1, 2, 1]
+}
+
+test "an update whose check is lost can't change a verified bulletin" {
+  lost = each(frame(7, shut), whole(shut).replace("=FABDINIG", "=FABxINIG"))
+  first: List<Text> = [whole(open)]
+  versions = versions_of(first + List.filled(12, lost) + [whole(shut)])
+  expect versions[..13].all(mended => (mended.id, describe(mended)) == (1, "verified: {open}"))
+  expect (versions[13].id, describe(versions[13])) == (2, "verified: {shut}")
+}

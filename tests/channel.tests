@@ -3,7 +3,7 @@
 import random
 import ../core/bulletin { Bulletin }
 import ../core/helpers { text_of }
-import ../core/sender { frame }
+import ../core/sender { frame, frame_with_check }
 import ../mender { Limits, Receiver }
 
 // The first two differ only in a quantity and a word, which makes them easy to mix up.
@@ -47,6 +47,10 @@ data Score {
   exact: Int = 0,
   free_of_doubt: Int = 0,
   wrong_with_no_mark: Int = 0,
+  verified: Int = 0,
+
+  // This counts every version.
+  wrongly_verified: Int = 0,
 
   // These count the quantities in every version.
   confirmed: Int = 0,
@@ -54,26 +58,37 @@ data Score {
 }
 
 // Sends the bulletins in turn, `copies` times each, to a new receiver.
-fn Score.broadcast(edit self, edit channel: Channel, copies: Int) {
+fn Score.broadcast(edit self, edit channel: Channel, copies: Int, has_check: Bool) {
   var receiver = Receiver.new(Limits {}), versions = List<Bulletin>()
   for _ in 0..copies {
     for serial, text in sent {
-      for c in channel.carry(frame(serial, text)) {
+      framed = if has_check { frame_with_check(serial, text) } else { frame(serial, text) }
+      for c in channel.carry(framed) {
         if receiver.push(u32(Int(c))) is some(mended) { versions.push(mended) }
       }
     }
   }
 
   if receiver.flush() is some(mended) { versions.push(mended) }
-  for mended in versions { @judge_quantities(mended) }
-  for serial, text in sent {
+  for mended in versions {
+    @judge_quantities(mended)
+    if mended.state is :verified and not is_as_sent(mended) { @wrongly_verified += 1 }
+  }
+
+  for serial in 0..sent.size {
     last = versions.filter(mended => mended.serial == serial).max_by(mended => mended.copies)
       else continue
-    is_exact = text_of(last.letters.map(letter => letter.value)) == text
+    if last.state is :verified { @verified += 1 }
+    is_exact = is_as_sent(last)
     if is_exact { @exact += 1 }
     if last.letters.any(letter => letter.is_doubtful) { continue }
     if is_exact { @free_of_doubt += 1 } else { @wrong_with_no_mark += 1 }
   }
+}
+
+fn is_as_sent(mended: Bulletin) -> Bool {
+  serial = mended.serial else return false
+  sent.get(serial) is some(text) and text_of(mended.letters.map(letter => letter.value)) == text
 }
 
 fn Score.judge_quantities(edit self, mended: Bulletin) {
@@ -91,9 +106,9 @@ fn Score.judge_quantities(edit self, mended: Bulletin) {
 }
 
 // Sends three bulletins in each round.
-fn trial(errors: Int, fades: Int, copies: Int, rounds: Int = 20) -> Score {
+fn trial(errors: Int, fades: Int, copies: Int, rounds: Int = 20, has_check: Bool = false) -> Score {
   var channel = Channel { rng: random.new(1), errors, fades }, score = Score {}
-  for _ in 0..rounds { score.broadcast(edit channel, copies) }
+  for _ in 0..rounds { score.broadcast(edit channel, copies, has_check) }
   score
 }
 
@@ -116,4 +131,20 @@ test "nine copies mend nearly every bulletin despite 10% damage and fades" {
   // Now and then, two copies are damaged in the same way, which no receiver could tell.
   expect score.wrong_with_no_mark <= 5
   expect score.confirmed >= 2500 and score.wrongly_confirmed * 200 <= score.confirmed
+}
+
+test "on a clear channel, one copy with a check is verified" {
+  expect trial(0, 0, 1, has_check: true).verified == 60
+}
+
+test "two copies verify four in five bulletins when 3% of characters are damaged" {
+  set_time_limit(120s)
+  score = trial(3, 0, 2, rounds: 100, has_check: true)
+  expect score.verified >= 240 and score.wrongly_verified == 0
+}
+
+test "nothing is verified wrongly despite 10% damage and fades" {
+  set_time_limit(120s)
+  score = trial(10, 25, 5, has_check: true)
+  expect score.verified >= 40 and score.wrongly_verified == 0
 }

@@ -65,7 +65,7 @@
   brackets, since the code has digits.
 - Only the capitals A to P make a readable check. The space before a check's line is trimmed.
 - An unverified bulletin hides a place if at least half of the characters there are in readable
-  checks. If it has nothing but a check, it's shown as `[...]`.
+  checks, or it's between two such places. If it has nothing but a check, it's shown as `[...]`.
 - A bulletin's readable checks are those of the copies that it keeps, and the one that verified it,
   or else the one that the vote gives. They count toward how similar a copy is, like any text.
 - The vote is tried first, then each copy alone, then the vote with each copy's readable check, and

@@ -126,7 +126,8 @@ test "a readable check isn't shown, whether a copy has it or the vote mends it" 
 }
 
 test "one readable check hides a damaged one that's lined up with it" {
-  (whole, damaged) = ("GO NOW\n=ABCDEFGH", "GO NOW\n{each("=ABxDEFGH", "ABCDEFGH", "=ABC~")}")
+  whole = "GO NOW\n=ABCDEFGH"
+  damaged = "GO NOW\n{each("=ABxDEFGH", "ABCDEFGH", "=ABC~", "=ABC3DEFGH")}"
   expect marked(each([whole, damaged], [damaged, whole])) == "GO NOW"
 }
 

@@ -39,7 +39,13 @@ pub fn check_places(copies: Grid) -> List<Bool> {
   if checks(copies).is_empty() { return List.filled(copies.width, false) }
 
   reading = voted(copies)
-  is_held = List.filled_by(copies.width, place => is_held_by_checks(copies.rows, place))
+  in_checks = List.filled_by(copies.width, place => is_held_by_checks(copies.rows, place))
+
+  // One place between two of those is a spurious character in another copy's check.
+  is_held = List.filled_by(copies.width, place => {
+    in_checks[place] or (in_checks.get(place - 1) == true and in_checks.get(place + 1) == true)
+  })
+
   text_size = check.split(spell(reading)).0.size
   places = List.filled_by(copies.width, place => place).filter(place => reading[place] is not none)
   last = places.first_items(text_size)

@@ -3,18 +3,13 @@
 
 import ./check
 import ./grid { Grid, Row }
+import ./ranking { Change, ChangeSet }
 import ./readings { Reading }
 import ./vote { Ballot }
 import ./wire { Serial }
 
 // Each wrong reading has one chance in 2^32 of matching, so this makes it about one in a million.
 const max_tries = 4096
-
-// Another choice at one place. The higher its cost, the less likely it is.
-data Change { place: Size, choice: Char?, cost: F64 }
-
-// The indexes of some changes, rising, with at most one change for any place.
-type ChangeSet = List<Size>
 
 // The likeliest reading, and every change that can be made to it, cheapest first.
 data Options { likeliest: Reading = [], changes: List<Change> = [] }
@@ -25,12 +20,12 @@ pub fn find_match(copies: Grid, serial: Serial) -> Reading? {
   if not copies.rows.any(row => row.reception.text.has(check.sign)) { return none }
 
   options = options_of(copies)
-  for changes in plan(copies, options.changes, max_tries) {
-    reading = options.apply(changes)
-    if check.matches(serial, readings.spell(reading)) { return reading }
-  }
+  first = whole_readings(copies, options.changes)
+  found = try ranking.first_match(options.changes, first, max_tries, set => {
+    check.matches(serial, readings.spell(options.apply(set)))
+  })
 
-  none
+  options.apply(found)
 }
 
 fn Options.apply(self, changes: [Size]) -> Reading {
@@ -74,19 +69,9 @@ fn support(ballots: [Ballot], choice: Char?) -> Size {
   if choice == vote.unreadable { 0 } else { ballots.count(ballot => ballot.choice == choice) }
 }
 
-// Returns the readings to try, in order and each just once. If there are no more than `limit`, it
-// has them all.
-fn plan(copies: Grid, changes: [Change], limit: Size) -> List<ChangeSet> {
-  claim result.size <= limit
-
-  first = whole_readings(copies, changes)
-  var planned = first + cheapest_sets(changes, limit).filter(set => not first.has(set))
-  planned.truncate(limit)
-  planned
-}
-
 // These are likely however many changes they take: the vote, each copy alone, and the vote with
-// each copy's readable check, which sendings without one may have outvoted.
+// each copy's readable check, which sendings without one may have outvoted. The last makes no
+// change at all.
 fn whole_readings(copies: Grid, changes: [Change]) -> List<ChangeSet> {
   voted = readings.voted(copies)
   var found = List<ChangeSet>()
@@ -104,6 +89,7 @@ fn whole_readings(copies: Grid, changes: [Change]) -> List<ChangeSet> {
     }))
   }
 
+  found.push_unique([])
   found
 }
 
@@ -122,39 +108,4 @@ fn changes_toward(changes: [Change], choice_at: fn(Size) -> Char?) -> ChangeSet 
   }
 
   set
-}
-
-// A set that's waiting its turn, which is `earlier` and one more change.
-data Waiting { earlier: ChangeSet, last: Size, cost: F64 }
-
-fn is_cheaper(a: Waiting, b: Waiting) -> Bool { a.cost < b.cost }
-
-// Returns up to `limit` sets, cheapest first, beginning with the empty one. Each leads to two that
-// cost no less: its last change can give way to the next one, or be joined by it.
-fn cheapest_sets(changes: [Change], limit: Size) -> List<ChangeSet> {
-  var sets = List<ChangeSet>(), queue = Heap<Waiting>()
-  sets.push([])
-  offer(edit queue, changes, [], from: 0)
-  for _ in 1..limit {
-    next = queue.pop(is_cheaper) else break
-    var set = copy next.earlier
-    set.push(next.last)
-    offer(edit queue, changes, next.earlier, from: next.last + 1)
-    offer(edit queue, changes, set, from: next.last + 1)
-    sets.push(set)
-  }
-
-  sets
-}
-
-// Queues `earlier` with the first change from `from` on whose place it hasn't used.
-fn offer(edit queue: Heap<Waiting>, changes: [Change], earlier: [Size], from: Size) {
-  for last in from..changes.size {
-    if earlier.any(index => changes[index].place == changes[last].place) { continue }
-
-    var cost = changes[last].cost
-    for index in earlier { cost += changes[index].cost }
-    queue.push(Waiting { earlier, last, cost }, is_cheaper)
-    return
-  }
 }

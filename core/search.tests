@@ -2,7 +2,13 @@ import ./helpers { grid_of, text_of }
 
 fn tried(copies: Grid, limit: Size) -> List<Reading> {
   options = options_of(copies)
-  plan(copies, options.changes, limit).map(changes => options.apply(changes))
+  var all = List<Reading>()
+  _ = ranking.first_match(options.changes, whole_readings(copies, options.changes), limit, set => {
+    all.push(options.apply(set))
+    false
+  })
+
+  all
 }
 
 fn texts_tried(sketches: [Str]) -> List<Text> {
@@ -56,21 +62,4 @@ test "no reading is tried twice, and all are if the limit allows" (sketches: Ske
     expect planned.size == Set.of(planned).size == min(limit, all.size)
     expect planned.all(reading => all.has(reading))
   }
-}
-
-type Place = Int where 0 <= it <= 4
-type Costs = List<(Place, u8)> where it.size <= 12
-
-test "sets of changes come cheapest first, and none is skipped" (costs: Costs, limit: u8) {
-  changes = costs
-    .sorted_by(pair => pair.1)
-    .map(((place, cost)) => Change { place, choice: none, cost: F64(cost) })
-
-  totals = cheapest_sets(changes, max_tries).map(set => set.sum(index => changes[index].cost))
-  expect totals.is_sorted()
-  expect cheapest_sets(changes, Int(limit) + 1).size == min(Int(limit) + 1, totals.size)
-
-  var count = 1
-  for place in 0..=4 { count *= 1 + changes.count(change => change.place == place) }
-  expect totals.size == count
 }

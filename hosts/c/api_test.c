@@ -8,9 +8,13 @@ static mender_TextOrUnsendable frame(int64_t serial, const char *text) {
   return mender_frame(serial, (mender_Str){text, strlen(text)}, mender_Limits_standard().copy_size);
 }
 
-// Sends one copy of an ASCII text, which has to give exactly one bulletin.
-static mender_Bulletin send_copy(mender_Receiver *receiver, int64_t serial, const char *text) {
-  mender_TextOrUnsendable framed = frame(serial, text);
+static mender_TextOrUnsendable frame_with_check(int64_t serial, const char *text) {
+  mender_Str body = {text, strlen(text)};
+  return mender_frame_with_check(serial, body, mender_Limits_standard().copy_size);
+}
+
+// Sends and frees one copy of an ASCII text, which has to give exactly one bulletin.
+static mender_Bulletin send_framed(mender_Receiver *receiver, mender_TextOrUnsendable framed) {
   assert(framed.kind == mender_TextOrUnsendable_ok);
 
   mender_BulletinOrNone found = {.is_some = false};
@@ -25,6 +29,10 @@ static mender_Bulletin send_copy(mender_Receiver *receiver, int64_t serial, cons
   return found.value;
 }
 
+static mender_Bulletin send_copy(mender_Receiver *receiver, int64_t serial, const char *text) {
+  return send_framed(receiver, frame(serial, text));
+}
+
 static void test_bulletins_outlive_their_receiver(void) {
   mender_Limits limits = mender_Limits_standard();
   mender_Receiver receiver;
@@ -35,6 +43,7 @@ static void test_bulletins_outlive_their_receiver(void) {
 
   assert(first.id == second.id && first.copies == 1 && second.copies == 2);
   assert(second.serial.is_some && second.serial.value == 417 && second.has_start && second.has_end);
+  assert(second.state == mender_State_unchecked);
   assert(second.letters.size == 16 && second.quantities.size == 2);
 
   mender_Quantity boats = second.quantities.data[0], tents = second.quantities.data[1];
@@ -100,6 +109,7 @@ static void test_endless_copies_fit_in_a_small_heap(void) {
   static const char *const pieces[] = {
     "ZCZCZCZC", "\nQXQXQXQX", " #0001 #0001\n", " #0002 #0002\n", " #0003", "5 ",
     "SEND 250 KG OF RICE TO GALLE ", "BOIL ALL WELL WATER. ", "THE BRIDGE AT 12 KM IS SHUT ",
+    "\n=BGBLFIIN\nQXQXQXQX",
   };
   enum { PIECES = sizeof pieces / sizeof *pieces };
 
@@ -109,7 +119,7 @@ static void test_endless_copies_fit_in_a_small_heap(void) {
   mender_TryStatus status = mender_try_Receiver_new(&heap, &limits, &receiver);
   assert(status == mender_RETURNED);
 
-  int versions = 0;
+  int versions = 0, verified = 0;
   int64_t most_copies = 0, last_id = 0;
   uint64_t seed = 1;
   for (int i = 0; i < 50000; i++) {
@@ -121,6 +131,7 @@ static void test_endless_copies_fit_in_a_small_heap(void) {
       if (!result.is_some) continue;
 
       versions++;
+      verified += result.value.state == mender_State_verified;
       if (result.value.copies > most_copies) most_copies = result.value.copies;
       if (result.value.id > last_id) last_id = result.value.id;
 
@@ -129,7 +140,7 @@ static void test_endless_copies_fit_in_a_small_heap(void) {
       assert(status == mender_RETURNED);
     }
   }
-  assert(versions > 5000 && last_id > 1000 && most_copies == limits.copies);
+  assert(versions > 5000 && verified > 0 && last_id > 1000 && most_copies == limits.copies);
   mender_free_heap(&heap);
 }
 
@@ -160,11 +171,44 @@ static void test_the_largest_bulletin_is_mended(void) {
   mender_drop_Receiver(&receiver);
 }
 
+// Every copy of the longest checked text shares one mistake, so each search runs to its limit. Then
+// an undamaged copy arrives.
+static void test_the_largest_checked_bulletin_is_verified(void) {
+  enum { SIZE = 2011, HEADER = 27 };
+  char sent[SIZE + 32];
+  for (int size = 0; size < SIZE;) size += sprintf(sent + size, "CAMP NEEDS %d KG RICE. ", size);
+  strcpy(sent + SIZE - 3, "END");
+
+  mender_Limits limits = mender_Limits_standard();
+  mender_Receiver receiver;
+  mender_Receiver_new(&limits, &receiver);
+  for (int turn = 0; turn < limits.copies; turn++) {
+    mender_TextOrUnsendable framed = frame_with_check(1, sent);
+    assert(framed.kind == mender_TextOrUnsendable_ok);
+    char *damaged = (char *)framed.ok.data + HEADER;
+    for (int at = 2 * turn; at < SIZE; at += 23) damaged[at] = (char)('a' + turn);
+    damaged[1] = '?';
+
+    mender_Bulletin mended = send_framed(&receiver, framed);
+    assert(mended.id == 1 && mended.state == mender_State_mismatched);
+    mender_drop_Bulletin(&mended);
+  }
+
+  mender_Bulletin mended = send_framed(&receiver, frame_with_check(1, sent));
+  assert(mended.id == 1 && mended.state == mender_State_verified);
+  mender_Text text = mender_Bulletin_marked_text(&mended);
+  assert(text.size == SIZE && memcmp(text.data, sent, SIZE) == 0);
+  mender_drop_Text(&text);
+  mender_drop_Bulletin(&mended);
+  mender_drop_Receiver(&receiver);
+}
+
 int main(void) {
   test_bulletins_outlive_their_receiver();
   test_bad_arguments_are_refused();
   test_static_fits_in_a_small_heap();
   test_endless_copies_fit_in_a_small_heap();
   test_the_largest_bulletin_is_mended();
+  test_the_largest_checked_bulletin_is_verified();
   puts("The C tests passed.");
 }

@@ -26,6 +26,15 @@ static bool read_radio(uint32_t *code) {
   }
 }
 
+static const char *state_name(mender_State state) {
+  switch (state) {
+    case mender_State_verified: return "verified";
+    case mender_State_mismatched: return "mismatched";
+    case mender_State_unchecked: break;
+  }
+  return "unchecked";
+}
+
 static void show_and_drop(mender_BulletinOrNone result) {
   if (!result.is_some) return;
 
@@ -37,8 +46,8 @@ static void show_and_drop(mender_BulletinOrNone result) {
   for (size_t i = 0; i < bulletin->quantities.size; i++) {
     confirmed += bulletin->quantities.data[i].is_confirmed;
   }
-  printf(", copies: %" PRId64 ", quantities confirmed: %zu of %zu\n", bulletin->copies, confirmed,
-         bulletin->quantities.size);
+  printf(", copies: %" PRId64 ", quantities confirmed: %zu of %zu, %s\n", bulletin->copies,
+         confirmed, bulletin->quantities.size, state_name(bulletin->state));
 
   mender_Text text = mender_Bulletin_marked_text(bulletin);
   fwrite(text.data, 1, text.size, stdout);

@@ -11,3 +11,11 @@ QXQ-QXX
 ZCZCZCZC #0417 #0417 #0417
 KALU GANGA AT RATNAPURA IS 9.4 M AND RISING. SEND 250 KG RIE TO THE TEMPLE.
 QXQXQXQX
+ZCZCZCZC #0419 #0419 #0419
+SEND 12 BOATS TO GAxLE.
+=JNGNGAPG
+QXQXQXQX
+ZCZCZCZC #0419 #0419 #0419
+SED 12 BOATS TO GALLE.
+=JNGNGAPG
+QXQXQXQX

@@ -10,6 +10,16 @@ pub type Reading = List<Char?>
 
 pub fn spell(reading: [Char?]) -> List<Char> { reading.filter_map(choice => choice) }
 
+// Returns the place of each character that it spells.
+pub fn places_of(reading: [Char?]) -> List<Size> {
+  var places = List<Size>()
+  for place, choice in reading {
+    if choice is not none { places.push(place) }
+  }
+
+  places
+}
+
 // Returns what the vote gives, including any check.
 pub fn voted(copies: Grid) -> Reading {
   claim result.size == copies.width
@@ -47,7 +57,7 @@ pub fn check_places(copies: Grid) -> List<Bool> {
   })
 
   text_size = check.split(spell(reading)).0.size
-  places = List.filled_by(copies.width, place => place).filter(place => reading[place] is not none)
+  places = places_of(reading)
   last = places.first_items(text_size)
     .find_last_where(place => not is_held[place] and reading[place]?.is_space() == false)
 

@@ -28,19 +28,30 @@ pub type Verified {
 // Returns none unless some reading of the copies matches its own check, under their serial number.
 pub fn Verified.find(copies: Grid) -> Verified? {
   serial = try copies.serial()
-  chars = readings.spell(try search.find_match(copies, serial))
+  reading = try search.find_match(copies, serial)
+  chars = readings.spell(reading)
   (text, found) = check.split(chars)
   tallies = quantities.find(text).map(span => Tally { span })
   var verified = Verified { serial, text, check: try found, tallies }
-  for row in copies.rows { verified.count(row.reception) }
+
+  // These copies are lined up already, and doing it again would take far longer than the search.
+  places = readings.places_of(reading)
+  for row in copies.rows {
+    verified.count_at(row.reception, places.map(place => row.positions[place]))
+  }
+
   verified
 }
 
-// Counts the copy toward each quantity that it has at the right place.
+// Counts a later copy toward each quantity that it has at the right place.
 pub fn Verified.count(edit self, heard: Reception) {
   if @tallies.all(tally => tally.is_confirmed()) { return }
 
-  positions = line_up(heard, @check.after(@text))
+  @count_at(heard, line_up(heard, @check.after(@text)))
+}
+
+// For each character of the text, `positions` says which of the copy's is lined up with it.
+fn Verified.count_at(edit self, heard: Reception, positions: [Size?]) {
   for edit tally in @tallies {
     if tally.is_confirmed() or tally.sendings.has(heard.sending) { continue }
 
@@ -54,7 +65,6 @@ pub fn Verified.count(edit self, heard: Reception) {
 
 fn Tally.is_confirmed(self) -> Bool { @sendings.size >= 2 }
 
-// For each character that was sent, returns the position in the copy that's lined up with it.
 fn line_up(heard: Reception, sent: [Char]) -> List<Size?> {
   claim result.size == sent.size
 

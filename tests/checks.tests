@@ -231,3 +231,30 @@ test "an update whose check is lost can't change a verified bulletin" {
   expect versions[..13].all(mended => (mended.id, describe(mended)) == (1, "verified: {open}"))
   expect (versions[13].id, describe(versions[13])) == (2, "verified: {shut}")
 }
+
+test "whatever is damaged near a verified quantity, it's confirmed just if two copies have it" {
+  set_time_limit(120s)
+  meant = "GO 220 KG TO GALLE."
+  var damaged = List<Text>(), verified = 0
+  for at in 1..7 {
+    for in_place in ["", "x", meant[at..at + 1].repeat(2)] {
+      damaged.push("{meant[..at]}{in_place}{meant[at + 1..]}")
+    }
+  }
+
+  for turn in 0..damaged.size.pow(3) {
+    var copies = [0, 1, 2].map(nth => damaged[turn / damaged.size.pow(nth) % damaged.size])
+
+    // The first two share a mistake, so that nothing is verified before the third.
+    for edit text in copies[..2] { text = text.replace("GALLE", "GAxLE") }
+    mended = versions_of(copies.map(text => garbled(meant, text)))[2]
+    if mended.state is not :verified { continue }
+
+    verified += 1
+    expect mended.quantities.map(quantity => quantity.is_confirmed)
+      == [copies.count(text => text.contains(" 220 KG ")) >= 2]
+  }
+
+  // The rest have errors at the same point, or so close that no reading of the lineup is right.
+  expect 10 * verified >= 9 * damaged.size.pow(3)
+}

@@ -30,7 +30,8 @@ pub type Receiver { scanner: Scanner, shelf: Shelf, limits: ProofOnly<Limits> }
   claim @keeps_to(@limits)
   claim every method { @limits == old @limits and @shelf.follows(old @shelf) }
 
-  // Each copy that's kept was really heard, with the header that it's filed under.
+  // Each copy that's kept, or that a verified text draws on, was really heard, with the header that
+  // it's filed under.
   claim every heard: Reception {
     if @shelf.has(heard) { @scanner.has_heard(heard) }
   }
@@ -41,14 +42,16 @@ spec fn Receiver.keeps_to(self, limits: Limits) -> Bool {
     and @shelf.bulletins.size <= @shelf.max_bulletins == limits.bulletins
     and @shelf.max_copies == limits.copies
     and every filed in @shelf.bulletins {
-      filed.copies.rows.size <= limits.copies and filed.copies.is_compact()
+      filed.copies.rows.size <= limits.copies
+        and filed.copies.is_compact()
+        and if filed.verified is some(known) { known.source.is_compact() }
     }
     and every heard: Reception {
       if @shelf.has(heard) { heard.fits_in(limits.copy_size) }
     }
 }
 
-// The bulletin is true to the copies that are kept for it.
+// The bulletin is true to what's kept for it.
 spec fn Receiver.vouches_for(self, mended: Bulletin) -> Bool {
   @shelf.bulletins.last() is some(filed) and filed.vouches_for(mended)
 }

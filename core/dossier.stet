@@ -13,21 +13,33 @@ import ./wire { Serial }
 pub type CopyLimit = Int where it >= 2
 
 pub type Dossier { pub readonly copies: Grid, pub readonly verified: Verified? = none }
+  claim if @verified is some(known) {
+    @copies.has_serial(known.serial)
+      and known.source.id == @copies.id
+      and known.source.rows.size <= @copies.rows.size
+  }
 
 pub fn Dossier.new(id: Int) -> Dossier { Dossier { copies: Grid.new(id) } }
 
-pub spec fn Dossier.has(self, heard: Reception) -> Bool { @copies.receptions().has(heard) }
-
-// It has the same id as before, and still has any serial number that it had.
-pub spec fn Dossier.follows(self, before: Dossier) -> Bool {
-  @copies.id == before.copies.id and every serial: Serial {
-    if before.copies.has_serial(serial) { @copies.has_serial(serial) }
-  }
+pub spec fn Dossier.has(self, heard: Reception) -> Bool {
+  @copies.receptions().has(heard) or (@verified is some(known) and known.draws_on(heard))
 }
 
-// The bulletin is true to the copies that are kept for it.
+// It has the same id as before, and still has any serial number and any verified text that it had.
+pub spec fn Dossier.follows(self, before: Dossier) -> Bool {
+  @copies.id == before.copies.id
+    and (every serial: Serial {
+      if before.copies.has_serial(serial) { @copies.has_serial(serial) }
+    })
+    and if before.verified is some(earlier) {
+      @verified is some(known) and known.text == earlier.text
+    }
+}
+
+// The bulletin shows its verified text, or else is true to the copies that are kept for it.
 pub spec fn Dossier.vouches_for(self, mended: Bulletin) -> Bool {
-  mend.is_faithful(mended, @copies)
+  known = @verified else return mend.is_faithful(mended, @copies)
+  known.is_shown_as(mended) and (mended.id, mended.copies) == (@copies.id, @copies.rows.size)
 }
 
 pub fn Dossier.add(edit self, heard: Reception, max_copies: CopyLimit) {

@@ -12,6 +12,16 @@ import ./wire { Serial }
 import ./witness
 
 pub spec fn is_faithful(mended: Bulletin, copies: Grid) -> Bool {
+  is_true_to_votes(mended, copies) and if mended.state is :mismatched { has_mark(mended) }
+}
+
+// It has a doubtful letter, or else it has no letters, and shows that its start is missing.
+spec fn has_mark(mended: Bulletin) -> Bool {
+  mended.letters.any(letter => letter.is_doubtful)
+    or (mended.letters.is_empty() and not mended.has_start)
+}
+
+spec fn is_true_to_votes(mended: Bulletin, copies: Grid) -> Bool {
   is_labeled_as(mended, copies)
     and has_unverified_state(mended, copies)
     and has_whole_quantities(mended)
@@ -41,15 +51,9 @@ spec fn is_labeled_as(mended: Bulletin, copies: Grid) -> Bool {
     and every serial: Serial { (mended.serial == serial) == copies.has_serial(serial) }
 }
 
-// A mismatched bulletin always has a mark, which is a doubtful letter if it has any letters.
 spec fn has_unverified_state(mended: Bulletin, copies: Grid) -> Bool {
-  if mended.serial is none or readings.checks(copies).is_empty() {
-    return mended.state == :unchecked
-  }
-
-  mended.state == :mismatched
-    and (mended.letters.any(letter => letter.is_doubtful)
-      or (mended.letters.is_empty() and not mended.has_start))
+  could_match = mended.serial is not none and not readings.checks(copies).is_empty()
+  mended.state == if could_match { :mismatched } else { :unchecked }
 }
 
 // Each letter is one that a copy has at its place. No place is used twice or out of order, and one
@@ -161,7 +165,7 @@ spec fn is_left_out_of(places: [Size], place: Int, start: Int, end: Int) -> Bool
 }
 
 // No quantity is just part of a number. All of it is marked, or none of it if it's confirmed.
-spec fn has_whole_quantities(mended: Bulletin) -> Bool {
+pub spec fn has_whole_quantities(mended: Bulletin) -> Bool {
   text = mended.letters.map(letter => letter.value)
   every quantity in mended.quantities {
     quantities.is_whole(text, quantity.start, quantity.end)
@@ -198,6 +202,8 @@ pub fn mend(copies: Grid) -> Bulletin {
 }
 
 fn mend_by_vote(copies: Grid) -> Bulletin {
+  claim is_true_to_votes(result, copies)
+
   has_check = not readings.checks(copies).is_empty()
   hidden = readings.check_places(copies)
   draft = count_votes(copies, hidden)
@@ -369,7 +375,7 @@ pub fn mark_unconfirmed(letters: [Letter], found: [Quantity]) -> List<Letter> {
   })
 }
 
-spec fn is_unconfirmed_at(found: [Quantity], at: Int) -> Bool {
+pub spec fn is_unconfirmed_at(found: [Quantity], at: Int) -> Bool {
   any quantity in found {
     not quantity.is_confirmed and quantity.start <= at < quantity.end
   }

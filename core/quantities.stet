@@ -44,17 +44,21 @@ spec fn ends_line(text: [Char], end: Int) -> Bool {
   }
 }
 
-pub fn find(text: [Char]) -> List<Span> {
-  claim every span in result { is_whole(text, span.start, span.end) }
-  claim every i, span in result {
-    every earlier in result[..i] { earlier.end <= span.start }
-  }
-
-  claim every at, c in text {
-    if is_numeral(c) {
-      any span in result { span.start <= at < span.end }
+// The spans are whole, in order and apart, and every numeral is in one.
+pub spec fn are_all_of(spans: [Span], text: [Char]) -> Bool {
+  (every span in spans { is_whole(text, span.start, span.end) })
+    and (every i, span in spans {
+      every earlier in spans[..i] { earlier.end <= span.start }
+    })
+    and every at, c in text {
+      if is_numeral(c) {
+        any span in spans { span.start <= at < span.end }
+      }
     }
-  }
+}
+
+pub fn find(text: [Char]) -> List<Span> {
+  claim are_all_of(result, text)
 
   var spans = List<Span>(), start = 0
   while start < text.size {

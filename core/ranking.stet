@@ -7,6 +7,10 @@ pub data Change { place: Size, choice: Char?, cost: F64 }
 // The indexes of some changes, rising, with at most one change for any place.
 pub type ChangeSet = List<Size>
 
+pub spec fn are_below(set: [Size], size: Int) -> Bool {
+  every index in set { index < size }
+}
+
 // Tries the sets in `first`, and then the cheapest others that aren't empty, up to `limit` in all.
 // The changes have to be in order of cost.
 pub fn first_match(
@@ -25,6 +29,8 @@ pub fn first_match(
   for _ in 0..limit {
     var pass = Pass { budget }
     for _ in 0..limit {
+      invariant are_below(pass.set, changes.size)
+
       if tries >= limit { return none }
 
       cost = pass.advance(changes) else break
@@ -44,6 +50,9 @@ data Pass { budget: F64, set: ChangeSet = [], next_budget: F64? = none }
 
 // Moves to the next set in dictionary order, and returns its cost.
 fn Pass.advance(edit self, changes: [Change]) -> F64? {
+  proved require are_below(@set, changes.size)
+  claim are_below(@set, changes.size)
+
   var from = @set.last().map(index => index + 1) else 0
   loop {
     decreases @set.size
@@ -64,6 +73,8 @@ fn Pass.advance(edit self, changes: [Change]) -> F64? {
 
 // Returns the first change from `from` on whose place the set hasn't used.
 fn first_free(changes: [Change], set: [Size], from: Size) -> Size? {
+  proved require are_below(set, changes.size)
+
   for index in from..changes.size {
     if set.all(used => changes[used].place != changes[index].place) { return index }
   }

@@ -3,8 +3,8 @@
 
 import ./check
 import ./grid { Grid, Row }
-import ./ranking { Change, ChangeSet }
-import ./readings { Reading }
+import ./ranking { Change, ChangeSet, are_below }
+import ./readings { Reading, is_choice_at }
 import ./vote { Ballot }
 import ./wire { Serial }
 
@@ -12,10 +12,21 @@ import ./wire { Serial }
 const max_tries = 4096
 
 // The likeliest reading, and every change that can be made to it, cheapest first.
-data Options { likeliest: Reading = [], changes: List<Change> = [] }
+type Options { likeliest: Reading, changes: List<Change>, copies: ProofOnly<Grid> }
+  claim readings.is_reading_of(@likeliest, @copies) and are_from(@changes, @copies)
+
+spec fn are_from(changes: [Change], copies: Grid) -> Bool {
+  every change in changes {
+    change.place < copies.width and is_choice_at(copies.rows, change.place, change.choice)
+  }
+}
 
 // Returns a reading whose text matches its own check, if one is found.
 pub fn find_match(copies: Grid, serial: Serial) -> Reading? {
+  claim if result is some(reading) {
+    readings.is_reading_of(reading, copies) and check.matches(serial, readings.spell(reading))
+  }
+
   // This spares the bulletins that were sent with no check.
   if not copies.rows.any(row => row.reception.text.has(check.sign)) { return none }
 
@@ -28,9 +39,17 @@ pub fn find_match(copies: Grid, serial: Serial) -> Reading? {
   options.apply(found)
 }
 
-fn Options.apply(self, changes: [Size]) -> Reading {
+fn Options.apply(self, set: [Size]) -> Reading {
+  proved require are_below(set, @changes.size)
+  claim readings.is_reading_of(result, @copies)
+
   var reading = copy @likeliest
-  for index in changes { reading[@changes[index].place] = @changes[index].choice }
+  for index in set {
+    invariant readings.is_reading_of(reading, @copies)
+
+    reading[@changes[index].place] = @changes[index].choice
+  }
+
   reading
 }
 
@@ -42,27 +61,46 @@ const tie_cost = 0.01
 const unvoted_cost = 1_000_000.0
 
 fn options_of(copies: Grid) -> Options {
-  var options = Options {}
+  claim identical(result.copies, copies)
+
+  var likeliest = List<Char?>(), changes = List<Change>()
   for place, ballots in copies.ballots() {
-    var choices = List<Char?>()
-    for row in copies.rows { choices.push_unique(row.char_at(place)) }
+    invariant likeliest.size == place and are_from(changes, copies)
+    invariant every done, choice in likeliest { is_choice_at(copies.rows, done, choice) }
 
     // On a tie, a character is kept, as it is in the vote.
+    choices = choices_at(copies.rows, place, proof_only(copies.width))
     best = choices.max_by(choice => (support(ballots, choice), choice is not none))
       else panic("a grid with a place has a row")
-    options.likeliest.push(best)
-    for choice in choices {
-      if choice == best { continue }
-
-      votes = support(ballots, choice)
-      lead = F64(support(ballots, best) - votes)
-      cost = lead + (if votes == 0 { unvoted_cost } else { tie_cost })
-      options.changes.push(Change { place, choice, cost })
-    }
+    likeliest.push(best)
+    changes += choices
+      .filter(choice => choice != best)
+      .map(choice => Change { place, choice, cost: cost_of(ballots, best, choice) })
   }
 
-  options.changes.sort_by(change => change.cost)
-  options
+  changes.sort_by(change => change.cost)
+  Options { likeliest, changes, copies: proof_only(copies) }
+}
+
+fn choices_at(rows: [Row], place: Size, width: ProofOnly<Size>) -> List<Char?> {
+  proved require grid.are_lined_up(rows, width) and place < width
+  claim result.is_empty() == rows.is_empty()
+  claim every choice in result { is_choice_at(rows, place, choice) }
+
+  var choices = List<Char?>()
+  for done, row in rows {
+    invariant choices.is_empty() == (done == 0)
+    invariant every choice in choices { is_choice_at(rows, place, choice) }
+
+    choices.push_unique(row.char_at(place))
+  }
+
+  choices
+}
+
+fn cost_of(ballots: [Ballot], best: Char?, choice: Char?) -> F64 {
+  votes = support(ballots, choice)
+  F64(support(ballots, best) - votes) + (if votes == 0 { unvoted_cost } else { tie_cost })
 }
 
 fn support(ballots: [Ballot], choice: Char?) -> Size {
@@ -73,14 +111,21 @@ fn support(ballots: [Ballot], choice: Char?) -> Size {
 // each copy's readable check, which sendings without one may have outvoted. The last makes no
 // change at all.
 fn whole_readings(copies: Grid, changes: [Change]) -> List<ChangeSet> {
+  proved require every change in changes { change.place < copies.width }
+  claim every set in result { are_below(set, changes.size) }
+
   voted = readings.voted(copies)
   var found = List<ChangeSet>()
   found.push(changes_toward(changes, place => voted[place]))
   for _, row in reverse copies.rows {
+    invariant every set in found { are_below(set, changes.size) }
+
     found.push_unique(changes_toward(changes, place => row.char_at(place)))
   }
 
   for row in copies.rows {
+    invariant every set in found { are_below(set, changes.size) }
+
     start = check_start(row) else continue
     found.push_unique(changes_toward(changes, place => if place < start {
       voted[place]
@@ -102,6 +147,8 @@ fn check_start(row: Row) -> Size? {
 }
 
 fn changes_toward(changes: [Change], choice_at: fn(Size) -> Char?) -> ChangeSet {
+  claim are_below(result, changes.size)
+
   var set = List<Size>()
   for index, change in changes {
     if choice_at(change.place) == change.choice { set.push(index) }

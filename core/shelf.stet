@@ -33,7 +33,7 @@ pub spec fn Shelf.has(self, heard: Reception) -> Bool {
   any filed in @bulletins { filed.has(heard) }
 }
 
-// No id is used again, and one that had a serial number still has it.
+// No id is used again, and one that had a serial number or a verified text still has it.
 pub spec fn Shelf.follows(self, before: Shelf) -> Bool {
   @next_id >= before.next_id and every filed in @bulletins { before.can_lead_to(filed) }
 }

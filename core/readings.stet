@@ -47,8 +47,15 @@ pub fn voted(copies: Grid) -> Reading {
   })
 }
 
+// This is a quick test, which spares the bulletins that were sent with no check.
+pub fn may_have_check(copies: Grid) -> Bool {
+  copies.rows.any(row => row.reception.text.has(check.sign))
+}
+
 // Returns the readable checks, which are the copies' own and the one that the vote gives.
 pub fn checks(copies: Grid) -> List<Check> {
+  if not may_have_check(copies) { return [] }
+
   var found = copies.rows.filter_map(row => row.reception.check())
   if check.split(spell(voted(copies))).1 is some(mended) { found.push(mended) }
   found

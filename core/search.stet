@@ -27,8 +27,7 @@ pub fn find_match(copies: Grid, serial: Serial) -> Reading? {
     readings.is_reading_of(reading, copies) and check.matches(serial, readings.spell(reading))
   }
 
-  // This spares the bulletins that were sent with no check.
-  if not copies.rows.any(row => row.reception.text.has(check.sign)) { return none }
+  if not readings.may_have_check(copies) { return none }
 
   options = options_of(copies)
   first = whole_readings(copies, options.changes)

@@ -258,3 +258,19 @@ test "whatever is damaged near a verified quantity, it's confirmed just if two c
   // The rest have errors at the same point, or so close that no reading of the lineup is right.
   expect 10 * verified >= 9 * damaged.size.pow(3)
 }
+
+test "any text that's accepted with a check comes back whole and verified" (text: Text) {
+  meant = "GO{text}{each(".", "\n=ABCDEFGH\nNOW", "\u{fffd}", "\n7")}"
+  sent = frame_with_check(7, meant) catch _ { return }
+  mended = versions_of([sent])[0]
+  expect mended.state == :verified
+  expect mended.letters.map(letter => letter.value) == meant.char_list()
+}
+
+test "under any limit, a check takes ten characters, and what fits is verified" {
+  (copy_size, letter) = (each(64, 65, 257), each("A", "ක", "🌊"))
+  longest = letter.repeat(copy_size - 37)
+  sent = frame_with_check(7, longest, copy_size)
+  expect versions_of([sent], Limits { copy_size }).map(describe) == ["verified: {longest}"]
+  expect frame_with_check(7, longest + letter, copy_size) fails :too_long
+}

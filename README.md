@@ -1,20 +1,26 @@
 # Mender
 A library, called from C, that mends text bulletins which were sent by radio several times each. You
 push it decoded characters, some wrong, missing or spurious. It finds the copies, groups them, lines
-them up and votes. After each copy you get a better version, with what's still in doubt marked. It
-takes any Unicode text, including Sinhala and Tamil.
+them up and votes. After each copy you get a better version, with what's still in doubt marked. If
+the sender adds a check, you're told when the bulletin is right. It takes any Unicode text,
+including Sinhala and Tamil.
 
 ## Try it
     stet release mender.stet --lib c -o out
     cc -O2 -iquote out hosts/c/listen.c out/mender_rt.c out/libmender.a -pthread -o out/listen
     out/listen < hosts/c/sample.txt
 
-Here are the first and third versions of one bulletin in that sample. Brackets mark doubt.
+Here are the first and third versions of one bulletin in that sample, and both versions of another
+that was sent with a check. Brackets mark doubt.
 
-    == #0417, copies: 1, quantities confirmed: 0 of 2
+    == #0417, copies: 1, quantities confirmed: 0 of 2, unchecked
     [KALU GANGA AT RATNAPVRA IS 9.4 M AND RISNG. SEND 250 KG RICE TO THE TEMPLE.]
-    == #0417, copies: 3, quantities confirmed: 2 of 2
+    == #0417, copies: 3, quantities confirmed: 2 of 2, unchecked
     KALU GANGA AT RATNAPURA IS 9.4 M AND RISING. SEND 250 KG RICE TO THE TEMPLE.
+    == #0419, copies: 1, quantities confirmed: 0 of 1, mismatched
+    [SEND 12 BOATS TO GAxLE.]
+    == #0419, copies: 2, quantities confirmed: 1 of 1, verified
+    SEND 12 BOATS TO GALLE.
 
 ## Calling it
 Start from [hosts/c/listen.c](hosts/c/listen.c). The generated out/mender.h documents every field.
@@ -27,8 +33,9 @@ Start from [hosts/c/listen.c](hosts/c/listen.c). The generated out/mender.h docu
 | `mender_Receiver_flush` | Call it when the signal goes, and during a fade if you like. Returns a bulletin if a copy's end marker was lost. Text that follows before the next marker can't vote with that copy |
 | `mender_Bulletin_marked_text` | Gives UTF-8 for a person to read, with a size and no zero byte. `[...]` is a start or an end that wasn't heard |
 | `mender_frame` | Takes a serial number, a text and the receivers' `copy_size`, and gives the sender one copy, ready to send. It refuses a text that's `blank`, `looks_like_marker` or is `too_long` |
+| `mender_frame_with_check` | Does the same, and adds a check |
 
-A bulletin has its `letters`, each with `is_doubtful`, and its `quantities`, each with
+A bulletin has its `state`, its `letters`, each with `is_doubtful`, and its `quantities`, each with
 `is_confirmed`. It replaces any earlier one with the same `id`. Free what you get with
 `mender_drop_Bulletin`, `mender_drop_Text` and `mender_drop_Receiver`.
 
@@ -36,10 +43,10 @@ If you push long static instead of flushing, two copies that both lose their end
 two bulletins with one number. A flush during a fade costs a vote if one copy loses its end there
 and the next loses its start.
 
-A text can have 27 characters fewer than `copy_size`, so 2,021 under the standard limits. Give
-`frame` the smallest limit that any receiver has. A copy that's over a receiver's limit comes as two
-bulletins, and only the first shows its serial number. If it's over twice the limit, its middle is
-lost.
+A text can have 27 characters fewer than `copy_size`, so 2,021 under the standard limits, or 2,011
+with a check. Give `frame` the smallest limit that any receiver has. A copy that's over a receiver's
+limit comes as two bulletins, and only the first shows its serial number. If it's over twice the
+limit, its middle is lost.
 
 `push` accepts any code. A limit or a serial number out of range, invalid UTF-8 for `frame`, or a
 lack of memory aborts the process, unless the call is inside `mender_TRY`. If you give that a heap,
@@ -47,7 +54,8 @@ free the call's results inside a `mender_TRY` with the same heap.
 
 The push that ends a copy does the work, so don't make it from an audio callback. With nine copies
 it takes about 10 ms for 300 characters. For 2,000 it takes half a second and 16 MB, or two seconds
-or so if it's badly garbled or has no header and has to be compared with 64 others.
+or so if it's badly garbled or has no header and has to be compared with 64 others. The search
+for a reading that matches a check adds up to about a tenth of a second to those.
 
 ## On the air
     ZCZCZCZC #0417 #0417 #0417
@@ -56,29 +64,64 @@ or so if it's badly garbled or has no header and has to be compared with 64 othe
 
 A marker is found with up to two errors. The serial number, from 0000 to 9999, is *readable* when
 two of its three sendings agree, and then it begins a copy even if the marker was lost. **Give any
-changed text a new serial number,** or the old copies will outvote the change. An update that loses
-its whole header may be outvoted too.
+changed text a new serial number,** or the old copies may outvote the change. An update that loses
+its whole header may be outvoted too. A check usually keeps it apart, but don't rely on that.
 
 Damage that forms a marker or a header may split a sending, and with a marker, the halves can
-confirm each other. There is no checksum. **Put a word between two serial numbers in a text,** since
-one wrong digit turns `#0415 #0416` into a header. It takes 14 characters between them to rule that
-out, as in `#0415 AND BULLETIN #0416`.
+confirm each other. **Put a word between two serial numbers in a text,** since one wrong digit turns
+`#0415 #0416` into a header. It takes 14 characters between them to rule that out, as in
+`#0415 AND BULLETIN #0416`.
 
 A *quantity* is a word with a digit in it, together with a unit of one word: `9.4m`, `250 KG`,
 `Rs 5 million`. A number that's spelled out is voted on like any other word, and is never listed.
 
+## Checks
+    ZCZCZCZC #0007 #0007 #0007
+    SEND 250 KG RICE TO GALLE.
+    =JDOPHFOD
+    QXQXQXQX
+
+The eight letters spell the common CRC-32 of the serial number's four digits followed by the text,
+in UTF-8, with the highest hex digit first and A to P for 0 to F. A last line of exactly that form
+is a *readable* check, in a copy or once mended, and isn't shown. A damaged one may show as text
+until it's mended. A text whose own last line has that form is refused as `looks_like_marker`, with
+a check or without.
+
+| State | What it means | What's marked |
+|-|-|-|
+| `verified` | The text and its serial number match a check | Only a quantity that fewer than two sendings had all of |
+| `mismatched` | It has a serial number and a readable check, but nothing matched | What the vote leaves in doubt, or all of it if that's no letter |
+| `unchecked` | Anything else | What the vote leaves in doubt |
+
+If the vote doesn't match, other *readings* are tried, likeliest first. A reading takes what some
+copy has at each place, which may be nothing. At most 4,096 are tried for each version, so about one
+in a million of the versions with no right reading is verified wrongly. A check catches accidents,
+and anyone can forge one. A verified bulletin keeps its text for as long as the receiver keeps the
+bulletin, and later copies can only confirm its quantities.
+
+A copy doesn't join a bulletin whose readable checks are all more than three errors from its own,
+and one that verifies alone doesn't join a bulletin that's verified with another text. That keeps an
+update apart even under its old number. **But a copy of an update whose check is lost or unreadable
+can join the old bulletin.** If that's verified, you're shown the old text again, still verified,
+with no sign of the change, however many such copies come. If it isn't, the two texts are voted on
+together. The update gets its own bulletin only when a copy comes with a readable check. So still
+give it a new number.
+
 ## What's proved
 These hold whatever is pushed, for every bulletin that `push` or `flush` returns. They're numbered
 as the rules are in [NOTES.md](NOTES.md). A *place* is a column of the copies once they're lined up.
+Rules 5, 7 and 8 are about unverified bulletins, and leave out the places of a readable check.
 
 1. **Characters.** Each copy that's kept is an unbroken stretch of what was pushed, and is lined up
    with each of its characters once, in order. The bulletin takes its characters from those places,
-   in order and at most one from each. It skips a place only if most copies have nothing there.
-2. **Quantities.** Two copies have all of a confirmed quantity, beginning at its own place, with a
-   space or a marker on each side. They're from different sendings, which means that a marker or a
-   readable header came between them. In the bulletin and in both copies, it's whole words, doesn't
-   stop at a digit when another word follows on its line, and doesn't begin right after a digit on
-   its line. All of a quantity that isn't confirmed is doubtful.
+   in order and at most one from each. If it's unverified, it skips a place only if most copies have
+   nothing there or the place is a readable check's.
+2. **Quantities.** Two copies have all of a confirmed quantity, with a space or a marker on each
+   side. They're from different sendings, which means that a marker or a readable header came
+   between them. In the bulletin and in both copies, it's whole words, doesn't stop at a digit when
+   another word follows on its line, and doesn't begin right after a digit on its line. All of a
+   quantity that isn't confirmed is doubtful. In an unverified bulletin, both copies have it at its
+   own place. In a verified one that's only tested, and the copies may since have been forgotten.
 3. **Serial numbers.** A header is read as a number just when its first 23 characters have two
    whole tags for one, and a header like that is noticed even if its marker was lost. No bulletin
    has copies whose headers were read as different numbers, and it shows only its copies' number.
@@ -90,17 +133,25 @@ as the rules are in [NOTES.md](NOTES.md). A *place* is a column of the copies on
    in a gap of up to three places that isn't at a lost start or end.
 6. **Limits.** The bulletins, their copies and the buffered characters stay within the limits that
    you gave. A copy has at most one character over `copy_size`, and a bulletin has no more places
-   than its copies have characters. `push` and `flush` always end, and never panic unless a 64-bit
-   count of markers or bulletins runs out.
+   than its copies have characters. A verified text is no longer than the copies that it came from,
+   taken together. `push` and `flush` always end, and never panic unless a 64-bit count of markers
+   or bulletins runs out.
 7. **Close votes.** Any place that's left out inside a confirmed quantity, or right at either edge,
    has at least two more votes for nothing than for characters.
 8. **Stretches.** If a copy has two or more characters in a row that are each voted out by a lead of
    one, and it lacks nothing right beside them, each of their places gives a doubtful character. A
    start or an end that it heard counts as nothing lacking. No other place that's voted out gives
    one.
-
-Rule 9, that a text which `frame` accepts comes back whole, isn't proved. `frame` checks on every
-call that a receiver's scanner reads it back whole, and the rest is tested.
+9. That a text which `frame` accepts comes back whole **isn't proved.** `frame` checks on every call
+   that a receiver's scanner reads it back whole, with any check, and the rest is tested.
+10. **Verified.** Some reading of the bulletin's own copies, as they were when it was verified, is
+    exactly the text that's shown, then only space, and then a line with the check of that text
+    under the number that's shown. It has its start and its end, and a letter is doubtful just if
+    it's in an unconfirmed quantity. That the check's sum is the common CRC-32 is tested.
+11. **Later copies.** An `id` that's verified stays verified, with the same text.
+12. **Mismatched.** An unverified bulletin is mismatched just when it has a serial number and a
+    readable check was found. Then it has a doubtful letter, or else it has no text and shows
+    `[...]`.
 
 `marked_text` is proved too. Reading its brackets and escapes gives back the bulletin's letters in
 order, with a return as a space. Each doubtful letter and each control character's code is in
@@ -111,13 +162,15 @@ brackets, and `[...]` stands for a missing start or end. It always ends, and nev
   puts one camp's `50 KG` opposite another's, they count as the same place.
 - Rules 7 and 8 count the votes that were cast. Which copies have no vote, because they were cut
   off or faded, is only tested.
+- Finding an unverified bulletin's readable checks, and which places are theirs, is only tested.
+  It's proved that if none is found, no place is hidden.
 - They don't say that a copy keeps all of the text that was heard, or that it's free of static and
   of pieces of its header.
 - They take the word of the code that finds markers. Damage that happens to look like a marker or a
   header makes two sendings of one, and a header that's split by `flush` or the size limit may be
   unreadable.
-- They say what may be shown, and not that anything is. A receiver that returned nothing, or marked
-  everything, would meet them.
+- They say what may be shown, and not that anything is. A receiver that returned nothing, marked
+  everything or verified nothing would meet them.
 - They don't limit time, or the memory that's used during a call. Both grow with the square of
   `copy_size`, and running out of memory isn't ruled out if you set it very high.
 
@@ -130,10 +183,14 @@ doubtful space, marking whole Sinhala and Tamil signs, which texts `frame` refus
 and that bulletins come out and get better at all. The C tests run long streams of static and of
 copies in a 256 KB heap.
 
+Of checks, these are only tested: the order of the readings, that at most 4,096 are tried, that the
+right one is found if a copy is undamaged or there are no more than that, keeping an update apart,
+and that any two sendings with all of a verified quantity do confirm it.
+
 Limits, serial numbers and UTF-8 that come from C are checked at run time.
 
 This is how 300 bulletins of about 80 characters fared on the simulated radio in
-tests/channel.tests, with `rounds: 100`:
+tests/channel.tests, with `rounds: 100` and no check:
 
 | Characters damaged | Copies with a fade | Exact after 3 copies | After 5 | After 9 |
 |-|-|-|-|-|
@@ -141,10 +198,21 @@ tests/channel.tests, with `rounds: 100`:
 | 5% | 25% | 46% | 89% | 99% |
 | 10% | 25% | 8% | 51% | 94% |
 
+And this is how many of 300 were verified, with `has_check: true`. None was verified wrongly, in any
+version.
+
+| Characters damaged | Copies with a fade | After 1 copy | After 2 | After 3 | After 5 | Wrongly |
+|-|-|-|-|-|-|-|
+| 3% | none | 14 (5%) | 269 (90%) | 297 (99%) | 300 (100%) | 0 |
+| 5% | 25% | 1 (0.3%) | 121 (40%) | 257 (86%) | 299 (99.7%) | 0 |
+| 10% | 25% | 0 | 12 (4%) | 147 (49%) | 283 (94%) | 0 |
+
+The rest of this page is about bulletins that aren't verified, which includes mismatched ones.
+
 **Confirmed doesn't mean certain.** Two copies that both lose a zero agree on `100 KG` for
 `1000 KG`, until a copy that has it arrives. And two with the same wrong digit outvote a third. In
-those runs, up to about 1 confirmed quantity in 300 differed from what was sent, and up to 4 of the
-300 bulletins had an error and no mark. Later copies can overturn a confirmation.
+the runs with no check, up to about 1 confirmed quantity in 300 differed from what was sent, and up
+to 4 of the 300 bulletins had an error and no mark. Later copies can overturn a confirmation.
 
 **Unmarked doesn't mean complete.** If two of three copies lose the same `NOT`, it stays, as
 `IS[ NOT] SAFE`, and so does a burst of static in the third. But these can still vanish unmarked:

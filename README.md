@@ -104,8 +104,8 @@ and one that verifies alone doesn't join a bulletin that's verified with another
 update apart even under its old number. **But a copy of an update whose check is lost or unreadable
 can join the old bulletin.** If that's verified, you're shown the old text again, still verified,
 with no sign of the change, however many such copies come. If it isn't, the two texts are voted on
-together. The update gets its own bulletin only when a copy comes with a readable check. So still
-give it a new number.
+together. It takes a readable check on both sides to keep them apart, so still give an update a new
+number.
 
 ## What's proved
 These hold whatever is pushed, for every bulletin that `push` or `flush` returns. They're numbered

@@ -1,13 +1,11 @@
 # Notes
 
 ## Open questions
-- **Is `[...]` enough of a mark for a mismatched bulletin?** I took it that it isn't, and nor is a
-  control character's code, since neither says that the words are wrong. So two copies with `280`
-  for `250` that both break off after the check give `[SEND 280 KG RICE TO GALLE.][...]`.
-- **Should any small mark spare a mismatched bulletin?** As the ticket has it, one does. If two
-  copies share `280` and one has `RxCE`, only the `x` is marked, and `280 KG` is confirmed.
-- **Does a sending have all of a verified quantity if something is stuck to it?** I kept today's
-  meaning, so `1250 KG` and `SENDx250 KG` don't count toward `250 KG`.
+- **How should a short form mark a mismatched bulletin whose doubt is all past the cut?** The ticket
+  would show it with no mark, which rule 12 forbids. So all that's kept goes in brackets, which can
+  cost a word: `SEND 280 KG RICE TO GA[x]LE.` in a room of 22 gives `[SEND 280 KG RICE] >>`.
+- **May a short form end between a number and its unit?** As the ticket has it, it may, so
+  `Rs 5 million` can be cut to `Rs 5 >>`. Keeping a quantity whole would drop more words.
 
 ## Rules that must always hold
 1. Every character in a mended bulletin comes from at least one received copy.
@@ -28,6 +26,9 @@
     check drawn from its copies.
 11. Once a bulletin is verified, its text never changes.
 12. A mismatched bulletin is never shown without a mark.
+13. A short form never has more characters than its room.
+14. If a short form shows something that's in brackets in the marked text, that's in brackets there
+    too.
 
 ## Other rules
 - Text with neither a start nor an end is static, and is dropped. Space around a copy is trimmed.
@@ -73,3 +74,13 @@
 - A verified bulletin remembers which sendings had each quantity, even once their copies are
   forgotten, so a confirmation there is final. Copies forgotten before it was verified don't count.
 - If a quantity comes just before the check, a copy's next line is never taken for its unit.
+- `[...]` isn't enough of a mark for a mismatched bulletin, and nor is a control character's code,
+  since neither says that the words are wrong. So two copies with `280` for `250` that both break
+  off after the check give `[SEND 280 KG RICE TO GALLE.][...]`. The same goes for a short form.
+- Any other mark spares a mismatched bulletin, however small. If two copies share `280` and one has
+  `RxCE`, only the `x` is marked, and `280 KG` is confirmed.
+- A sending doesn't have all of a verified quantity if something is stuck to it, so `1250 KG` and
+  `SENDx250 KG` don't count toward `250 KG`.
+- Any Unicode white space ends a word of a short form, even a no-break space or one that's shown by
+  its code, such as a form feed.
+- A short form that keeps no word is just `>>`, even if the start is missing or it's mismatched.

@@ -1,6 +1,7 @@
 // A mended bulletin, as the caller sees it.
 
 import ./marks { Letter }
+import ./shorten { Room }
 import ./wire { Serial }
 
 // A number with its unit, in the letters from `start` up to but not including `end`. If it isn't
@@ -42,4 +43,12 @@ export fn Bulletin.marked_text(self) -> Text {
   claim marks.reads_as(result.char_list(), @has_start, @letters, @has_end)
 
   Text.from_chars(marks.draw(@has_start, @letters, @has_end))
+}
+
+// Returns the marked text if it has no more than `room` code points. Otherwise it returns as many
+// of the first words as fit, with their marks, and then " >>". If none fits, that's just ">>".
+export fn Bulletin.short_form(self, room: Room) -> Text {
+  whole = @marked_text()
+  if whole.char_count() <= room { return whole }
+  Text.from_chars(shorten.first_words(@has_start, @letters, room))
 }

@@ -61,16 +61,20 @@ const unheard: List<Letter> = List.filled(3, Letter { value: '.', is_doubtful: t
 pub fn draw(has_start: Bool, letters: [Letter], has_end: Bool) -> List<Char> {
   claim reads_as(result, has_start, letters, has_end)
 
+  draw_widened(has_start, widen_doubt(letters), has_end)
+}
+
+pub fn draw_widened(has_start: Bool, widened: [Letter], has_end: Bool) -> List<Char> {
   var text = List<Char>()
   if not has_start { add_letters(edit text, unheard) }
-  add_letters(edit text, widen_doubt(letters))
+  add_letters(edit text, widened)
   if not has_end { add_letters(edit text, unheard) }
   text
 }
 
 // Spreads doubt to the whole of each written sign, since a bracket between a Sinhala or Tamil
 // consonant and its vowel sign would make both unreadable.
-fn widen_doubt(letters: [Letter]) -> List<Letter> {
+pub fn widen_doubt(letters: [Letter]) -> List<Letter> {
   claim result.size == letters.size and every at, letter in letters {
     result[at].value == letter.value and if letter.is_doubtful { result[at].is_doubtful }
   }

@@ -60,6 +60,31 @@ static void test_bulletins_outlive_their_receiver(void) {
   mender_drop_Bulletin(&second);
 }
 
+static void expect_short_form(const mender_Bulletin *mended, int64_t room, const char *expected) {
+  mender_Text text = mender_Bulletin_short_form(mended, room);
+  assert(text.size == strlen(expected) && memcmp(text.data, expected, text.size) == 0);
+  mender_drop_Text(&text);
+}
+
+static void test_any_version_can_be_shortened(void) {
+  const char rice[] = "SEND 250 KG RICE TO GALLE.";
+  mender_Limits limits = mender_Limits_standard();
+  mender_Receiver receiver;
+  mender_Receiver_new(&limits, &receiver);
+  mender_Bulletin first = send_copy(&receiver, 7, rice);
+  expect_short_form(&first, 27, "[SEND 250 KG RICE TO] >>");
+  mender_Bulletin second = send_copy(&receiver, 7, rice);
+  mender_drop_Receiver(&receiver);
+
+  expect_short_form(&first, 23, "[SEND 250 KG RICE] >>");
+  expect_short_form(&second, 16, "SEND 250 KG >>");
+  assert(mender_TRY(NULL, mender_Bulletin_short_form(&second, 15)) != mender_RETURNED);
+  assert(mender_TRY(NULL, mender_Bulletin_short_form(&second, -1)) != mender_RETURNED);
+  expect_short_form(&second, INT64_MAX, rice);
+  mender_drop_Bulletin(&first);
+  mender_drop_Bulletin(&second);
+}
+
 static void test_bad_arguments_are_refused(void) {
   mender_TextOrUnsendable framed = frame(1, "A QXQXQXQX B");
   assert(framed.kind == mender_TextOrUnsendable_failed);
@@ -165,6 +190,11 @@ static void test_the_largest_bulletin_is_mended(void) {
       assert(mended.copies == limits.copies);
       assert(text.size == SIZE && memcmp(text.data, sent, SIZE) == 0);
       mender_drop_Text(&text);
+
+      expect_short_form(&mended, SIZE, sent);
+      char all_but_a_word[SIZE + 32];
+      sprintf(all_but_a_word, "%.*s >>", (int)(strrchr(sent, ' ') - sent), sent);
+      expect_short_form(&mended, SIZE - 1, all_but_a_word);
     }
     mender_drop_Bulletin(&mended);
   }
@@ -205,6 +235,7 @@ static void test_the_largest_checked_bulletin_is_verified(void) {
 
 int main(void) {
   test_bulletins_outlive_their_receiver();
+  test_any_version_can_be_shortened();
   test_bad_arguments_are_refused();
   test_static_fits_in_a_small_heap();
   test_endless_copies_fit_in_a_small_heap();

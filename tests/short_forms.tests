@@ -1,0 +1,91 @@
+// Sends copies to a new receiver, and fits the last version into rooms of different sizes.
+
+import ../core/bulletin { Bulletin }
+import ../core/sender { frame, frame_with_check }
+import ../core/shorten { Room }
+import ../mender { Limits, Receiver }
+
+// Each transmission is followed by a flush.
+fn last_version(transmissions: [Text]) -> Bulletin {
+  var receiver = Receiver.new(Limits {}), last: Bulletin? = none
+  for heard in transmissions {
+    for c in heard.chars { last = receiver.push(u32(Int(c))) else last }
+    last = receiver.flush() else last
+  }
+
+  last else panic("no bulletin came out")
+}
+
+fn heard_twice(heard: Text) -> Bulletin { last_version([heard, heard]) }
+
+fn sent_twice(text: Str) -> Bulletin { heard_twice(frame(7, text)) }
+
+const rice = "SEND 250 KG RICE TO GALLE."
+
+test "a bulletin that doesn't fit is cut at the last word that does" {
+  mended = sent_twice(rice)
+  expect mended.short_form(each(26, Int.max_value())) == rice
+  expect mended.short_form(each(25, 22)) == "SEND 250 KG RICE TO >>"
+  expect mended.short_form(21) == "SEND 250 KG RICE >>"
+}
+
+expect Room.of(15) is none and Room.of(16) is not none
+
+test "a bracket that's open at the cut is closed, and takes room" {
+  mended = last_version([frame(7, rice)])
+  expect mended.short_form(28) == "[{rice}]"
+  expect mended.short_form(27) == "[SEND 250 KG RICE TO] >>"
+  expect mended.short_form(23) == "[SEND 250 KG RICE] >>"
+}
+
+test "what's kept keeps its marks, and the bulletin doesn't change" {
+  mended = last_version([frame_with_check(7, rice)])
+  expect mended.short_form(21) == "SEND [250 KG] RICE >>"
+  expect mended.marked_text() == "SEND [250 KG] RICE TO GALLE."
+}
+
+test "the mark of a missing start stays, if any word does" {
+  expect heard_twice("{rice}\nQXQXQXQX\n").short_form(24) == "[...]SEND 250 KG RICE >>"
+  expect heard_twice("RATNAPURA IS CUT OFF.\nQXQXQXQX\n").short_form(16) == ">>"
+}
+
+test "the mark of a missing end goes with what's cut" {
+  mended = heard_twice("ZCZCZCZC #0007 #0007 #0007\n{rice}")
+  expect mended.short_form(31) == "{rice}[...]"
+  expect mended.short_form(30) == "{rice} >>"
+}
+
+test "a line break takes room, and any white space at the cut is dropped" {
+  mended = sent_twice("BOIL ALL WELL WATER.\nSTAY INDOORS TONIGHT.")
+  expect mended.short_form(28) == "BOIL ALL WELL WATER.\nSTAY >>"
+  expect mended.short_form(27) == "BOIL ALL WELL WATER. >>"
+
+  space = each("\r\n", " \t ", "\u{a0}", "\u{c}")
+  expect sent_twice("BOIL WATER.{space}IMMEDIATELY.").short_form(22) == "BOIL WATER. >>"
+}
+
+test "the room is counted in code points" {
+  mended = sent_twice("ජලය උතුරවා බොන්න.")
+  expect mended.short_form(17) == "ජලය උතුරවා බොන්න."
+  expect mended.short_form(16) == "ජලය උතුරවා >>"
+}
+
+test "escapes are kept, and take room" {
+  gate = sent_twice("USE GATE [B] AT THE SCHOOL.")
+  expect gate.short_form(17) == `USE GATE \[B\] >>`
+  expect gate.short_form(16) == "USE GATE >>"
+
+  bell = sent_twice("BOIL \u{7} ALL WELL WATER.")
+  expect bell.short_form(16) == `BOIL [\u{07}] >>`
+}
+
+test "if the first word doesn't fit, there's only the sign that there's more" {
+  mended = sent_twice("KAHATAGASDIGILIYA IS CUT OFF.")
+  expect mended.short_form(20) == "KAHATAGASDIGILIYA >>"
+  expect mended.short_form(19) == ">>"
+}
+
+test "a mark still takes in a consonant together with its vowel sign" {
+  mended = last_version([frame(7, "அரிசி தேவை உடனடியாக"), frame(7, "அருசி தேவை உடனடியாக")])
+  expect mended.short_form(16) == "அ[ரி]சி தேவை >>"
+}

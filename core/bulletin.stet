@@ -47,8 +47,11 @@ export fn Bulletin.marked_text(self) -> Text {
 
 // Returns the marked text if it has no more than `room` code points. Otherwise it returns as many
 // of the first words as fit, with their marks, and then " >>". If none fits, that's just ">>".
+// If the bulletin is mismatched and none of those words is in doubt, they're all in brackets.
 export fn Bulletin.short_form(self, room: Room) -> Text {
   whole = @marked_text()
   if whole.char_count() <= room { return whole }
-  Text.from_chars(shorten.first_words(@has_start, @letters, room))
+  Text.from_chars(
+    shorten.first_words(@has_start, @letters, needs_mark: @state is :mismatched, room)
+  )
 }

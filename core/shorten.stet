@@ -5,16 +5,17 @@ import ./marks { Letter }
 // How many code points a short form may have, counting its brackets, backslashes and line breaks.
 pub type Room = Int where it >= 16
 
-// Draws as many of the first words as fit in the room with the sign that there's more.
-pub fn first_words(has_start: Bool, letters: [Letter], room: Room) -> List<Char> {
+// Draws as many of the first words as fit in the room with the sign that there's more. If
+// `needs_mark` is true, no words are shown without a doubtful letter.
+pub fn first_words(has_start: Bool, letters: [Letter], needs_mark: Bool, room: Room) -> List<Char> {
   // Doubt is widened before the cut, since a written sign can take in the space after it.
   widened = marks.widen_doubt(letters)
   ends = word_ends(widened)
 
   // Each word makes the text longer, so the cuts that fit come first.
-  words = ends.partition_point(end => draw_cut(has_start, widened[..end]).size <= room)
+  words = ends.partition_point(end => draw_cut(has_start, widened[..end], needs_mark).size <= room)
   if words == 0 { return ['>', '>'] }
-  draw_cut(has_start, widened[..ends[words - 1]])
+  draw_cut(has_start, widened[..ends[words - 1]], needs_mark)
 }
 
 // Returns the position just after each word, in order.
@@ -28,6 +29,11 @@ fn word_ends(letters: [Letter]) -> List<Int> {
   ends
 }
 
-fn draw_cut(has_start: Bool, kept: [Letter]) -> List<Char> {
-  marks.draw_widened(has_start, kept, has_end: true) + [' ', '>', '>']
+fn draw_cut(has_start: Bool, kept: [Letter], needs_mark: Bool) -> List<Char> {
+  var shown = copy kept
+  if needs_mark and not kept.any(letter => letter.is_doubtful) {
+    for edit letter in shown { letter.is_doubtful = true }
+  }
+
+  marks.draw_widened(has_start, shown, has_end: true) + [' ', '>', '>']
 }

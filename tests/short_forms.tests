@@ -89,3 +89,37 @@ test "a mark still takes in a consonant together with its vowel sign" {
   mended = last_version([frame(7, "அரிசி தேவை உடனடியாக"), frame(7, "அருசி தேவை உடனடியாக")])
   expect mended.short_form(16) == "அ[ரி]சி தேவை >>"
 }
+
+// The copies have these texts, and the check of `meant`.
+fn mismatched(meant: Str, texts: [Str]) -> Bulletin {
+  mended = last_version(texts.map(text => frame_with_check(7, meant).replace(meant, text)))
+  expect mended.state is :mismatched
+  mended
+}
+
+test "a mismatched bulletin whose doubt is all past the cut is all doubtful" {
+  mended = mismatched(rice, ["SEND 280 KG RICE TO GAxLE.", "SEND 280 KG RICE TO GALLE."])
+  expect mended.short_form(28) == "SEND 280 KG RICE TO GA[x]LE."
+  expect mended.short_form(each(27, 24)) == "[SEND 280 KG RICE TO] >>"
+  expect mended.short_form(each(23, 22)) == "[SEND 280 KG RICE] >>"
+  expect mended.marked_text() == "SEND 280 KG RICE TO GA[x]LE."
+}
+
+test "a mismatched bulletin that keeps a doubtful letter is cut as any other is" {
+  mended = mismatched(rice, ["SEND 280 KG RxCE TO GALLE.", "SEND 280 KG RICE TO GALLE."])
+  expect mended.short_form(21) == "SEND 280 KG R[x]CE >>"
+  expect mended.short_form(20) == "[SEND 280 KG] >>"
+}
+
+test "a control character's code isn't mark enough for a mismatched short form" {
+  mended =
+    mismatched("GO \u{7} NORTH AT DAWN", ["GO \u{7} SOUTH AT DxWN", "GO \u{7} SOUTH AT DAWN"])
+  expect mended.short_form(20) == `[GO \u{07} SOUTH] >>`
+}
+
+test "a mismatched bulletin shows no word that it has no room to mark" {
+  meant = "KAHATAGASDIGILIYA IS SHUT."
+  mended = mismatched(meant, ["KAHATAGASDIGILIYA IS OPxN.", "KAHATAGASDIGILIYA IS OPEN."])
+  expect mended.short_form(22) == "[KAHATAGASDIGILIYA] >>"
+  expect mended.short_form(21) == ">>"
+}

@@ -49,6 +49,23 @@ export fn Bulletin.marked_text(self) -> Text {
 // of the first words as fit, with their marks, and then " >>". If none fits, that's just ">>".
 // If the bulletin is mismatched and none of those words is in doubt, they're all in brackets.
 export fn Bulletin.short_form(self, room: Room) -> Text {
+  spec marked = @marked_text().char_list()
+  spec short = result.char_list()
+  claim never panics
+  claim terminates
+  claim short.size <= room
+  claim if marked.size <= room {
+    short == marked
+  } else {
+    shorten.is_cut_from(
+      short,
+      marks.letters_in(marked),
+      @has_start,
+      @letters,
+      @state is :mismatched,
+    )
+  }
+
   whole = @marked_text()
   if whole.char_count() <= room { return whole }
   Text.from_chars(

@@ -32,6 +32,14 @@ spec fn reading_of(text: [Char]) -> Reading {
   reading_of(text[..text.size - 1]).after(last)
 }
 
+// What a person reads in the text, with three dots for a missing start or end.
+pub spec fn letters_in(text: [Char]) -> [Letter] { reading_of(text).letters }
+
+// It leaves no bracket open, and doesn't stop in the middle of an escape.
+pub spec fn is_closed(text: [Char]) -> Bool {
+  reading_of(text) == Reading { letters: letters_in(text) }
+}
+
 // A person reads just these letters, in order, with three marked dots for a missing start or end.
 // Each doubtful one is marked, and so is the code of a control character.
 pub spec fn reads_as(text: [Char], has_start: Bool, letters: [Letter], has_end: Bool) -> Bool {
@@ -58,13 +66,25 @@ spec fn stands_for(shown: Letter, letter: Letter) -> Bool {
 
 const unheard: List<Letter> = List.filled(3, Letter { value: '.', is_doubtful: true })
 
+pub spec fn as_drawn(has_start: Bool, widened: [Letter], has_end: Bool) -> [Letter] {
+  dots_unless(has_start) + widened.map(as_shown) + dots_unless(has_end)
+}
+
+spec fn dots_unless(is_heard: Bool) -> [Letter] {
+  if is_heard { [] } else { unheard }
+}
+
 pub fn draw(has_start: Bool, letters: [Letter], has_end: Bool) -> List<Char> {
   claim reads_as(result, has_start, letters, has_end)
 
   draw_widened(has_start, widen_doubt(letters), has_end)
 }
 
+// This is like `draw`, for letters whose doubt has been widened already.
 pub fn draw_widened(has_start: Bool, widened: [Letter], has_end: Bool) -> List<Char> {
+  claim is_closed(result)
+  claim letters_in(result) == as_drawn(has_start, widened, has_end)
+
   var text = List<Char>()
   if not has_start { add_letters(edit text, unheard) }
   add_letters(edit text, widened)

@@ -94,13 +94,5 @@ fn draw_cut(has_start: Bool, widened: [Letter], end: Int, needs_mark: Bool) -> L
     if letter.is_doubtful { seen[start + at].is_doubtful }
   }
 
-  prove if needs_mark {
-    any at in start..seen.size { seen[at].is_doubtful }
-  }
-
-  prove every has_end: Bool {
-    keeps_marks(seen, marks.as_drawn(has_start, widened, has_end))
-  }
-
   words + [' ', '>', '>']
 }

@@ -32,6 +32,7 @@ Start from [hosts/c/listen.c](hosts/c/listen.c). The generated out/mender.h docu
 | `mender_Receiver_push` | Takes a code point, or U+FFFD for one that couldn't be decoded. Returns a bulletin if that ended a copy |
 | `mender_Receiver_flush` | Call it when the signal goes, and during a fade if you like. Returns a bulletin if a copy's end marker was lost. Text that follows before the next marker can't vote with that copy |
 | `mender_Bulletin_marked_text` | Gives UTF-8 for a person to read, with a size and no zero byte. `[...]` is a start or an end that wasn't heard |
+| `mender_Bulletin_short_form` | Takes a bulletin and a room of at least 16 characters, and gives as much of the marked text as fits. See [Short forms](#short-forms) |
 | `mender_frame` | Takes a serial number, a text and the receivers' `copy_size`, and gives the sender one copy, ready to send. It refuses a text that's `blank`, `looks_like_marker` or is `too_long` |
 | `mender_frame_with_check` | Does the same, and adds a check |
 
@@ -48,14 +49,44 @@ with a check. Give `frame` the smallest limit that any receiver has. A copy that
 limit comes as two bulletins, and only the first shows its serial number. If it's over twice the
 limit, its middle is lost.
 
-`push` accepts any code. A limit or a serial number out of range, invalid UTF-8 for `frame`, or a
-lack of memory aborts the process, unless the call is inside `mender_TRY`. If you give that a heap,
-free the call's results inside a `mender_TRY` with the same heap.
+`push` accepts any code. A limit, a room or a serial number out of range, invalid UTF-8 for `frame`,
+or a lack of memory aborts the process, unless the call is inside `mender_TRY`. If you give that a
+heap, free the call's results inside a `mender_TRY` with the same heap.
 
 The push that ends a copy does the work, so don't make it from an audio callback. With nine copies
 it takes about 10 ms for 300 characters. For 2,000 it takes half a second and 16 MB, or two seconds
 or so if it's badly garbled or has no header and has to be compared with 64 others. The search
 for a reading that matches a check adds up to about a tenth of a second to those.
+
+## Short forms
+A short form fits a bulletin on a small screen. Its *room* is a number of code points, and
+everything counts, including brackets, backslashes and line breaks.
+
+    mender_Text text = mender_Bulletin_short_form(&bulletin, 21);
+    fwrite(text.data, 1, text.size, stdout);
+    mender_drop_Text(&text);
+
+If the marked text fits, you get exactly that. Otherwise you get as many of the first words as fit,
+with their marks and escapes, and then a space and `>>`. White space at the cut is dropped, and an
+open bracket is closed. The `[...]` of a missing start stays, and that of a missing end goes. If no
+word fits, you get just `>>`.
+
+| Marked text | Room | Short form |
+|-|-|-|
+| `SEND [250 KG] RICE TO GALLE.` | 21 | `SEND [250 KG] RICE >>` |
+| `[SEND 250 KG RICE TO GALLE.]` | 23 | `[SEND 250 KG RICE] >>` |
+| `[...]SEND 250 KG RICE TO GALLE.` | 24 | `[...]SEND 250 KG RICE >>` |
+| `KAHATAGASDIGILIYA IS CUT OFF.` | 19 | `>>` |
+| `SEND 280 KG RICE TO GA[x]LE.`, mismatched | 22 | `[SEND 280 KG RICE] >>` |
+
+As in the last row, a mismatched bulletin's words are never shown without a mark. If all of its
+doubt is past the cut, all that's kept goes in brackets, and those take room too.
+
+A cut can fall between a number and its unit, as in `Rs 5 >>` for `Rs 5 million`. A `>>` in the text
+isn't escaped, so a bulletin that ends with one looks as if it had been cut.
+
+You can shorten any version as often as you like, which changes neither it nor the receiver. It
+takes under a millisecond for 2,000 characters.
 
 ## On the air
     ZCZCZCZC #0417 #0417 #0417
@@ -157,6 +188,15 @@ Rules 5, 7 and 8 are about unverified bulletins, and leave out the places of a r
 order, with a return as a space. Each doubtful letter and each control character's code is in
 brackets, and `[...]` stands for a missing start or end. It always ends, and never panics.
 
+So is `short_form`, for any bulletin and any room of 16 or more. It always ends, and never panics.
+
+13. **Room.** It never has more characters than its room, and it's exactly the marked text if that
+    fits.
+14. **Marks.** Otherwise it's just `>>`, or it reads as the marked text does up to the end of a
+    word, and then has a space and `>>` outside any bracket. Whatever it shows that's in brackets in
+    the marked text is in brackets there too. If the bulletin is mismatched, something in the words
+    that are kept is in brackets, and if it isn't, they gain no marks.
+
 ## Where the proofs stop
 - They don't say that a copy was put with the right bulletin, or lined up well. If the lining up
   puts one camp's `50 KG` opposite another's, they count as the same place.
@@ -187,7 +227,12 @@ Of checks, these are only tested: the order of the readings, that at most 4,096 
 right one is found if a copy is undamaged or there are no more than that, keeping an update apart,
 and that any two sendings with all of a verified quantity do confirm it.
 
-Limits, serial numbers and UTF-8 that come from C are checked at run time.
+Of short forms, it's only tested that no more words are dropped than have to be, so one that gave
+`>>` for everything too long would meet the proofs. So is which of a mismatched bulletin's words
+gain brackets, and that a control character's code isn't taken for its mark. The tests compare short
+forms with a slow model, in every room up to the marked text's size.
+
+Limits, rooms, serial numbers and UTF-8 that come from C are checked at run time.
 
 This is how 300 bulletins of about 80 characters fared on the simulated radio in
 tests/channel.tests, with `rounds: 100` and no check:

@@ -143,25 +143,28 @@ These hold whatever is pushed, for every bulletin that `push` or `flush` returns
 as the rules are in [NOTES.md](NOTES.md). A *place* is a column of the copies once they're lined up.
 Rules 5, 7 and 8 are about unverified bulletins, and leave out the places of a readable check.
 
-1. **Characters.** Each copy that's kept is an unbroken stretch of what was pushed, and is lined up
-   with each of its characters once, in order. The bulletin takes its characters from those places,
-   in order and at most one from each. If it's unverified, it skips a place only if most copies have
-   nothing there or the place is a readable check's.
-2. **Quantities.** Two copies have all of a confirmed quantity, with a space or a marker on each
-   side. They're from different sendings, which means that a marker or a readable header came
-   between them. In the bulletin and in both copies, it's whole words, doesn't stop at a digit when
-   another word follows on its line, and doesn't begin right after a digit on its line. All of a
-   quantity that isn't confirmed is doubtful. In an unverified bulletin, both copies have it at its
-   own place. In a verified one that's only tested, and the copies may since have been forgotten.
-3. **Serial numbers.** A header is read as a number just when its first 23 characters have two
-   whole tags for one, and a header like that is noticed even if its marker was lost. No bulletin
-   has copies whose headers were read as different numbers, and it shows only its copies' number.
-   No two bulletins share an `id`, and an `id` that has a number keeps it.
+1. **Characters.** Each copy is an unbroken stretch of what was pushed, and lining it up loses,
+   repeats and moves none of its characters. The bulletin takes at most one character from each
+   place, in order. If it's unverified, it skips a place only if most copies have nothing there or
+   the place is a readable check's.
+2. **Quantities.** A quantity is confirmed only if copies from two sendings have all of it, and
+   otherwise all of it is doubtful. Two *sendings* have a marker or a readable header between them.
+   In the bulletin and in both copies, a confirmed quantity is whole words. It doesn't stop at a
+   digit when another word follows on its line, or begin right after a digit on its line. In an
+   unverified bulletin, both copies have it at the place where it's shown. In a verified one that's
+   only tested.
+3. **Serial numbers.** Copies whose headers were read as different numbers are never merged, and a
+   bulletin shows only its copies' number. A header is read as a number just when two whole tags,
+   such as `#0417`, agree in its first 23 characters, even if its marker was lost. No two bulletins
+   share an `id`, and an `id` that has a number keeps it. **It isn't proved that a copy stays with
+   the header that it was sent under,** and one wrong digit can move it. The header
+   `#0417 #0417 #0416`, followed by the text `CANCEL #0416 SEND …`, gives a copy of #0416 that begins
+   at `SEND`. That's a bug, which is in [REVIEWS.md](REVIEWS.md).
 4. **Digits.** Each one is doubtful or part of a confirmed quantity. That covers 0 to 9, ¼, ½, ¾,
    and the Sinhala and Tamil digits and number signs.
 5. **Doubt.** A character is doubtful unless at least two copies have it at its place. They must
-   outnumber those with any other one character there, and those that plainly lack it, which means
-   in a gap of up to three places that isn't at a lost start or end.
+   outnumber the copies for each rival character, and also the copies that plainly lack it. A copy
+   *plainly lacks* it if its gap there is three places or fewer, and isn't at a lost start or end.
 6. **Limits.** The bulletins, their copies and the buffered characters stay within the limits that
    you gave. A copy has at most one character over `copy_size`, and a bulletin has no more places
    than its copies have characters. A verified text is no longer than the copies that it came from,
@@ -169,37 +172,38 @@ Rules 5, 7 and 8 are about unverified bulletins, and leave out the places of a r
    or bulletins runs out.
 7. **Close votes.** Any place that's left out inside a confirmed quantity, or right at either edge,
    has at least two more votes for nothing than for characters.
-8. **Stretches.** If a copy has two or more characters in a row that are each voted out by a lead of
-   one, and it lacks nothing right beside them, each of their places gives a doubtful character. A
-   start or an end that it heard counts as nothing lacking. No other place that's voted out gives
-   one.
-9. That a text which `frame` accepts comes back whole **isn't proved.** `frame` checks on every call
-   that a receiver's scanner reads it back whole, with any check, and the rest is tested.
-10. **Verified.** Some reading of the bulletin's own copies, as they were when it was verified, is
-    exactly the text that's shown, then only space, and then a line with the check of that text
-    under the number that's shown. It has its start and its end, and a letter is doubtful just if
-    it's in an unconfirmed quantity. That the check's sum is the common CRC-32 is tested.
+8. **Stretches.** Two or more characters in a row that are each voted out by a lead of one stay in
+   the bulletin, as doubtful, if their copy lacks nothing right beside them. A start or an end that
+   it heard counts as nothing lacking. Nothing else that's voted out stays.
+9. **Sending.** That a text which `frame` accepts comes back whole **isn't proved.** On every call,
+   `frame` checks that the text and any check are read back as one whole copy. The rest is tested.
+10. **Verified.** Exactly the text that's shown, under the number that's shown, matches a check. The
+    text and the check both come from one reading of the bulletin's own copies, as they were when it
+    was verified. It has its start and its end, and only its unconfirmed quantities are doubtful.
+    That the check is the common CRC-32 of all of that number and text is only tested.
 11. **Later copies.** An `id` that's verified stays verified, with the same text.
 12. **Mismatched.** An unverified bulletin is mismatched just when it has a serial number and a
     readable check was found. Then it has a doubtful letter, or else it has no text and shows
-    `[...]`.
+    `[...]`. The mark needn't be on what's wrong, so a wrong quantity can still be confirmed.
 
-`marked_text` is proved too. Reading its brackets and escapes gives back the bulletin's letters in
-order, with a return as a space. Each doubtful letter and each control character's code is in
-brackets, and `[...]` stands for a missing start or end. It always ends, and never panics.
+`marked_text` is proved too. It shows the bulletin's letters in order, with a return as a space and
+a code in place of a control character. Each doubtful letter and each code is in brackets, and
+`[...]` stands for a missing start or end. It always ends, and never panics.
 
 So is `short_form`, for any bulletin and any room of 16 or more. It always ends, and never panics.
 
 13. **Room.** It never has more characters than its room, and it's exactly the marked text if that
     fits.
-14. **Marks.** Otherwise it's just `>>`, or it reads as the marked text does up to the end of a
-    word, and then has a space and `>>` outside any bracket. Whatever it shows that's in brackets in
-    the marked text is in brackets there too. If the bulletin is mismatched, something in the words
-    that are kept is in brackets, and if it isn't, they gain no marks.
+14. **Marks.** If the marked text doesn't fit, the short form is just `>>`, or it's the first words
+    and then a space and `>>`, outside any bracket. Whatever is in brackets in the marked text is
+    in brackets there too. A mismatched bulletin's kept words have at least one mark, and any other
+    bulletin's gain none.
 
 ## Where the proofs stop
 - They don't say that a copy was put with the right bulletin, or lined up well. If the lining up
   puts one camp's `50 KG` opposite another's, they count as the same place.
+- They count only the copies that a bulletin has kept. Which copies and bulletins are forgotten, and
+  that it happens only at your limits, is only tested.
 - Rules 7 and 8 count the votes that were cast. Which copies have no vote, because they were cut
   off or faded, is only tested.
 - Finding an unverified bulletin's readable checks, and which places are theirs, is only tested.
@@ -207,8 +211,8 @@ So is `short_form`, for any bulletin and any room of 16 or more. It always ends,
 - They don't say that a copy keeps all of the text that was heard, or that it's free of static and
   of pieces of its header.
 - They take the word of the code that finds markers. Damage that happens to look like a marker or a
-  header makes two sendings of one, and a header that's split by `flush` or the size limit may be
-  unreadable.
+  header makes two sendings of one, and the second may have another number. A header that's split by
+  `flush` or the size limit may be unreadable.
 - They say what may be shown, and not that anything is. A receiver that returned nothing, marked
   everything or verified nothing would meet them.
 - They don't limit time, or the memory that's used during a call. Both grow with the square of

@@ -2,7 +2,7 @@
 
 import ../core/bulletin { Bulletin }
 import ../core/helpers { text_of }
-import ../core/sender { frame }
+import ../core/sender { frame, frame_with_check }
 import ../mender { Limits, Receiver }
 
 const start_marker = "ZCZCZCZC"
@@ -137,4 +137,29 @@ test "a copy that's picked up late joins its own bulletin, even if that mentions
   picked_up = late(sent, each(0..=before_last_tag + 6), "")
   versions = mend_all(each([sent, picked_up], [picked_up, sent], [picked_up, picked_up]))
   expect versions.map(mended => mended.copies) == [1, 2]
+}
+
+fn describe(mended: Bulletin) -> Text {
+  serial = mended.serial.map(number => "#{number}") else "no number"
+  "{mended.id}, {serial}, {mended.copies}: {mended.marked_text()}"
+}
+
+const rice = "SEND 250 KG RICE TO GALLE."
+
+test "a cancellation with one wrong digit in its header doesn't join the order that it cancels" {
+  cancellation = "CANCEL #0416 {rice}"
+  damaged = frame(417, cancellation).replace("#0417\n", "#0416\n")
+  expect mend_all([frame(416, rice) + damaged]).map(describe)
+    == ["1, #416, 1: [{rice}]", "2, #417, 1: [{cancellation}]"]
+
+  checked = frame_with_check(417, cancellation).replace("#0417\n", "#0416\n")
+  expect mend_all([frame_with_check(416, rice) + checked])
+      .map(mended => (mended.serial, mended.state))
+    == [(some(416), :verified), (some(417), :verified)]
+}
+
+test "a text may begin with the number that one of its header's tags was changed to" {
+  tags = each("#0416 #0417 #0417", "#0417 #0416 #0417", "#0417 #0417 #0416")
+  expect mend_all(["{start_marker} {tags}\n#0416 IS CANCELLED.{ending}"]).map(describe)
+    == ["1, #417, 1: [#0416 IS CANCELLED.]"]
 }

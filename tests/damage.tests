@@ -163,3 +163,32 @@ test "a text may begin with the number that one of its header's tags was changed
   expect mend_all(["{start_marker} {tags}\n#0416 IS CANCELLED.{ending}"]).map(describe)
     == ["1, #417, 1: [#0416 IS CANCELLED.]"]
 }
+
+// Each mentions the number once or twice, at every distance that a header could reach across.
+fn texts_mentioning(tag: Str) -> List<Text> {
+  var texts = List<Text>()
+  for size in 0..16 {
+    before = "CANCEL, AND SEE".first_bytes(size)
+    texts += ["{before}{tag} GO", "{before}{tag} {tag} GO"]
+  }
+
+  texts
+}
+
+test "whichever character of a header is wrong, its copy keeps its number and all of its text" {
+  set_time_limit(120s)
+  header = "{start_marker} #0417 #0417 #0417\n"
+  at = each(0..header.size)
+  wrong = each("6", "#", " ", "\n", "Z", "\u{fffd}")
+  damaged = "{header[..at]}{wrong}{header[at + 1..]}"
+
+  // A receiver could take the damaged tag's number for a mention's, or its own for a new header's.
+  tags = damaged.words().filter(word => word.size == 5 and word.starts_with("#"))
+  for text in Set.of(tags).keys().flat_map(texts_mentioning) {
+    _ = frame(417, text) catch _ { continue }
+    versions = mend_all(["{damaged}{text}{ending}"])
+    expect versions.map(mended => mended.serial) == [some(417)]
+    expect words_of(versions[0]).ends_with(text)
+    if wrong != "\n" and damaged.ends_with("\n") { expect words_of(versions[0]) == text }
+  }
+}

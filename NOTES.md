@@ -6,6 +6,9 @@
   cost a word: `SEND 280 KG RICE TO GA[x]LE.` in a room of 22 gives `[SEND 280 KG RICE] >>`.
 - **May a short form end between a number and its unit?** As the ticket has it, it may, so
   `Rs 5 million` can be cut to `Rs 5 >>`. Keeping a quantity whole would drop more words.
+- **What if one wrong character completes a marker or a header with the start of the text?** A `#`
+  for the line break does that to the text `0416 #0416`, and a `Z` to `CZCZC`. It looks just like a
+  fade into the next sending, which rule 3 has to keep apart. So there, rule 3 wins over rule 15.
 
 ## Rules that must always hold
 1. Every character in a mended bulletin comes from at least one received copy.
@@ -29,6 +32,8 @@
 13. A short form never has more characters than its room.
 14. If a short form shows something that's in brackets in the marked text, that's in brackets there
     too.
+15. One wrong character in a header never gives its copy another number, or costs it any of its
+    text. The open question has the one exception.
 
 ## Other rules
 - Text with neither a start nor an end is static, and is dropped. Space around a copy is trimmed.
@@ -36,6 +41,8 @@
   whose end was lost doesn't keep a last line that's just the beginning of an end marker.
 - A header ends at its line break or its third tag. If both were lost, a short first line may be
   taken for the rest of it.
+- A tag on a readable header's line never makes a new header with one after the line break. Two
+  that agree on that same line do, as in `#0007 #0007 #0008 #0008`, which is a fade into #0008.
 - A copy that's over the size limit is cut there, and its rest counts as a copy with no start.
 - `frame` refuses a text that looks like a marker for that reason, even if it's too long as well.
 - Only a marker or a readable header begins a new sending. The size limit and `flush` don't, and

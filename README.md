@@ -94,9 +94,10 @@ takes under a millisecond for 2,000 characters.
     QXQXQXQX
 
 A marker is found with up to two errors. The serial number, from 0000 to 9999, is *readable* when
-two of its three sendings agree, and then it begins a copy even if the marker was lost. **Give any
-changed text a new serial number,** or the old copies may outvote the change. An update that loses
-its whole header may be outvoted too. A check usually keeps it apart, but don't rely on that.
+two of its three sendings agree, and then it begins a copy even if the marker was lost. The text may
+mention any other number, even the one that a damaged tag was changed to. **Give any changed text a
+new serial number,** or the old copies may outvote the change. An update that loses its whole header
+may be outvoted too. A check usually keeps it apart, but don't rely on that.
 
 Damage that forms a marker or a header may split a sending, and with a marker, the halves can
 confirm each other. **Put a word between two serial numbers in a text,** since one wrong digit turns
@@ -155,11 +156,10 @@ Rules 5, 7 and 8 are about unverified bulletins, and leave out the places of a r
    only tested.
 3. **Serial numbers.** Copies whose headers were read as different numbers are never merged, and a
    bulletin shows only its copies' number. A header is read as a number just when two whole tags,
-   such as `#0417`, agree in its first 23 characters, even if its marker was lost. No two bulletins
-   share an `id`, and an `id` that has a number keeps it. **It isn't proved that a copy stays with
-   the header that it was sent under,** and one wrong digit can move it. The header
-   `#0417 #0417 #0416`, followed by the text `CANCEL #0416 SEND …`, gives a copy of #0416 that begins
-   at `SEND`. That's a bug, which is in [REVIEWS.md](REVIEWS.md).
+   such as `#0417`, agree in its first 23 characters, even if its marker was lost. Once a readable
+   header has its line break within those 23, no tag on that line helps to begin another sending.
+   No two bulletins share an `id`, and an `id` that has a number keeps it. That a copy keeps its
+   number and its text, whichever character of its header is wrong, is only tested.
 4. **Digits.** Each one is doubtful or part of a confirmed quantity. That covers 0 to 9, ¼, ½, ¾,
    and the Sinhala and Tamil digits and number signs.
 5. **Doubt.** A character is doubtful unless at least two copies have it at its place. They must

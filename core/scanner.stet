@@ -103,11 +103,14 @@ pub fn Scanner.push(edit self, heard: Char) -> Reception? {
 
   spec all = old @pending + [heard]
 
+  // A readable header's line is its own sending's, so no tag there is part of another header.
+  spec after_header = all[if old @sending.is_open { wire.header_line_size(all) } else { 0 }..]
+
   // A sending ends at every marker, and otherwise only at a readable header.
   claim if ends_with_marker(all) { @sending.number == old @sending.number + 1 }
   claim @sending.number == old @sending.number
     or ends_with_marker(all)
-    or any serial: Serial { wire.ends_with_serial(all, serial) }
+    or any serial: Serial { wire.ends_with_serial(after_header, serial) }
 
   // A number at the edge of a copy only counts as whole if a marker was really found there.
   claim if result is some(piece) {
@@ -124,7 +127,7 @@ pub fn Scanner.push(edit self, heard: Char) -> Reception? {
   // No readable header goes unnoticed, even if its marker was lost.
   claim if not ends_with_marker(all) and @capacity >= 2 * wire.header_span {
     every serial: Serial {
-      if wire.ends_with_serial(all, serial) {
+      if wire.ends_with_serial(after_header, serial) {
         @sending.is_open and wire.begins_with_serial(@pending, serial)
       }
     }
@@ -198,10 +201,17 @@ fn find_cut(pending: [Char], is_open: Bool, capacity: Capacity) -> Cut? {
 
 // Finds a readable header that has just arrived without a marker before it.
 fn find_bare_header(pending: [Char], is_open: Bool) -> Int? {
-  (serial, at) = try wire.repeated_tag(pending)
+  (_, first) = try wire.repeated_tag(pending)
+  if not is_open { return first }
+
+  // A tag with a wrong digit may happen to match a number that the text mentions.
+  start = wire.header_line_size(pending)
+  (serial, at) = try wire.repeated_tag(pending[start..])
+
+  // A text may repeat its own number within reach of the last tag, even if that tag is damaged.
   (header, _) = wire.split_header(pending)
-  is_current_header = is_open and at < wire.header_span and header.serial() == serial
-  if is_current_header { none } else { at }
+  is_near = start + at < wire.header_span or pending.size <= wire.last_tag_start + wire.header_span
+  if is_near and header.serial() == serial { none } else { start + at }
 }
 
 // The sending that's under way. Only a marker or a readable header begins another.

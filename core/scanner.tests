@@ -56,6 +56,7 @@ test "a readable header begins a copy even without its marker" {
 
 test "a fade from one header into the next gives the text to the second" {
   expect scan("ZCZCZCZC #0007 #0007 #0008 #0008\nSTAY HOME{ending}") == "8<STAY HOME>"
+  expect scan("ZCZCZCZC #0007 #0007 #0007#0008 #0008\nSTAY HOME{ending}") == "8<STAY HOME>"
 }
 
 test "static, and markers with no text, aren't copies" {

@@ -23,6 +23,9 @@ const tags_sent = 3
 // of the marker, three tags with their spaces, the line break and two spurious characters.
 pub const header_span = max_marker_errors + tags_sent * (1 + tag_size) + 1 + 2
 
+// Where the last tag of an undamaged header begins, counting from that same point.
+pub const last_tag_start = max_marker_errors + tags_sent * (1 + tag_size) - tag_size
+
 pub fn digits(serial: Serial) -> Text { serial.zero_pad(tag_size - 1) }
 
 pub fn wrap(serial: Serial, text: Str) -> Text {
@@ -72,14 +75,19 @@ pub spec fn Header.is_read_from(self, heard: [Char]) -> Bool {
   }
 }
 
-// A serial number is readable when two tags agree on it.
+// A serial number is readable when two tags agree on it. The first two that do settle it, since a
+// later one may be a mention in the text.
 pub fn Header.serial(self) -> Serial? {
   claim if result is some(serial) { @tags.count(tag => tag == serial) >= 2 }
   claim if result is none {
     every serial: Serial { @tags.count(tag => tag == serial) < 2 }
   }
 
-  @tags.first_where(serial => @tags.count(tag => tag == serial) >= 2)
+  for at, serial in @tags {
+    if @tags[..at].has(serial) { return serial }
+  }
+
+  none
 }
 
 // The numbers that the header could stand for. It's empty if there's nothing to go on.
@@ -121,6 +129,27 @@ pub fn split_header(heard: [Char]) -> (Header, [Char]) {
   }
 
   (header, heard[max(after_tags, marker_tail(heard, start_marker))..])
+}
+
+// The first `size` characters end with a line break, and are a header with a readable number.
+spec fn is_header_line(heard: [Char], size: Int) -> Bool {
+  0 < size <= min(heard.size, 23)
+    and heard[size - 1] == '\n'
+    and any serial: Serial { begins_with_serial(heard[..size], serial) }
+}
+
+// Returns the size of a readable header's line, with its line break, or 0 if there's no such line.
+pub fn header_line_size(heard: [Char]) -> Size {
+  claim result == 0 or is_header_line(heard, result)
+  claim every size in 0..=heard.size {
+    if is_header_line(heard, size) { 0 < result <= size }
+  }
+
+  for at in 0..min(heard.size, header_span) {
+    if heard[at] == '\n' and read_tags(heard[..at + 1]).0.serial() is not none { return at + 1 }
+  }
+
+  0
 }
 
 // Returns the tags that are near enough to the start to be a header, and where the last one ends.

@@ -27,6 +27,7 @@ test serial_and_text {
   "ZC #0417 #0417 #0417x\n250 KG" => (some(417), "250 KG")
   "ZC#9999#9999 #9x9\n250 KG"     => (some(9999), "250 KG")
   "ZC #0000\n#0000 #0000250 KG"   => (some(0), "250 KG")
+  "#0416 #0417 #0417\n#0416"      => (some(417), "#0416")
   "ZC #0417 #0477 #041\n250 KG"   => (none, "250 KG")
   "ZC #041 #041 #041\n250 KG"     => (none, "250 KG")
   "250 KG"                        => (none, "250 KG")

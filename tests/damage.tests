@@ -192,3 +192,17 @@ test "whichever character of a header is wrong, its copy keeps its number and al
     if wrong != "\n" and damaged.ends_with("\n") { expect words_of(versions[0]) == text }
   }
 }
+
+fn undecoded(size: Size) -> Text { "\u{fffd}".repeat(size) }
+
+const evacuation = "EVACUATE 40 HOMES IN ELLA."
+
+test "an evacuation doesn't join a bulletin whose header was lost in the same noise" {
+  numbered = each(frame(416, rice), frame_with_check(416, rice))
+  evacuations = "{undecoded(30)}{evacuation}{ending}".repeat(2)
+  versions = mend_all(["{undecoded(30)}{rice}{ending}{numbered}{evacuations}"])
+  expect versions.map(mended => (mended.id, mended.serial, mended.copies))
+    == [(1, none, 1), (1, some(416), 2), (2, none, 1), (2, none, 2)]
+  expect versions[3].marked_text() == "[...][{undecoded(30)}]{evacuation}"
+  expect versions[3].quantities.map(quantity => quantity.is_confirmed) == [true]
+}

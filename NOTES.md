@@ -34,6 +34,8 @@
     too.
 15. One wrong character in a header never gives its copy another number, or costs it any of its
     text. The open question has the one exception.
+16. Characters that couldn't be decoded never make two bulletins one. They're no sign that two
+    copies are alike.
 
 ## Other rules
 - Text with neither a start nor an end is static, and is dropped. Space around a copy is trimmed.
@@ -49,7 +51,9 @@
   two pieces of one sending never join the same bulletin. A later piece shows no serial number, but
   never joins a bulletin that its sending's header rules out.
 - A fade over one copy's end and all of the next header makes them one copy, under the first number.
+  That's so whether it's heard as static, as U+FFFD or as nothing.
 - A copy joins a bulletin only if about half of the shorter text matches, even under the same number.
+  U+FFFD counts toward neither the matches nor the sizes, and a copy with nothing else joins none.
 - A copy with an unreadable serial number never joins a bulletin that's ruled out by the tags it has
   left. With no tags, it joins neither of two numbered bulletins that it resembles.
 - If a copy has no header, the first tags in its text can rule a bulletin out, unless that

@@ -104,6 +104,10 @@ confirm each other. **Put a word between two serial numbers in a text,** since o
 `#0415 #0416` into a header. It takes 14 characters between them to rule that out, as in
 `#0415 AND BULLETIN #0416`.
 
+Copies are compared by the characters that could be decoded, so U+FFFD never makes two of them
+alike. **An idle pattern such as `RYRY…` can't be told from text.** Copies whose starts were lost
+begin with it, and enough of it can merge unrelated bulletins, so don't push it.
+
 A *quantity* is a word with a digit in it, together with a unit of one word: `9.4m`, `250 KG`,
 `Rs 5 million`. A number that's spelled out is voted on like any other word, and is never listed.
 
@@ -219,9 +223,9 @@ So is `short_form`, for any bulletin and any room of 16 or more. It always ends,
   `copy_size`, and running out of memory isn't ruled out if you set it very high.
 
 ## What's only tested
-Finding markers, where a header ends and its text begins, grouping by similarity, how good the
-lining up is, that it keeps a lost stretch in one piece, that a copy has no vote where it was cut
-off, and whether a longer gap is a fade or a vote for nothing. So are keeping bulletins apart by a
+Finding markers, where a header ends and its text begins, grouping by similarity and that
+U+FFFD plays no part in it, how good the lining up is, that it keeps a lost stretch in one piece,
+that a copy has no vote where it was cut off, and whether a longer gap is a fade or a vote for nothing. So are keeping bulletins apart by a
 single tag, the other rules for units, the digits of other scripts, holding back a quantity for a
 doubtful space, marking whole Sinhala and Tamil signs, which texts `frame` refuses, the C caller,
 and that bulletins come out and get better at all. The C tests run long streams of static and of

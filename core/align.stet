@@ -4,6 +4,9 @@
 // characters and places for a fixed penalty. Fades and bursts of static are jumped, so their
 // characters aren't paired with whatever they happen to match. A jump at a lost start or end costs
 // less, so a copy that was cut off stays in one piece, and isn't stretched to reach the edge.
+//
+// A character that couldn't be decoded earns nothing and costs nothing, so the others are lined up
+// as if it weren't there. It's paired with a place wherever that's no worse.
 
 import ./vote { Ballot }
 
@@ -185,6 +188,7 @@ fn choose_moves(
         is_in_reach(walking[column], reach) and is_in_reach(jumping[column], reach)
       }
 
+      spurious = if at > 0 and text[at - 1] == vote.unreadable { 0 } else { point }
       var walk = Best {}, jump = Best {}
       if place == 0 and at == 0 {
         walk.score = 0
@@ -203,7 +207,7 @@ fn choose_moves(
       }
 
       if at > 0 {
-        walk.offer(walking[at - 1] - point, :pass_char)
+        walk.offer(walking[at - 1] - spurious, :pass_char)
         jump.offer(jumping[at - 1], :pass_char)
       }
 
@@ -213,7 +217,7 @@ fn choose_moves(
       var tied = walk.move
       if walk.move is :pair {
         if walking[at] - missing == walk.score { tied = :pass_place }
-        if walking[at - 1] - point == walk.score { tied = :pass_char }
+        if walking[at - 1] - spurious == walk.score { tied = :pass_char }
       }
 
       diagonal = walking[at]
@@ -233,6 +237,8 @@ fn choose_moves(
 fn pair_score(c: Char, ballots: [Ballot]) -> Int {
   claim -point <= result <= point
 
+  if c == vote.unreadable { return -missing_penalty(ballots) }
+
   same = ballots.count(ballot => ballot.choice == c)
   if same == 0 { -point } else { point * (ballots.size + same) / (2 * ballots.size) }
 }
@@ -242,5 +248,5 @@ fn missing_penalty(ballots: [Ballot]) -> Int {
   claim 0 <= result <= point
 
   heard = ballots.count(ballot => ballot.choice is not none)
-  if heard == 0 { 0 } else { point * heard / ballots.size }
+  if vote.has_readable(ballots) { point * heard / ballots.size } else { 0 }
 }

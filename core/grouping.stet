@@ -20,6 +20,11 @@ pub fn choose(bulletins: [Dossier], heard: Reception) -> Size? {
 
   var fits = List<Fit>()
   for index, filed in bulletins {
+    // Without this, the proof takes a long search.
+    invariant every fit in fits {
+      fit.index < index and bulletins[fit.index].copies.accepts(heard)
+    }
+
     copies = filed.copies
     if copies.rows.any(row => rules_out(row.reception, heard)) { continue }
     if has_other_check(filed, heard) or verifies_other_text(filed, heard) { continue }
@@ -84,12 +89,14 @@ fn has_conflicting_tags(copies: Grid, heard: Reception) -> Bool {
   })
 }
 
-// How many characters two texts have in common, and their sizes.
+// How many characters two texts have in common, and their sizes. Those that couldn't be decoded say
+// nothing about a text, so they're left out of all three.
 data Overlap { matches: Int, shorter: Int, longer: Int }
 
 fn compare(copies: Grid, heard: Reception) -> Overlap {
-  text = heard.text
-  places = copies.ballots()
+  text = heard.text.filter(c => c != vote.unreadable)
+  var places = copies.ballots()
+  places.retain(vote.has_readable)
   size = places.count(ballots => not vote.decide(ballots).is_voted_out())
   matches = align.align(text, heard.edges(), places, copies.edges()).count(step => {
     step.place is some(place)
@@ -105,5 +112,6 @@ const min_fragment = 20
 
 // The text has to be similar even under the same serial number, since numbers get used again.
 fn Overlap.is_convincing(self, is_named: Bool) -> Bool {
-  2 * @matches >= (if is_named or @matches >= min_fragment { @shorter } else { @longer })
+  size = if is_named or @matches >= min_fragment { @shorter } else { @longer }
+  @matches > 0 and 2 * @matches >= size
 }

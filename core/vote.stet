@@ -6,6 +6,10 @@ pub const unreadable: Char = '\u{fffd}'
 // What one copy has at the place, which may be nothing, and whether its serial number was readable.
 pub data Ballot { choice: Char?, is_numbered: Bool }
 
+pub fn has_readable(ballots: [Ballot]) -> Bool {
+  ballots.any(ballot => ballot.choice is some(c) and c != unreadable)
+}
+
 // A character is narrowly omitted if the votes for nothing lead by only one.
 pub type Verdict = agreed(Char) | doubtful(Char) | narrowly_omitted(Char) | omitted
 

@@ -248,6 +248,12 @@ test "whatever couldn't be decoded, copies share a bulletin just if their texts 
   }
 }
 
+test "a short text isn't doubled by undecoded runs, so a later copy still joins it" {
+  heard = [frame(7, "STO{undecoded(7)}P"), frame(7, "{undecoded(5)}STOP"), frame(7, "STOP")]
+  versions = mend_all([heard.join("") + "{start_marker}\nSTOP{ending}"])
+  expect versions.map(mended => mended.copies) == [1, 2, 3, 4]
+}
+
 test "a copy with nothing that could be decoded is like no other, even under the same number" {
   (noise, other) = (frame(7, undecoded(30)), frame(7, each(undecoded(30), rice)))
   expect mend_all(each([noise, other], [other, noise])).map(mended => mended.id) == [1, 2]

@@ -123,3 +123,19 @@ test "a mismatched bulletin shows no word that it has no room to mark" {
   expect mended.short_form(22) == "[KAHATAGASDIGILIYA] >>"
   expect mended.short_form(21) == ">>"
 }
+
+test "a number in several groups is kept whole or not at all, confirmed or not" {
+  appeal = "GALLE NEEDS 1 500 KG RICE TODAY."
+  once = last_version([frame(7, appeal)])
+  expect once.short_form(24) == "[GALLE NEEDS] >>"
+  expect once.short_form(25) == "[GALLE NEEDS 1 500 KG] >>"
+  expect sent_twice(appeal).short_form(each(16, 22)) == "GALLE NEEDS >>"
+  expect sent_twice(appeal).short_form(23) == "GALLE NEEDS 1 500 KG >>"
+}
+
+test "so is an amount with its currency and its unit, even if that leaves no word" {
+  grant = sent_twice("GALLE GETS Rs 5 million TODAY.")
+  expect grant.short_form(each(17, 25)) == "GALLE GETS >>"
+  expect grant.short_form(26) == "GALLE GETS Rs 5 million >>"
+  expect sent_twice("Rs 25 000 000 million IS SENT.").short_form(16) == ">>"
+}

@@ -66,6 +66,13 @@ export fn Bulletin.short_form(self, room: Room) -> Text {
     )
   }
 
+  // It never shows only a part of a quantity.
+  claim if marked.size > room {
+    every quantity in @quantities {
+      not quantity.start < shorten.letters_kept(short, @has_start) < quantity.end
+    }
+  }
+
   whole = @marked_text()
   if whole.char_count() <= room { return whole }
   Text.from_chars(

@@ -31,6 +31,12 @@ pub spec fn is_cut_from(
     }
 }
 
+// How many of the bulletin's letters a person reads before the sign that there's more.
+pub spec fn letters_kept(short: [Char], has_start: Bool) -> Int {
+  if short.size < 3 { return 0 }
+  marks.letters_in(short[..short.size - 3]).size - (if has_start { 0 } else { 3 })
+}
+
 spec fn is_word_end(letters: [Letter], end: Int) -> Bool {
   0 < end <= letters.size
     and not letters[end - 1].value.is_space()

@@ -1,7 +1,8 @@
 // Compares short forms with a slow model, which cuts the marked text in the ticket's own words.
 
-import ../core/bulletin { Bulletin, State }
+import ../core/bulletin { Bulletin, Quantity, State }
 import ../core/marks { Letter }
+import ../core/quantities
 
 // Tries a cut after each letter of the marked text, and keeps the last that fits.
 fn modeled(mended: Bulletin, room: Int) -> Text {
@@ -25,6 +26,8 @@ fn modeled(mended: Bulletin, room: Int) -> Text {
     if letter.is_doubtful or (is_inside and not drawn.starts_with(`\u`)) { has_doubt = true }
 
     if letter.value.is_space() or mended.letters.get(at + 1)?.value.is_space() == false { continue }
+    if mended.quantities.any(found => found.start <= at and at + 1 < found.end) { continue }
+
     closed = if is_inside { "{kept}]" } else { copy kept }
     words = if mended.state is :mismatched and not has_doubt { "[{bare}]" } else { closed }
     short = "{start}{words} >>"
@@ -45,6 +48,8 @@ table Piece    | text: Str {
   word         | "RICE "
   long_word    | "KAHATAGASDIGILIYA"
   letter       | "A"
+  number       | "500 "
+  currency     | "Rs "
   space        | " "
   line_break   | "\r\n"
   form_feed    | "\u{c}"
@@ -64,7 +69,13 @@ fn bulletin_of(pieces: [(Piece, Bool)], has_start: Bool, has_end: Bool, state: S
     for value in piece.text.chars { letters.push(Letter { value, is_doubtful }) }
   }
 
-  Bulletin { id: 1, serial: 7, copies: 2, letters, quantities: [], has_start, has_end, state }
+  found = quantities.find(letters.map(letter => letter.value)).map(span => Quantity {
+    start: span.start,
+    end: span.end,
+    is_confirmed: letters[span.start..span.end].all(letter => not letter.is_doubtful),
+  })
+
+  Bulletin { id: 1, serial: 7, copies: 2, letters, quantities: found, has_start, has_end, state }
 }
 
 fn expect_as_modeled(mended: Bulletin) {

@@ -1,11 +1,6 @@
 # Notes
 
 ## Open questions
-- **How should a short form mark a mismatched bulletin whose doubt is all past the cut?** The ticket
-  would show it with no mark, which rule 12 forbids. So all that's kept goes in brackets, which can
-  cost a word: `SEND 280 KG RICE TO GA[x]LE.` in a room of 22 gives `[SEND 280 KG RICE] >>`.
-- **May a short form end between a number and its unit?** As the ticket has it, it may, so
-  `Rs 5 million` can be cut to `Rs 5 >>`. Keeping a quantity whole would drop more words.
 - **What if one wrong character completes a marker or a header with the start of the text?** A `#`
   for the line break does that to the text `0416 #0416`, and a `Z` to `CZCZC`. It looks just like a
   fade into the next sending, which rule 3 has to keep apart. So there, rule 3 wins over rule 15.
@@ -36,6 +31,7 @@
     text. The open question has the one exception.
 16. Characters that couldn't be decoded never make two bulletins one. They're no sign that two
     copies are alike.
+17. A short form never shows only a part of a quantity.
 
 ## Other rules
 - Text with neither a start nor an end is static, and is dropped. Space around a copy is trimmed.

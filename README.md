@@ -67,23 +67,23 @@ everything counts, including brackets, backslashes and line breaks.
     mender_drop_Text(&text);
 
 If the marked text fits, you get exactly that. Otherwise you get as many of the first words as fit,
-with their marks and escapes, and then a space and `>>`. White space at the cut is dropped, and an
-open bracket is closed. The `[...]` of a missing start stays, and that of a missing end goes. If no
-word fits, you get just `>>`.
+with their marks and escapes, and then a space and `>>`. A quantity is kept whole or not at all,
+whether or not it's confirmed. White space at the cut is dropped, and an open bracket is closed. The
+`[...]` of a missing start stays, and that of a missing end goes. If nothing fits, you get just `>>`.
 
 | Marked text | Room | Short form |
 |-|-|-|
 | `SEND [250 KG] RICE TO GALLE.` | 21 | `SEND [250 KG] RICE >>` |
 | `[SEND 250 KG RICE TO GALLE.]` | 23 | `[SEND 250 KG RICE] >>` |
 | `[...]SEND 250 KG RICE TO GALLE.` | 24 | `[...]SEND 250 KG RICE >>` |
+| `GALLE GETS Rs 5 million TODAY.` | 25 | `GALLE GETS >>` |
 | `KAHATAGASDIGILIYA IS CUT OFF.` | 19 | `>>` |
 | `SEND 280 KG RICE TO GA[x]LE.`, mismatched | 22 | `[SEND 280 KG RICE] >>` |
 
 As in the last row, a mismatched bulletin's words are never shown without a mark. If all of its
 doubt is past the cut, all that's kept goes in brackets, and those take room too.
 
-A cut can fall between a number and its unit, as in `Rs 5 >>` for `Rs 5 million`. A `>>` in the text
-isn't escaped, so a bulletin that ends with one looks as if it had been cut.
+A `>>` in the text isn't escaped, so a bulletin that ends with one looks as if it had been cut.
 
 You can shorten any version as often as you like, which changes neither it nor the receiver. It
 takes under a millisecond for 2,000 characters.
@@ -202,6 +202,9 @@ So is `short_form`, for any bulletin and any room of 16 or more. It always ends,
     and then a space and `>>`, outside any bracket. Whatever is in brackets in the marked text is
     in brackets there too. A mismatched bulletin's kept words have at least one mark, and any other
     bulletin's gain none.
+
+For rule 17, it's proved that the cut never falls inside any of the bulletin's `quantities`. Which
+words belong to a quantity is proved only as far as rule 2 says.
 
 ## Where the proofs stop
 - They don't say that a copy was put with the right bulletin, or lined up well. If the lining up

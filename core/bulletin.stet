@@ -1,6 +1,7 @@
 // A mended bulletin, as the caller sees it.
 
 import ./marks { Letter }
+import ./quantities { Span }
 import ./shorten { Room }
 import ./wire { Serial }
 
@@ -47,6 +48,7 @@ export fn Bulletin.marked_text(self) -> Text {
 
 // Returns the marked text if it has no more than `room` code points. Otherwise it returns as many
 // of the first words as fit, with their marks, and then " >>". If none fits, that's just ">>".
+// A quantity is kept whole or not at all, whether or not it's confirmed.
 // If the bulletin is mismatched and none of those words is in doubt, they're all in brackets.
 export fn Bulletin.short_form(self, room: Room) -> Text {
   spec marked = @marked_text().char_list()
@@ -75,7 +77,9 @@ export fn Bulletin.short_form(self, room: Room) -> Text {
 
   whole = @marked_text()
   if whole.char_count() <= room { return whole }
+
+  spans = @quantities.map(quantity => Span { start: quantity.start, end: quantity.end })
   Text.from_chars(
-    shorten.first_words(@has_start, @letters, needs_mark: @state is :mismatched, room)
+    shorten.first_words(@has_start, @letters, spans, needs_mark: @state is :mismatched, room)
   )
 }

@@ -1,6 +1,7 @@
 // Cuts a bulletin short at the end of a word, to fit a small screen.
 
 import ./marks { Letter }
+import ./quantities { Span }
 
 // How many code points a short form may have, counting its brackets, backslashes and line breaks.
 pub type Room = Int where it >= 16
@@ -50,10 +51,18 @@ spec fn keeps_marks(seen: [Letter], whole: [Letter]) -> Bool {
   }
 }
 
-// Draws as many of the first words as fit in the room with the sign that there's more. If
-// `needs_mark` is true, no words are shown without a doubtful letter.
-pub fn first_words(has_start: Bool, letters: [Letter], needs_mark: Bool, room: Room) -> List<Char> {
+// Draws as many of the first words as fit in the room with the sign that there's more, and never
+// cuts inside one of `unbroken`. If `needs_mark` is true, no words are shown without a doubtful
+// letter.
+pub fn first_words(
+  has_start: Bool,
+  letters: [Letter],
+  unbroken: [Span],
+  needs_mark: Bool,
+  room: Room,
+) -> List<Char> {
   claim result.size <= room
+  claim every span in unbroken { not span.start < letters_kept(result, has_start) < span.end }
   claim every has_end: Bool {
     whole = marks.letters_in(marks.draw(has_start, letters, has_end))
     is_cut_from(result, whole, has_start, letters, needs_mark)
@@ -61,7 +70,7 @@ pub fn first_words(has_start: Bool, letters: [Letter], needs_mark: Bool, room: R
 
   // Doubt is widened before the cut, since a written sign can take in the space after it.
   widened = marks.widen_doubt(letters)
-  ends = word_ends(widened)
+  ends = word_ends(widened).filter(end => not unbroken.any(span => span.start < end < span.end))
 
   // Each word makes the text longer, so the cuts that fit come first.
   words = ends.partition_point(end => draw_cut(has_start, widened, end, needs_mark).size <= room)
@@ -84,6 +93,7 @@ fn word_ends(letters: [Letter]) -> List<Int> {
 
 fn draw_cut(has_start: Bool, widened: [Letter], end: Int, needs_mark: Bool) -> List<Char> {
   proved require is_word_end(widened, end)
+  claim letters_kept(result, has_start) == end
   claim every has_end: Bool {
     is_cut_from(result, marks.as_drawn(has_start, widened, has_end), has_start, widened, needs_mark)
   }

@@ -266,3 +266,26 @@ test "two copies are lined up by their text, wherever each has a run that couldn
   mended = mend_all(heard)[1]
   expect mended.copies == 2 and words_of(mended).replace(undecoded(1), "") == rice
 }
+
+const first_order = "SEND 20 BOATS TO ELLA.\n"
+const orders = "{first_order}SEND 100 BOATS TO AMPARA.\nSEND 50 BOATS TO GALLE."
+
+fn is_in_doubt(mended: Bulletin, words: Str) -> Bool {
+  start = words_of(mended).find_bytes(words) else return false
+  mended.letters[start..start + words.size].all(letter => letter.is_doubtful)
+}
+
+test "a copy that broke off doesn't erase a line that it never reached, in any order" {
+  var left: List<Text> = [
+    frame(7, "{first_order}SEND 100 BOATS LLE."),
+    "{start_marker} #0007 #0007 #0007\n{first_order}SEND 100\n",
+    frame(7, "{first_order}SEND 100 BOATS TO GALLE."),
+    frame(7, orders),
+  ]
+  var heard = ""
+  while not left.is_empty() { heard += left.remove(each(0..left.size)) }
+
+  mended = mend_all([heard])[3]
+  expect mended.copies == 4 and words_of(mended) == orders
+  expect is_in_doubt(mended, "AMPARA") and is_in_doubt(mended, "50 BOATS")
+}

@@ -289,3 +289,24 @@ test "a copy that broke off doesn't erase a line that it never reached, in any o
   expect mended.copies == 4 and words_of(mended) == orders
   expect is_in_doubt(mended, "AMPARA") and is_in_doubt(mended, "50 BOATS")
 }
+
+test "wherever a copy is cut off, it doesn't help two that faded to erase what a whole one has" {
+  set_time_limit(120s)
+  fades = each([(38, 68), (41, 66)], [(8, 32), (17, 41)], [(44, 70), (44, 70)])
+  var copies = fades.map(((start, end)) => frame(7, orders[..start] + orders[end..]))
+  copies.insert(each(0, 2), frame(7, orders))
+
+  // A fragment of under twenty characters is too short to join a bulletin.
+  size = each(21..orders.size)
+  noise = each("", "kjvwq")
+  if each(true, false) {
+    broke_off = "{start_marker} #0007 #0007 #0007\n{orders.first_bytes(size)}{noise}"
+    copies.insert(each(1, 3), broke_off)
+  } else {
+    // With no header, it can only join once its words have been heard.
+    copies.push("{noise}{orders.last_bytes(size)}{ending}")
+  }
+
+  mended = mend_all(copies)[3]
+  expect mended.copies == 4 and has_in_order(words_of(mended), orders)
+}

@@ -59,7 +59,8 @@
   ones, and one of a confirmed quantity's copies has to be numbered if the bulletin is.
 - A character is left out only if most of the copies that vote there lack it. A copy has no vote
   where it was cut off or faded out. If a copy that was cut off fits several lines of a list
-  equally well, it's taken for the one nearest to the marker that it has.
+  equally well, it's taken for the one nearest to the marker that it has, however few copies have
+  that line.
 - A copy *lacks* something beside a stretch if it has nothing at the next place that wasn't voted
   out, or the stretch reaches a start or an end that it didn't hear. A wrong character isn't a lack.
   Where a gap could be lined up equally well in one piece or in several, it's kept in one.

@@ -16,6 +16,8 @@ pub data Step { place: Size?, at: Size? }
 // Whether a text's start and end were heard. If one wasn't, the text may be cut off on that side.
 pub data Edges { has_start: Bool = true, has_end: Bool = true }
 
+pub fn Edges.is_cut_off(self) -> Bool { not (@has_start and @has_end) }
+
 // The reward for a match, and the penalty for a wrong, missing or spurious character. It's large so
 // that it can be split among a place's ballots.
 const point = 1000
@@ -164,6 +166,7 @@ fn choose_moves(
   // side of the words that were cut off, they'd look like a gap in the middle of that copy.
   jumps_places_first = not heard.has_start or (heard.has_end and not known.has_end)
 
+  is_cut_off = heard.is_cut_off()
   var choices = List<List<Choice>>()
 
   // These hold the current row's scores before `at`, and the previous row's from there on.
@@ -176,7 +179,7 @@ fn choose_moves(
     }
 
     ballots: [Ballot] = if place > 0 { places[place - 1] } else { [] }
-    missing = missing_penalty(ballots)
+    missing = missing_penalty(ballots, is_cut_off)
     var row =
       List.filled(text.size + 1, Choice { walking: :switch, tied: :switch, jumping: :switch })
     var diagonal = 0
@@ -196,7 +199,7 @@ fn choose_moves(
       }
 
       if place > 0 and at > 0 {
-        walk.offer(diagonal + pair_score(text[at - 1], ballots), :pair)
+        walk.offer(diagonal + pair_score(text[at - 1], ballots, is_cut_off), :pair)
       }
 
       // The first offer wins a tie, and so is the jump's last move.
@@ -234,18 +237,27 @@ fn choose_moves(
 
 // A match earns more the more copies it's with, but always at least half a point. Otherwise copies
 // of a phrase would each jump to places of their own, and each be voted out there by the rest.
-fn pair_score(c: Char, ballots: [Ballot]) -> Int {
+fn pair_score(c: Char, ballots: [Ballot], is_cut_off: Bool) -> Int {
   claim -point <= result <= point
 
-  if c == vote.unreadable { return -missing_penalty(ballots) }
+  if c == vote.unreadable { return -missing_penalty(ballots, is_cut_off) }
 
   same = ballots.count(ballot => ballot.choice == c)
-  if same == 0 { -point } else { point * (ballots.size + same) / (2 * ballots.size) }
+  if same == 0 { return -point }
+
+  // A copy that was cut off has no far edge to hold it in place. If popular matches earned more, it
+  // would pass over a line that only one copy has, and so vote against words that it never reached.
+  if is_cut_off { point } else { point * (ballots.size + same) / (2 * ballots.size) }
 }
 
 // It costs little to lack a character that most of the earlier copies lack too.
-fn missing_penalty(ballots: [Ballot]) -> Int {
+fn missing_penalty(ballots: [Ballot], is_cut_off: Bool) -> Int {
   claim 0 <= result <= point
+
+  // The static where another copy was cut off mustn't push a whole copy's words out of line.
+  is_static = ballots.any(ballot => ballot.choice is none)
+    and ballots.all(ballot => ballot.choice is none or ballot.is_cut_off)
+  if is_static and not is_cut_off { return 0 }
 
   heard = ballots.count(ballot => ballot.choice is not none)
   if vote.has_readable(ballots) { point * heard / ballots.size } else { 0 }

@@ -97,25 +97,35 @@ pub fn Grid.add(edit self, take reception: Reception) {
   proved require @accepts(reception)
   claim @receptions() == (old self).receptions() + [old reception]
 
-  @append(reception)
+  @insert(@rows.size, reception)
 
-  // The earlier copies were lined up with less to go on, so each in turn gets another try. That
-  // goes once around, and leaves the rows in the order in which they arrived.
+  // The earlier copies were lined up with less to go on, so each in turn gets another try. One that
+  // was cut off waits for those that reach further, or their words could be put in the middle of
+  // its own, where it would vote against them.
+  var turns = List.filled_by(@rows.size, index => (@rows[index].turn(), index))
+  turns.sort()
+
   spec all = @receptions()
-  for turn in 0..@rows.size {
-    invariant @receptions() == all[turn..] + all[..turn]
+  for (_, index) in turns {
+    invariant @receptions() == all
 
-    @append(@remove(0))
+    @insert(index, @remove(index))
   }
 }
 
-fn Grid.append(edit self, take reception: Reception) {
-  proved require @accepts(reception)
-  claim @receptions() == (old self).receptions() + [old reception]
+// Whole copies come first, and then the others, longest first.
+fn Row.turn(self) -> Int {
+  if @reception.edges().is_cut_off() { -@reception.text.size } else { Int.min_value() }
+}
+
+fn Grid.insert(edit self, index: Size, take reception: Reception) {
+  proved require @accepts(reception) and index <= @rows.size
+  spec before = (old self).receptions()
+  claim @receptions() == before[..index] + [old reception] + before[index..]
 
   steps = align.align(reception.text, reception.edges(), @ballots(), @edges())
   rearrange(edit @rows, steps.map(step => step.place), proof_only(@width))
-  @rows.push(Row { reception, positions: steps.map(step => step.at) })
+  @rows.insert(index, Row { reception, positions: steps.map(step => step.at) })
   @width = steps.size
 }
 
@@ -221,7 +231,12 @@ fn Row.cast_votes(self, edit polls: List<List<Ballot>>, verdicts: [Verdict]?) {
   claim polls.size == before.size
   claim every place in 0..polls.size { @has_voted(place, before[place], polls[place]) }
 
-  is_numbered = @is_numbered()
+  blank = Ballot {
+    choice: none,
+    is_numbered: @is_numbered(),
+    is_cut_off: @reception.edges().is_cut_off(),
+  }
+
   var start = 0
   while start < polls.size {
     invariant 0 <= start <= polls.size == before.size
@@ -233,14 +248,14 @@ fn Row.cast_votes(self, edit polls: List<List<Ballot>>, verdicts: [Verdict]?) {
     invariant every place in start..polls.size { polls[place] == before[place] }
 
     if @char_at(start) is some(c) {
-      polls[start].push(Ballot { choice: c, is_numbered })
+      polls[start].push(Ballot { ..blank, choice: c })
       start += 1
       continue
     }
 
     gap = @gap_from(start)
     if not @abstains_at(gap, verdicts) {
-      for place in gap.start..gap.end { polls[place].push(Ballot { choice: none, is_numbered }) }
+      for place in gap.start..gap.end { polls[place].push(blank) }
     }
 
     start = gap.end

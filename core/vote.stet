@@ -3,8 +3,9 @@
 // Stands for a character that was heard but couldn't be decoded.
 pub const unreadable: Char = '\u{fffd}'
 
-// What one copy has at the place, which may be nothing, and whether its serial number was readable.
-pub data Ballot { choice: Char?, is_numbered: Bool }
+// What one copy has at the place, which may be nothing, whether its serial number was readable, and
+// whether its start or its end was lost.
+pub data Ballot { choice: Char?, is_numbered: Bool, is_cut_off: Bool = false }
 
 pub fn has_readable(ballots: [Ballot]) -> Bool {
   ballots.any(ballot => ballot.choice is some(c) and c != unreadable)

@@ -299,7 +299,8 @@ test "wherever a copy is cut off, it doesn't help two that faded to erase what a
   // A fragment of under twenty characters is too short to join a bulletin.
   size = each(21..orders.size)
   noise = each("", "kjvwq")
-  if each(true, false) {
+  is_end_lost = each(true, false)
+  if is_end_lost {
     broke_off = "{start_marker} #0007 #0007 #0007\n{orders.first_bytes(size)}{noise}"
     copies.insert(each(1, 3), broke_off)
   } else {
@@ -307,6 +308,9 @@ test "wherever a copy is cut off, it doesn't help two that faded to erase what a
     copies.push("{noise}{orders.last_bytes(size)}{ending}")
   }
 
+  // If it heard all of a lost stretch but one character, that one may be voted out by the others.
+  missed = if is_end_lost { orders[size + 1..] } else { orders[..orders.size - size - 1] }
   mended = mend_all(copies)[3]
-  expect mended.copies == 4 and has_in_order(words_of(mended), orders)
+  expect mended.copies == 4 and has_in_order(words_of(mended), missed)
+  expect words_of(mended) == orders or mended.letters.any(letter => letter.is_doubtful)
 }

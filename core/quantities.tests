@@ -20,6 +20,12 @@ test found {
   "அரிசி 250 கிலோ தேவை"            => "250 கிலோ"
 }
 
+test "each line of a list is a quantity of its own" {
+  list = each("ගාල්ල 50\nමාතර 20\nකළුතර 10", "50 ගාල්ල\n20 මාතර\n10 කළුතර", "Rs 50\nRs 20\nRs 10")
+  expect found(list) == list.replace("\n", "|")
+  expect found("SEND 250\nKG RICE") == "250\nKG"
+}
+
 test "a currency is part of the amount that follows it" {
   currency = each("Rs", "LKR", "usd", "$", "₨", "௹", "ரூ.", "ரூபா", "ரூபாய்", "රු.")
   expect found("PAY {currency} 500; THEN GO") == "{currency} 500;"

@@ -274,3 +274,18 @@ test "under any limit, a check takes ten characters, and what fits is verified" 
   expect versions_of([sent], Limits { copy_size }).map(describe) == ["verified: {longest}"]
   expect frame_with_check(7, longest + letter, copy_size) fails :too_long
 }
+
+fn quantities_of(mended: Bulletin) -> List<(Text, Bool)> {
+  mended.quantities.map(found => {
+    letters = mended.letters[found.start..found.end]
+    (Text.from_chars(letters.map(letter => letter.value)), found.is_confirmed)
+  })
+}
+
+test "each line of a Sinhala list is confirmed by the two copies that have it whole" {
+  list = "ගාල්ල 50\nමාතර 20\nකළුතර 10"
+  copies = ["5", "2", "1"].map(digit => garbled(list, list.replace("{digit}0", "{digit}x")))
+  mended = versions_of(copies)[2]
+  expect describe(mended) == "verified: {list}"
+  expect quantities_of(mended) == [("ගාල්ල 50", true), ("මාතර 20", true), ("කළුතර 10", true)]
+}

@@ -30,3 +30,46 @@ test "a currency is part of the amount that follows it" {
   currency = each("Rs", "LKR", "usd", "$", "₨", "௹", "ரூ.", "ரூபா", "ரூபாய்", "රු.")
   expect found("PAY {currency} 500; THEN GO") == "{currency} 500;"
 }
+
+// A leading word would be taken in by the number after it.
+table Word | text: Str | is_leading: Bool {
+  english  | "KG"      | false
+  sinhala  | "මාතර"    | true
+  currency | "Rs."     | true
+}
+
+type Gap = space | line_break | blank_line
+
+fn Gap.text(self) -> Text {
+  match self {
+    :space => " "
+    :line_break => "\n"
+    :blank_line => " \r\n\n "
+  }
+}
+
+// A number, perhaps with a comma, and the word between it and the next.
+data Item { has_comma: Bool, before: Gap, word: Word, after: Gap }
+
+test "a word between numbers on different lines goes with just one of them" (items: List<Item>) {
+  var text = "5", expected = "5"
+  for item in items {
+    (comma, before, word, after) =
+      (if item.has_comma { "," } else { "" }, item.before.text(), item.word.text, item.after.text())
+    var is_with_earlier = not item.has_comma, is_with_later = item.word.is_leading
+    if is_with_earlier and is_with_later and (item.before, item.after) != (:space, :space) {
+      is_with_earlier = item.before == :space
+      is_with_later = not is_with_earlier
+    }
+
+    text += "{comma}{before}{word}{after}5"
+    expected += match (is_with_earlier, is_with_later) {
+      (true, true) => "{before}{word}{after}5"
+      (true, false) => "{before}{word}|5"
+      (false, true) => "{comma}|{word}{after}5"
+      (false, false) => "{comma}|5"
+    }
+  }
+
+  expect found(text) == expected
+}

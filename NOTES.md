@@ -66,6 +66,8 @@
   Where a gap could be lined up equally well in one piece or in several, it's kept in one.
 - A quantity takes in the next word, unless the number ends in `.`, `,` or `;`, or that word is a
   number on a new line. It takes in the word before if that's Sinhala or a known currency.
+- If numbers on different lines would both take in the word between them, only the one on that
+  word's line does. If the word has a line to itself, the later number does.
 - A copy confirms a quantity only if, read on its own, it has no more digits or units attached.
 - Until its bulletin is verified, a quantity isn't confirmed while a space beside it is in doubt, or
   while any character inside it or right at either edge has been left out by a lead of one. The

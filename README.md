@@ -111,6 +111,10 @@ begin with it, and enough of it can merge unrelated bulletins, so don't push it.
 A *quantity* is a word with a digit in it, together with a unit of one word: `9.4m`, `250 KG`,
 `Rs 5 million`. A number that's spelled out is voted on like any other word, and is never listed.
 
+A Sinhala word or a currency before a number is part of it too. So **give each item of such a list
+its own line, or put a comma after its number,** as in `ගාල්ල 50, මාතර 20`. Otherwise the whole line
+is one quantity, which isn't confirmed until two copies have all of it.
+
 ## Checks
     ZCZCZCZC #0007 #0007 #0007
     SEND 250 KG RICE TO GALLE.

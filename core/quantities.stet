@@ -95,10 +95,24 @@ fn phrase_end(text: [Char], start: Size) -> Size {
     next = end + spaces
     next_end = word_end(text, next)
     if not is_linked(text[word..end], text[end..next], text[next..next_end]) { break }
+
+    // A word that numbers on different lines would both take in goes with the one on its own line,
+    // or else with the later one. A link always has a number on one side.
+    is_taken = word > start and not text[word..end].any(is_numeral)
+    if text[end..next].has('\n') and (is_taken or leads_number(text, next, next_end)) { break }
     (word, end) = (next, next_end)
   }
 
   end
+}
+
+// Whether this word has no digit, and the number after it would take it in.
+fn leads_number(text: [Char], start: Size, end: Size) -> Bool {
+  proved require start <= end <= text.size
+
+  next = end + (text[end..].find_where(c => not c.is_space()) else return false)
+  not text[start..end].any(is_numeral)
+    and is_linked(text[start..end], text[end..next], text[next..word_end(text, next)])
 }
 
 fn word_end(text: [Char], start: Size) -> Size {

@@ -289,3 +289,10 @@ test "each line of a Sinhala list is confirmed by the two copies that have it wh
   expect describe(mended) == "verified: {list}"
   expect quantities_of(mended) == [("ගාල්ල 50", true), ("මාතර 20", true), ("කළුතර 10", true)]
 }
+
+test "the right text in one copy and the right check in another are verified, in either order" {
+  meant = "THE WATER AT GALLE IS NOT SAFE"
+  (text_only, check_only) = (frame(7, meant), garbled(meant, "THE WATER AT GALLE IS"))
+  expect check_only.contains("\n=IFEGCBDC\n")
+  expect last_shown(each([text_only, check_only], [check_only, text_only])) == "verified: {meant}"
+}

@@ -296,3 +296,26 @@ test "the right text in one copy and the right check in another are verified, in
   expect check_only.contains("\n=IFEGCBDC\n")
   expect last_shown(each([text_only, check_only], [check_only, text_only])) == "verified: {meant}"
 }
+
+test "whatever a copy with the right check has lost, one with just the right text is verified" {
+  set_time_limit(120s)
+  meant = each("THE WATER AT GALLE IS NOT SAFE", "SEND 20 BOATS TO ELLA.\nSEND 100 BOATS TO GALLE")
+  has_text = each(
+    frame(7, meant),
+    without_end(frame(7, meant)),
+    without_number(frame(7, meant)),
+    wire.wrap(7, "{meant}\n{each("=IFE", "=AxCDEFGH")}"),
+  )
+
+  // Losing any more could keep the two from joining.
+  for size in 1..=10 {
+    for start in 0..=meant.size - size {
+      has_check = garbled(meant, meant[..start] + meant[start + size..])
+      for copies in [[has_text, has_check], [has_check, has_text]] {
+        mended = versions_of(copies)[1]
+        expect (mended.copies, mended.state) == (2, :verified)
+        expect mended.letters.map(letter => letter.value) == meant.char_list()
+      }
+    }
+  }
+}

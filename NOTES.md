@@ -81,6 +81,8 @@
   or else the one that the vote gives. They count toward how similar a copy is, like any text.
 - The vote is tried first, then each copy alone, then the vote with each copy's readable check, and
   then the readings that go against the fewest votes. All of those count toward the 4,096.
+- If no reading matches, each copy's text is tried with every copy's readable check, both with its
+  last line and without, since that may be a damaged check. Those don't count toward the 4,096.
 - A verified bulletin remembers which sendings had each quantity, even once their copies are
   forgotten, so a confirmation there is final. Copies forgotten before it was verified don't count.
 - If a quantity comes just before the check, a copy's next line is never taken for its unit.

@@ -134,9 +134,11 @@ a check or without.
 | `unchecked` | Anything else | What the vote leaves in doubt |
 
 If the vote doesn't match, other *readings* are tried, likeliest first. A reading takes what some
-copy has at each place, which may be nothing. At most 4,096 are tried for each version, so about one
-in a million of the versions with no right reading is verified wrongly. A check catches accidents,
-and anyone can forge one. A verified bulletin keeps its text for as long as the receiver keeps the
+copy has at each place, which may be nothing. At most 4,096 are tried for each version. Then each
+copy's own text is tried with every copy's readable check, so it's enough that one has just the
+right text and another the right check. With nine copies that's at most 162 more tries, so about one
+in a million of the versions with no right text is verified wrongly. A check catches accidents, and
+anyone can forge one. A verified bulletin keeps its text for as long as the receiver keeps the
 bulletin, and later copies can only confirm its quantities.
 
 A copy doesn't join a bulletin whose readable checks are all more than three errors from its own,
@@ -186,9 +188,10 @@ Rules 5, 7 and 8 are about unverified bulletins, and leave out the places of a r
 9. **Sending.** That a text which `frame` accepts comes back whole **isn't proved.** On every call,
    `frame` checks that the text and any check are read back as one whole copy. The rest is tested.
 10. **Verified.** Exactly the text that's shown, under the number that's shown, matches a check. The
-    text and the check both come from one reading of the bulletin's own copies, as they were when it
-    was verified. It has its start and its end, and only its unconfirmed quantities are doubtful.
-    That the check is the common CRC-32 of all of that number and text is only tested.
+    text begins a reading of the bulletin's own copies, as they were when it was verified. The check
+    is the rest of that reading, or else one of those copies' last line. The bulletin has its start
+    and its end, and only its unconfirmed quantities are doubtful. That the check is the common
+    CRC-32 of all of that number and text is only tested.
 11. **Later copies.** An `id` that's verified stays verified, with the same text.
 12. **Mismatched.** An unverified bulletin is mismatched just when it has a serial number and a
     readable check was found. Then it has a doubtful letter, or else it has no text and shows
@@ -239,8 +242,9 @@ and that bulletins come out and get better at all. The C tests run long streams 
 copies in a 256 KB heap.
 
 Of checks, these are only tested: the order of the readings, that at most 4,096 are tried, that the
-right one is found if a copy is undamaged or there are no more than that, keeping an update apart,
-and that any two sendings with all of a verified quantity do confirm it.
+right one is found if a copy is undamaged or there are no more than that, that one copy's text is
+verified by another's check, keeping an update apart, and that any two sendings with all of a
+verified quantity do confirm it.
 
 Of short forms, it's only tested that no more words are dropped than have to be, so one that gave
 `>>` for everything too long would meet the proofs. So is which of a mismatched bulletin's words

@@ -50,8 +50,16 @@ pub fn split(heard: [Char]) -> ([Char], Check?) {
     and heard[start + 1..].all(c => c is 'A'..='P')
   if not is_readable { return (heard, none) }
 
-  size = heard[..start].find_last_where(c => not c.is_space()).map(last => last + 1) else 0
-  (heard[..size], Check { letters: heard[start + 1..] })
+  (trim_end(heard[..start]), Check { letters: heard[start + 1..] })
+}
+
+// Returns what would be the text if the last line were a check.
+pub fn before_last_line(heard: [Char]) -> [Char] {
+  trim_end(heard[..heard.find_last_where(c => c == '\n') else 0])
+}
+
+fn trim_end(text: [Char]) -> [Char] {
+  text[..text.find_last_where(c => not c.is_space()).map(last => last + 1) else 0]
 }
 
 // Whether the last line is a readable check of the text before it, under this serial number.

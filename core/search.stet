@@ -1,7 +1,7 @@
 // Searches the readings of a bulletin's copies for one that matches its check, likeliest first.
 // Each is described by how it differs from the reading that has the most votes at every place.
 
-import ./check
+import ./check { Check }
 import ./grid { Grid, Row }
 import ./ranking { Change, ChangeSet, are_below }
 import ./readings { Reading, is_choice_at }
@@ -21,13 +21,63 @@ spec fn are_from(changes: [Change], copies: Grid) -> Bool {
   }
 }
 
-// Returns a reading whose text matches its own check, if one is found.
-pub fn find_match(copies: Grid, serial: Serial) -> Reading? {
-  claim if result is some(reading) {
-    readings.is_reading_of(reading, copies) and check.matches(serial, readings.spell(reading))
+// A text, the check that it matches, and the reading that begins with that text.
+pub data Match { text: List<Char>, check: Check, reading: Reading }
+
+// The characters begin with the text. Either the rest of them is the check, or one of the copies
+// ends with the check.
+pub spec fn is_text_for(chars: [Char], text: [Char], sum: Check, copies: Grid) -> Bool {
+  text.size <= chars.size
+    and chars[..text.size] == text
+    and (check.is_text_with(chars, text, sum)
+      or any row in copies.rows { row.reception.check() == sum })
+}
+
+pub fn find_match(copies: Grid, serial: Serial) -> Match? {
+  claim if result is some(found) {
+    found.check == Check.of(serial, found.text)
+      and readings.is_reading_of(found.reading, copies)
+      and is_text_for(readings.spell(found.reading), found.text, found.check, copies)
   }
 
   if not readings.may_have_check(copies) { return none }
+
+  reading = find_reading(copies, serial) else return find_pair(copies, serial)
+  chars = readings.spell(reading)
+  (text, sum) = check.split(chars)
+  Match { text, check: try sum, reading }
+}
+
+// Tries each copy's own text against every copy's readable check. No reading need have the two in
+// order, since a check can be lined up with words that its copy has lost.
+fn find_pair(copies: Grid, serial: Serial) -> Match? {
+  claim if result is some(found) {
+    found.check == Check.of(serial, found.text)
+      and readings.is_reading_of(found.reading, copies)
+      and is_text_for(readings.spell(found.reading), found.text, found.check, copies)
+  }
+
+  for row in copies.rows {
+    reading = List.filled_by(copies.width, place => row.char_at(place))
+    chars = readings.spell(reading)
+
+    // Its last line may be text, or a check that's wrong or damaged.
+    for text in [chars[..], check.before_last_line(chars)] {
+      sum = Check.of(serial, text)
+      if copies.rows.any(other => other.reception.check() == sum) {
+        return Match { text, check: sum, reading }
+      }
+    }
+  }
+
+  none
+}
+
+// Returns a reading whose text matches its own check, if one is found.
+fn find_reading(copies: Grid, serial: Serial) -> Reading? {
+  claim if result is some(reading) {
+    readings.is_reading_of(reading, copies) and check.matches(serial, readings.spell(reading))
+  }
 
   options = options_of(copies)
   first = whole_readings(copies, options.changes)

@@ -24,14 +24,14 @@ pub type Verified {
   pub readonly check: Check,
   tallies: List<Tally>,
 
-  // The copies as they were when it matched, the reading that did, and the copies counted so far.
+  // The copies as they were when it matched, the text's reading, and the copies counted so far.
   pub readonly source: ProofOnly<Grid>,
   reading: ProofOnly<Reading>,
   counted: ProofOnly<List<Reception>> = proof_only([]),
 }
   claim @check == Check.of(@serial, @text) and @text.size <= @source.width
   claim readings.is_reading_of(@reading, @source)
-  claim check.is_text_with(readings.spell(@reading), @text, @check)
+  claim search.is_text_for(readings.spell(@reading), @text, @check, @source)
   claim quantities.are_all_of(@tallies.map(tally => tally.span), @text)
   claim every tally in @tallies { tally.is_backed_by(@counted, @text) }
 
@@ -80,7 +80,7 @@ spec fn Verified.two_have(self, span: Span) -> Bool {
   }
 }
 
-// Returns none unless some reading of the copies matches its own check, under their serial number.
+// Returns none unless a text from the copies matches a check from them, under their serial number.
 pub fn Verified.find(copies: Grid) -> Verified? {
   claim if result is some(found) {
     copies.has_serial(found.serial) and identical(found.source, copies) and every heard: Reception {
@@ -89,21 +89,19 @@ pub fn Verified.find(copies: Grid) -> Verified? {
   }
 
   serial = try copies.serial()
-  reading = try search.find_match(copies, serial)
-  chars = readings.spell(reading)
-  (text, found) = check.split(chars)
-  tallies = quantities.find(text).map(span => Tally { span })
+  found = try search.find_match(copies, serial)
+  tallies = quantities.find(found.text).map(span => Tally { span })
   var verified = Verified {
     serial,
-    text,
-    check: try found,
+    text: found.text,
+    check: found.check,
     tallies,
     source: proof_only(copies),
-    reading: proof_only(reading),
+    reading: proof_only(found.reading),
   }
 
   // These copies are lined up already, and doing it again would take far longer than the search.
-  places = readings.places_of(reading)
+  places = readings.places_of(found.reading)
   for row in copies.rows {
     verified.count_at(row.reception, places.map(place => row.positions[place]))
   }

@@ -192,9 +192,9 @@ static void test_the_largest_bulletin_is_mended(void) {
       mender_drop_Text(&text);
 
       expect_short_form(&mended, SIZE, sent);
-      char all_but_a_word[SIZE + 32];
-      sprintf(all_but_a_word, "%.*s >>", (int)(strrchr(sent, ' ') - sent), sent);
-      expect_short_form(&mended, SIZE - 1, all_but_a_word);
+      char all_but_a_quantity[SIZE + 32];
+      sprintf(all_but_a_quantity, "%.*s >>", (int)(strstr(sent, " 2002 END") - sent), sent);
+      expect_short_form(&mended, SIZE - 1, all_but_a_quantity);
     }
     mender_drop_Bulletin(&mended);
   }

@@ -70,12 +70,32 @@ pub fn first_words(
 
   // Doubt is widened before the cut, since a written sign can take in the space after it.
   widened = marks.widen_doubt(letters)
-  ends = word_ends(widened).filter(end => not unbroken.any(span => span.start < end < span.end))
+  is_barred = barred_cuts(unbroken, letters.size)
+  ends = word_ends(widened).filter(end => not is_barred[end])
 
   // Each word makes the text longer, so the cuts that fit come first.
   words = ends.partition_point(end => draw_cut(has_start, widened, end, needs_mark).size <= room)
   if words == 0 { return ['>', '>'] }
   draw_cut(has_start, widened, ends[words - 1], needs_mark)
+}
+
+// Says for each position up to `size` whether it's inside one of the spans.
+fn barred_cuts(spans: [Span], size: Size) -> List<Bool> {
+  claim result.size == size + 1
+  claim every at, is_barred in result { is_barred == spans.any(span => span.start < at < span.end) }
+
+  var barred = List.filled(size + 1, false)
+  for done, span in spans {
+    invariant barred.size == size + 1
+    invariant every at, is_barred in barred {
+      is_barred == spans[..done].any(earlier => earlier.start < at < earlier.end)
+    }
+
+    // A bulletin that comes from C may have a quantity that runs past its letters.
+    for at in span.start + 1..min(span.end, size + 1) { barred[at] = true }
+  }
+
+  barred
 }
 
 // Returns the position just after each word, in order.

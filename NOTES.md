@@ -48,8 +48,9 @@
   never joins a bulletin that its sending's header rules out.
 - A fade over one copy's end and all of the next header makes them one copy, under the first number.
   That's so whether it's heard as static, as U+FFFD or as nothing.
-- A copy joins a bulletin only if about half of the shorter text matches, even under the same number.
-  U+FFFD counts toward neither the matches nor the sizes, and a copy with nothing else joins none.
+- A copy joins a bulletin only if about half of the shorter text matches, even under the same
+  number. U+FFFD counts toward neither the matches nor the sizes, and a copy with nothing else
+  begins a bulletin of its own.
 - A copy with an unreadable serial number never joins a bulletin that's ruled out by the tags it has
   left. With no tags, it joins neither of two numbered bulletins that it resembles.
 - If a copy has no header, the first tags in its text can rule a bulletin out, unless that

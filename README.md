@@ -69,7 +69,7 @@ everything counts, including brackets, backslashes and line breaks.
 If the marked text fits, you get exactly that. Otherwise you get as many of the first words as fit,
 with their marks and escapes, and then a space and `>>`. A quantity is kept whole or not at all,
 whether or not it's confirmed. White space at the cut is dropped, and an open bracket is closed. The
-`[...]` of a missing start stays, and that of a missing end goes. If nothing fits, you get just `>>`.
+`[...]` of a missing start stays, and that of a missing end goes. If none fits, you get just `>>`.
 
 | Marked text | Room | Short form |
 |-|-|-|
@@ -167,7 +167,7 @@ Rules 5, 7 and 8 are about unverified bulletins, and leave out the places of a r
 3. **Serial numbers.** Copies whose headers were read as different numbers are never merged, and a
    bulletin shows only its copies' number. A header is read as a number just when two whole tags,
    such as `#0417`, agree in its first 23 characters, even if its marker was lost. Once a readable
-   header has its line break within those 23, no tag on that line helps to begin another sending.
+   header has its line break within those 23, no tag on that line is read as part of a later one.
    No two bulletins share an `id`, and an `id` that has a number keeps it. That a copy keeps its
    number and its text, whichever character of its header is wrong, is only tested.
 4. **Digits.** Each one is doubtful or part of a confirmed quantity. That covers 0 to 9, ¼, ½, ¾,
@@ -233,13 +233,13 @@ words belong to a quantity is proved only as far as rule 2 says.
   `copy_size`, and running out of memory isn't ruled out if you set it very high.
 
 ## What's only tested
-Finding markers, where a header ends and its text begins, grouping by similarity and that
-U+FFFD plays no part in it, how good the lining up is, that it keeps a lost stretch in one piece,
-that a copy has no vote where it was cut off, and whether a longer gap is a fade or a vote for nothing. So are keeping bulletins apart by a
-single tag, the other rules for units, the digits of other scripts, holding back a quantity for a
-doubtful space, marking whole Sinhala and Tamil signs, which texts `frame` refuses, the C caller,
-and that bulletins come out and get better at all. The C tests run long streams of static and of
-copies in a 256 KB heap.
+Finding markers, where a header ends and its text begins, grouping by similarity and that U+FFFD
+plays no part in it, how good the lining up is, that it keeps a lost stretch in one piece, that a
+copy has no vote where it was cut off, and whether a longer gap is a fade or a vote for nothing. So
+are keeping bulletins apart by a single tag, the other rules for units, the digits of other scripts,
+holding back a quantity for a doubtful space, marking whole Sinhala and Tamil signs, which texts
+`frame` refuses, the C caller, and that bulletins come out and get better at all. The C tests run
+long streams of static and of copies in a 256 KB heap.
 
 Of checks, these are only tested: the order of the readings, that at most 4,096 are tried, that the
 right one is found if a copy is undamaged or there are no more than that, that one copy's text is
@@ -259,8 +259,8 @@ tests/channel.tests, with `rounds: 100` and no check:
 | Characters damaged | Copies with a fade | Exact after 3 copies | After 5 | After 9 |
 |-|-|-|-|-|
 | 3% | none | 90% | 100% | 100% |
-| 5% | 25% | 46% | 89% | 99% |
-| 10% | 25% | 8% | 51% | 94% |
+| 5% | 25% | 46% | 90% | 99.7% |
+| 10% | 25% | 8% | 50% | 95% |
 
 And this is how many of 300 were verified, with `has_check: true`. None was verified wrongly, in any
 version.
@@ -268,8 +268,8 @@ version.
 | Characters damaged | Copies with a fade | After 1 copy | After 2 | After 3 | After 5 | Wrongly |
 |-|-|-|-|-|-|-|
 | 3% | none | 14 (5%) | 269 (90%) | 297 (99%) | 300 (100%) | 0 |
-| 5% | 25% | 1 (0.3%) | 121 (40%) | 257 (86%) | 299 (99.7%) | 0 |
-| 10% | 25% | 0 | 12 (4%) | 147 (49%) | 283 (94%) | 0 |
+| 5% | 25% | 1 (0.3%) | 122 (41%) | 261 (87%) | 300 (100%) | 0 |
+| 10% | 25% | 0 | 12 (4%) | 153 (51%) | 287 (96%) | 0 |
 
 The rest of this page is about bulletins that aren't verified, which includes mismatched ones.
 
@@ -287,3 +287,6 @@ to 4 of the 300 bulletins had an error and no mark. Later copies can overturn a 
   Those look just like static. So can five or more characters with any other damage within a
   character or two of them.
 - Anything that every copy lost, and the changes in an update that's outvoted.
+
+Now and then a few characters are shown twice with no mark, as in `DO NOT CROROSS`, when two copies
+break off at the same point and a third fades just before it. Another whole copy usually mends that.

@@ -1,10 +1,5 @@
 # Notes
 
-## Open questions
-- **What if one wrong character completes a marker or a header with the start of the text?** A `#`
-  for the line break does that to the text `0416 #0416`, and a `Z` to `CZCZC`. It looks just like a
-  fade into the next sending, which rule 3 has to keep apart. So there, rule 3 wins over rule 15.
-
 ## Rules that must always hold
 1. Every character in a mended bulletin comes from at least one received copy.
 2. A quantity is shown as confirmed only when two copies agree on all of it. Those are two
@@ -28,7 +23,9 @@
 14. If a short form shows something that's in brackets in the marked text, that's in brackets there
     too.
 15. One wrong character in a header never gives its copy another number, or costs it any of its
-    text. The open question has the one exception.
+    text, unless it completes a marker or a header with the start of the text. A `#` for the line
+    break does that to the text `0416 #0416`, and a `Z` to `CZCZC`. That looks just like a fade into
+    the next sending, and keeping different numbers apart wins.
 16. Characters that couldn't be decoded never make two bulletins one. They're no sign that two
     copies are alike.
 17. A short form never shows only a part of a quantity.

@@ -1,11 +1,8 @@
+import ./tests/radio { push_all }
+
 // Returns each version that comes out, as "id: text".
 fn Receiver.hear(edit self, heard: Str) -> List<Text> {
-  var versions = List<Text>()
-  for c in heard.chars {
-    if @push(u32(Int(c))) is some(mended) { versions.push("{mended.id}: {mended.marked_text()}") }
-  }
-
-  versions
+  push_all(edit self, heard).map(mended => "{mended.id}: {mended.marked_text()}")
 }
 
 test "a better version comes out after each copy" {
@@ -70,11 +67,8 @@ test "the two pieces of an overlong sending don't confirm each other" {
 
 test "one sending of a long list confirms nothing under the standard limits" {
   list = List.filled_by(55, camp => "CAMP {camp + 1} NEEDS 250 KG RICE AND 40 KG DHAL").join("\n")
-  var receiver = Receiver.new(Limits {}), versions = List<Bulletin>()
-  for c in sender.frame(9, list, 4096).chars {
-    if receiver.push(u32(Int(c))) is some(mended) { versions.push(mended) }
-  }
-
+  var receiver = Receiver.new(Limits {})
+  versions = push_all(edit receiver, sender.frame(9, list, 4096))
   expect versions.map(mended => mended.copies) == [1, 1]
   expect versions.all(mended => mended.letters.all(letter => letter.is_doubtful))
 }
@@ -178,7 +172,7 @@ test "any jumble of markers and text gives one version for each copy" (pieces: L
       :flush => versions.push(receiver.flush())
     }
 
-    for c in text.chars { versions.push(receiver.push(u32(Int(c)))) }
+    for mended in push_all(edit receiver, text) { versions.push(mended) }
   }
 
   var seen = Map<Int, Int>()

@@ -2,9 +2,8 @@
 
 import random
 import ../core/bulletin { Bulletin }
-import ../core/helpers { text_of }
 import ../core/sender { frame, frame_with_check }
-import ../mender { Limits, Receiver }
+import ./radio { hear_flushing_each, quantities_of, words_of }
 
 // The first two differ only in a quantity and a word, which makes them easy to mix up.
 const sent: List<Text> = [
@@ -57,19 +56,17 @@ data Score {
   wrongly_confirmed: Int = 0,
 }
 
-// Sends the bulletins in turn, `copies` times each, to a new receiver.
+// Sends the bulletins in turn, `copies` times each, to a new receiver, as one transmission.
 fn Score.broadcast(edit self, edit channel: Channel, copies: Int, has_check: Bool) {
-  var receiver = Receiver.new(Limits {}), versions = List<Bulletin>()
+  var heard = ""
   for _ in 0..copies {
     for serial, text in sent {
       framed = if has_check { frame_with_check(serial, text) } else { frame(serial, text) }
-      for c in channel.carry(framed) {
-        if receiver.push(u32(Int(c))) is some(mended) { versions.push(mended) }
-      }
+      heard += Text.from_chars(channel.carry(framed))
     }
   }
 
-  if receiver.flush() is some(mended) { versions.push(mended) }
+  versions = hear_flushing_each([heard])
   for mended in versions {
     @judge_quantities(mended)
     if mended.state is :verified and not is_as_sent(mended) { @wrongly_verified += 1 }
@@ -88,7 +85,7 @@ fn Score.broadcast(edit self, edit channel: Channel, copies: Int, has_check: Boo
 
 fn is_as_sent(mended: Bulletin) -> Bool {
   serial = mended.serial else return false
-  sent.get(serial) is some(text) and text_of(mended.letters.map(letter => letter.value)) == text
+  sent.get(serial) is some(text) and words_of(mended) == text
 }
 
 fn Score.judge_quantities(edit self, mended: Bulletin) {
@@ -98,8 +95,8 @@ fn Score.judge_quantities(edit self, mended: Bulletin) {
     sent.join(" ")
   }
 
-  for quantity in mended.quantities.filter(quantity => quantity.is_confirmed) {
-    words = text_of(mended.letters[quantity.start..quantity.end].map(letter => letter.value))
+  for (words, is_confirmed) in quantities_of(mended) {
+    if not is_confirmed { continue }
     @confirmed += 1
     if not " {truth} ".replace("\n", " ").contains(" {words} ") { @wrongly_confirmed += 1 }
   }

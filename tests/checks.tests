@@ -1,22 +1,14 @@
 // Sends damaged copies of a text with its check, and looks at the versions that come out.
 
 import ../core/bulletin { Bulletin }
-import ../core/check { Check }
 import ../core/sender { frame, frame_with_check }
 import ../core/wire
-import ../mender { Limits, Receiver }
+import ../mender { Limits }
+import ./radio { garbled, hear_flushing_each, quantities_of, rice }
 
-// Returns the version that each transmission gives. Each is followed by a flush.
+// Each transmission has to give just one version.
 fn versions_of(transmissions: [Text], limits: Limits = Limits {}) -> List<Bulletin> {
-  var receiver = Receiver.new(limits), versions = List<Bulletin>()
-  for heard in transmissions {
-    for c in heard.chars {
-      if receiver.push(u32(Int(c))) is some(mended) { versions.push(mended) }
-    }
-
-    if receiver.flush() is some(mended) { versions.push(mended) }
-  }
-
+  versions = hear_flushing_each(transmissions, limits)
   expect versions.size == transmissions.size
   versions
 }
@@ -27,18 +19,12 @@ fn shown(transmissions: [Text]) -> List<Text> { versions_of(transmissions).map(d
 
 fn last_shown(transmissions: [Text]) -> Text { shown(transmissions)[transmissions.size - 1] }
 
-// Returns a whole copy under #0007, with the undamaged check of the text that was meant.
-fn garbled(meant: Str, heard: Str) -> Text {
-  wire.wrap(7, Text.from_chars(Check.of(7, meant.char_list()).after(heard.char_list())))
-}
-
 fn whole(meant: Str) -> Text { frame_with_check(7, meant) }
 
 fn without_number(sent: Str) -> Text { sent.replace("#0007 #0007 #0007", "#00x7 #0y07 #xxxx") }
 
 fn without_end(sent: Str) -> Text { sent.trim_suffix("\nQXQXQXQX\n") }
 
-const rice = "SEND 250 KG RICE TO GALLE."
 const rice_unconfirmed = "verified: SEND [250 KG] RICE TO GALLE."
 const too_much_rice = "SEND 280 KG RICE TO GALLE."
 
@@ -273,13 +259,6 @@ test "under any limit, a check takes ten characters, and what fits is verified" 
   sent = frame_with_check(7, longest, copy_size)
   expect versions_of([sent], Limits { copy_size }).map(describe) == ["verified: {longest}"]
   expect frame_with_check(7, longest + letter, copy_size) fails :too_long
-}
-
-fn quantities_of(mended: Bulletin) -> List<(Text, Bool)> {
-  mended.quantities.map(found => {
-    letters = mended.letters[found.start..found.end]
-    (Text.from_chars(letters.map(letter => letter.value)), found.is_confirmed)
-  })
 }
 
 test "each line of a Sinhala list is confirmed by the two copies that have it whole" {

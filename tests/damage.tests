@@ -1,28 +1,12 @@
 // Damages the sendings of a known text at every point, and compares what's mended with that text.
 
 import ../core/bulletin { Bulletin }
-import ../core/helpers { text_of }
 import ../core/sender { frame, frame_with_check }
-import ../mender { Limits, Receiver }
+import ../mender { Limits }
+import ./radio { hear_flushing_each, rice, words_of }
 
 const start_marker = "ZCZCZCZC"
 const ending = "\nQXQXQXQX\n"
-
-// Returns each version that comes out. Each transmission is followed by a flush.
-fn mend_all(transmissions: [Text], limits: Limits = Limits {}) -> List<Bulletin> {
-  var receiver = Receiver.new(limits), versions = List<Bulletin>()
-  for heard in transmissions {
-    for c in heard.chars {
-      if receiver.push(u32(Int(c))) is some(mended) { versions.push(mended) }
-    }
-
-    if receiver.flush() is some(mended) { versions.push(mended) }
-  }
-
-  versions
-}
-
-fn words_of(mended: Bulletin) -> Text { text_of(mended.letters.map(letter => letter.value)) }
 
 const appeal = "SEND 250 KG RICE AND 40 KG DHAL TO THE TEMPLE AT GALLE"
 
@@ -32,13 +16,13 @@ test "whatever part of a sending is heard, what's shown is a stretch of its text
   heard =
     each("{appeal[at..]}{ending}", "{start_marker}{appeal[at..]}{ending}", sent[..sent.size - at])
 
-  versions = mend_all([frame(6, "GO") + heard + heard])
+  versions = hear_flushing_each([frame(6, "GO") + heard + heard])
   expect versions.size >= 2
   for mended in versions[1..] { expect appeal.contains(words_of(mended)) }
 }
 
 test "wherever the size limit falls, what's shown is a stretch of the text" {
-  versions = mend_all([frame(7, appeal).repeat(2)], Limits { copy_size: each(64..100) })
+  versions = hear_flushing_each([frame(7, appeal).repeat(2)], Limits { copy_size: each(64..100) })
   expect versions.size >= 2
   for mended in versions { expect appeal.contains(words_of(mended)) }
 }
@@ -71,7 +55,7 @@ test "copies that are cut off erase nothing from a whole one, and settle only wh
 
   // No copy has a serial number, since that would let the whole one outvote the others.
   heard.insert(each(0..3), "{start_marker}\n{camps}{ending}")
-  mended = mend_all(heard).last() else panic("a copy gives a version")
+  mended = hear_flushing_each(heard).last() else panic("a copy gives a version")
   expect mended.copies == 3 and has_in_order(words_of(mended), camps)
 
   letters = mended.letters.filter(letter => letter.value is not 'a'..='z')
@@ -85,7 +69,7 @@ test "whichever character one of two copies has wrong, only a quantity that was 
   at = each(0..text.size)
   damaged = "{text[..at]}{each("x", "7", " ", ".", "")}{text[at + 1..]}"
   heard = each([frame(7, damaged), frame(7, text)], [frame(7, text), frame(7, damaged)])
-  mended = mend_all(heard)[1]
+  mended = hear_flushing_each(heard)[1]
   for quantity in mended.quantities.filter(quantity => quantity.is_confirmed) {
     expect sent.has(words_of(mended)[quantity.start..quantity.end])
   }
@@ -103,13 +87,13 @@ test "whatever stretch of a header is lost, all of the text after its line break
   // Text with neither a start nor an end is static.
   has_start = left.starts_with(start_marker) or left.count("#0417") >= 2
   end = if has_start { each(ending, "") } else { ending }
-  versions = mend_all(["{left}\n{text}{end}"])
+  versions = hear_flushing_each(["{left}\n{text}{end}"])
   expect versions.size == 1 and words_of(versions[0]).ends_with(text)
 }
 
 test "all of the text after three tags is kept, though the line break was lost" {
   text = each(short_texts)
-  versions = mend_all(["{each(start_marker, "")} #0417 #0417 #0417{text}{ending}"])
+  versions = hear_flushing_each(["{each(start_marker, "")} #0417 #0417 #0417{text}{ending}"])
   expect versions.map(words_of) == [text]
 }
 
@@ -123,7 +107,7 @@ const before_last_tag = 21
 
 test "two bulletins are kept apart while each has a whole tag, however late it was picked up" {
   noise = each("", "k3 j", "{start_marker} a long burst of static")
-  versions = mend_all([
+  versions = hear_flushing_each([
     late(frame(7, "{bridge} OPEN"), each(0..=before_last_tag), noise),
     late(frame(8, "{bridge} SHUT"), each(0..=before_last_tag), noise.upper_ascii()),
   ])
@@ -135,7 +119,7 @@ test "two bulletins are kept apart while each has a whole tag, however late it w
 test "a copy that's picked up late joins its own bulletin, even if that mentions another" {
   sent = frame(8, each("{bridge} SHUT", "#0007 IS WRONG. {bridge} SHUT"))
   picked_up = late(sent, each(0..=before_last_tag + 6), "")
-  versions = mend_all(each([sent, picked_up], [picked_up, sent], [picked_up, picked_up]))
+  versions = hear_flushing_each(each([sent, picked_up], [picked_up, sent], [picked_up, picked_up]))
   expect versions.map(mended => mended.copies) == [1, 2]
 }
 
@@ -144,23 +128,21 @@ fn describe(mended: Bulletin) -> Text {
   "{mended.id}, {serial}, {mended.copies}: {mended.marked_text()}"
 }
 
-const rice = "SEND 250 KG RICE TO GALLE."
-
 test "a cancellation with one wrong digit in its header doesn't join the order that it cancels" {
   cancellation = "CANCEL #0416 {rice}"
   damaged = frame(417, cancellation).replace("#0417\n", "#0416\n")
-  expect mend_all([frame(416, rice) + damaged]).map(describe)
+  expect hear_flushing_each([frame(416, rice) + damaged]).map(describe)
     == ["1, #416, 1: [{rice}]", "2, #417, 1: [{cancellation}]"]
 
   checked = frame_with_check(417, cancellation).replace("#0417\n", "#0416\n")
-  expect mend_all([frame_with_check(416, rice) + checked])
+  expect hear_flushing_each([frame_with_check(416, rice) + checked])
       .map(mended => (mended.serial, mended.state))
     == [(some(416), :verified), (some(417), :verified)]
 }
 
 test "a text may begin with the number that one of its header's tags was changed to" {
   tags = each("#0416 #0417 #0417", "#0417 #0416 #0417", "#0417 #0417 #0416")
-  expect mend_all(["{start_marker} {tags}\n#0416 IS CANCELLED.{ending}"]).map(describe)
+  expect hear_flushing_each(["{start_marker} {tags}\n#0416 IS CANCELLED.{ending}"]).map(describe)
     == ["1, #417, 1: [#0416 IS CANCELLED.]"]
 }
 
@@ -186,7 +168,7 @@ test "whichever character of a header is wrong, its copy keeps its number and al
   tags = damaged.words().filter(word => word.size == 5 and word.starts_with("#"))
   for text in Set.of(tags).keys().flat_map(texts_mentioning) {
     _ = frame(417, text) catch _ { continue }
-    versions = mend_all(["{damaged}{text}{ending}"])
+    versions = hear_flushing_each(["{damaged}{text}{ending}"])
     expect versions.map(mended => mended.serial) == [some(417)]
     expect words_of(versions[0]).ends_with(text)
     if wrong != "\n" and damaged.ends_with("\n") { expect words_of(versions[0]) == text }
@@ -200,7 +182,7 @@ const evacuation = "EVACUATE 40 HOMES IN ELLA."
 test "an evacuation doesn't join a bulletin whose header was lost in the same noise" {
   numbered = each(frame(416, rice), frame_with_check(416, rice))
   evacuations = "{undecoded(30)}{evacuation}{ending}".repeat(2)
-  versions = mend_all(["{undecoded(30)}{rice}{ending}{numbered}{evacuations}"])
+  versions = hear_flushing_each(["{undecoded(30)}{rice}{ending}{numbered}{evacuations}"])
   expect versions.map(mended => (mended.id, mended.serial, mended.copies))
     == [(1, none, 1), (1, some(416), 2), (2, none, 1), (2, none, 2)]
   expect versions[3].marked_text() == "[...][{undecoded(30)}]{evacuation}"
@@ -230,16 +212,16 @@ fn NoisyCopy.heard(self) -> Text {
   }
 
   match @opening {
-    :numbered => frame(7, text_of(text))
-    :marker_only => "{start_marker}\n{text_of(text)}{ending}"
-    :lost => "{text_of(text)}{ending}"
+    :numbered => frame(7, Text.from_chars(text))
+    :marker_only => "{start_marker}\n{Text.from_chars(text)}{ending}"
+    :lost => "{Text.from_chars(text)}{ending}"
   }
 }
 
 test "whatever couldn't be decoded, copies share a bulletin just if their texts are the same" (
   copies: NoisyCopies,
 ) {
-  versions = mend_all(copies.map(noisy => noisy.heard()))
+  versions = hear_flushing_each(copies.map(noisy => noisy.heard()))
   expect versions.size == copies.size
   for at, mended in versions {
     for other in 0..at {
@@ -250,20 +232,20 @@ test "whatever couldn't be decoded, copies share a bulletin just if their texts 
 
 test "a short text isn't doubled by undecoded runs, so a later copy still joins it" {
   heard = [frame(7, "STO{undecoded(7)}P"), frame(7, "{undecoded(5)}STOP"), frame(7, "STOP")]
-  versions = mend_all([heard.join("") + "{start_marker}\nSTOP{ending}"])
+  versions = hear_flushing_each([heard.join("") + "{start_marker}\nSTOP{ending}"])
   expect versions.map(mended => mended.copies) == [1, 2, 3, 4]
 }
 
 test "a copy with nothing that could be decoded is like no other, even under the same number" {
   (noise, other) = (frame(7, undecoded(30)), frame(7, each(undecoded(30), rice)))
-  expect mend_all(each([noise, other], [other, noise])).map(mended => mended.id) == [1, 2]
+  expect hear_flushing_each(each([noise, other], [other, noise])).map(mended => mended.id) == [1, 2]
 }
 
 test "two copies are lined up by their text, wherever each has a run that couldn't be decoded" {
   heard = [each(0, 9, rice.size), each(0, 17, rice.size)].map(
     at => frame(7, "{rice[..at]}{undecoded(40)}{rice[at..]}")
   )
-  mended = mend_all(heard)[1]
+  mended = hear_flushing_each(heard)[1]
   expect mended.copies == 2 and words_of(mended).replace(undecoded(1), "") == rice
 }
 
@@ -285,7 +267,7 @@ test "a copy that broke off doesn't erase a line that it never reached, in any o
   var heard = ""
   while not left.is_empty() { heard += left.remove(each(0..left.size)) }
 
-  mended = mend_all([heard])[3]
+  mended = hear_flushing_each([heard])[3]
   expect mended.copies == 4 and words_of(mended) == orders
   expect is_in_doubt(mended, "AMPARA") and is_in_doubt(mended, "50 BOATS")
 }
@@ -310,7 +292,7 @@ test "wherever a copy is cut off, it doesn't help two that faded to erase what a
 
   // If it heard all of a lost stretch but one character, that one may be voted out by the others.
   missed = if is_end_lost { orders[size + 1..] } else { orders[..orders.size - size - 1] }
-  mended = mend_all(copies)[3]
+  mended = hear_flushing_each(copies)[3]
   expect mended.copies == 4 and has_in_order(words_of(mended), missed)
   expect words_of(mended) == orders or mended.letters.any(letter => letter.is_doubtful)
 }

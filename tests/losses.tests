@@ -4,15 +4,11 @@
 import ../core/bulletin { Bulletin }
 import ../core/sender { frame }
 import ../mender { Limits, Receiver }
+import ./radio { push_all }
 
 fn mended_from(copies: [Text]) -> Bulletin {
-  var receiver = Receiver.new(Limits {}), versions = List<Bulletin>()
-  for text in copies {
-    for c in frame(7, text).chars {
-      if receiver.push(u32(Int(c))) is some(mended) { versions.push(mended) }
-    }
-  }
-
+  var receiver = Receiver.new(Limits {})
+  versions = push_all(edit receiver, copies.map(text => frame(7, text)).join(""))
   expect versions.last()?.copies == copies.size
   versions.last() else panic("a copy gives a version")
 }

@@ -4,6 +4,7 @@
 import ../core/bulletin { Bulletin }
 import ../core/sender { frame }
 import ../mender { Limits, Receiver }
+import ./radio { push_all, push_and_flush }
 
 type Lines = Int where 1 <= it <= 6
 type CopySize = Int where 64 <= it <= 160
@@ -22,16 +23,18 @@ fn list_of(sending: Sending) -> Text {
   line.repeat(sending.lines)
 }
 
+// It flushes at the sending's own points and at `early_flush`, but not at the end.
 fn Receiver.hear(edit self, sending: Sending, early_flush: Int? = none) -> List<Bulletin> {
   framed = frame(if sending.is_update { 10 } else { 9 }, list_of(sending))
-  var versions = List<Bulletin>()
-  for at, c in framed.char_list() {
-    is_flushed = early_flush == at or sending.flushes.any(point => point == at)
-    if is_flushed and @flush() is some(mended) { versions.push(mended) }
-    if @push(u32(Int(c))) is some(mended) { versions.push(mended) }
+  var versions = List<Bulletin>(), start = 0
+  for at in 0..framed.size {
+    if early_flush == at or sending.flushes.any(point => point == at) {
+      versions += push_and_flush(edit self, framed[start..at])
+      start = at
+    }
   }
 
-  versions
+  versions + push_all(edit self, framed[start..])
 }
 
 test "one sending settles nothing, however it's cut" (sending: Sending, copy_size: CopySize) {

@@ -3,24 +3,15 @@
 import ../core/bulletin { Bulletin }
 import ../core/sender { frame, frame_with_check }
 import ../core/shorten { Room }
-import ../mender { Limits, Receiver }
+import ./radio { garbled, hear_flushing_each, rice }
 
-// Each transmission is followed by a flush.
 fn last_version(transmissions: [Text]) -> Bulletin {
-  var receiver = Receiver.new(Limits {}), last: Bulletin? = none
-  for heard in transmissions {
-    for c in heard.chars { last = receiver.push(u32(Int(c))) else last }
-    last = receiver.flush() else last
-  }
-
-  last else panic("no bulletin came out")
+  hear_flushing_each(transmissions).last() else panic("no bulletin came out")
 }
 
 fn heard_twice(heard: Text) -> Bulletin { last_version([heard, heard]) }
 
 fn sent_twice(text: Str) -> Bulletin { heard_twice(frame(7, text)) }
-
-const rice = "SEND 250 KG RICE TO GALLE."
 
 test "a bulletin that doesn't fit is cut at the last word that does" {
   mended = sent_twice(rice)
@@ -92,7 +83,7 @@ test "a mark still takes in a consonant together with its vowel sign" {
 
 // The copies have these texts, and the check of `meant`.
 fn mismatched(meant: Str, texts: [Str]) -> Bulletin {
-  mended = last_version(texts.map(text => frame_with_check(7, meant).replace(meant, text)))
+  mended = last_version(texts.map(text => garbled(meant, text)))
   expect mended.state is :mismatched
   mended
 }

@@ -1,9 +1,9 @@
 // Frames long texts, and checks what a receiver makes of them on a clear channel.
 
-import ../core/bulletin { Bulletin }
 import ../core/sender { frame }
 import ../core/wire
-import ../mender { Limits, Receiver }
+import ../mender { Limits }
+import ./radio { hear_flushing_each, words_of }
 
 const english = "CAMP NEEDS 250 KG RICE, "
 const sinhala = "කඳවුරට සහල් කිලෝ 250 ක් අවශ්‍යයි, "
@@ -14,14 +14,8 @@ fn text_of_size(size: Size, phrase: Str) -> Text {
 }
 
 fn comes_back_whole(sent: Str, text: Str, copy_size: Int) -> Bool {
-  var receiver = Receiver.new(Limits { copy_size }), versions = List<Bulletin>()
-  for c in sent.chars {
-    if receiver.push(u32(Int(c))) is some(mended) { versions.push(mended) }
-  }
-
-  if receiver.flush() is some(mended) { versions.push(mended) }
-  [only] = versions else return false
-  only.has_start and only.has_end and only.letters.map(letter => letter.value) == text.char_list()
+  [only] = hear_flushing_each([sent], Limits { copy_size }) else return false
+  only.has_start and only.has_end and words_of(only) == text
 }
 
 test "a long text is refused, or else comes back whole" {

@@ -1,7 +1,5 @@
-import ./helpers { text_of }
-
 fn line_for(serial: Serial, text: Str) -> Text {
-  "={text_of(Check.of(serial, text.char_list()).letters)}"
+  "={Text.from_chars(Check.of(serial, text.char_list()).letters)}"
 }
 
 test line_for {
@@ -21,7 +19,7 @@ test "the sum is the common CRC-32, whose value for 123456789 is CBF43926" {
 fn parts(heard: Str) -> (Text, Text) {
   chars = heard.char_list()
   (text, check) = split(chars)
-  (text_of(text), check.map(found => text_of(found.letters)) else "")
+  (Text.from_chars(text), check.map(found => Text.from_chars(found.letters)) else "")
 }
 
 test parts {

@@ -1,8 +1,8 @@
-import ./helpers { grid_of, reception_of, text_of }
+import ./helpers { grid_of, reception_of }
 
 // Returns the outcome of the vote, with doubtful letters in lower case.
 fn voted(sketches: [Str]) -> Text {
-  text_of(grid_of(sketches).ballots().filter_map(ballots => match vote.decide(ballots) {
+  Text.from_chars(grid_of(sketches).ballots().filter_map(ballots => match vote.decide(ballots) {
     :agreed(c) => some(c)
     :doubtful(c) => some(c.lower_ascii())
     :narrowly_omitted(_) | :omitted => none
@@ -42,7 +42,7 @@ test "static is voted out by two copies that lack it" {
 
 test "removing a copy removes the places that only it had" {
   var copies = grid_of(["BOIL WATER", "BOIL WAKKTER", "BIL WATER"])
-  expect text_of(copies.remove(1).text) == "BOIL WAKKTER"
+  expect Text.from_chars(copies.remove(1).text) == "BOIL WAKKTER"
 
   var without = grid_of(["BOIL WATER"])
   without.add(reception_of("BIL WATER", sending: 3))

@@ -3,12 +3,6 @@ import ./grid { Grid }
 import ./scanner { Reception }
 import ./wire { Header, Serial }
 
-pub fn text_of(chars: [Char]) -> Text {
-  var text = ""
-  for c in chars { text.push_char(c) }
-  text
-}
-
 // Makes a copy from a sketch such as "7 7|BOIL WA~". The numbers before a bar are its header's
 // tags, and a ~ shows that the marker on that side wasn't found.
 pub fn reception_of(sketch: Str, sending: Int = 0) -> Reception {

@@ -1,8 +1,6 @@
-import ./helpers { text_of }
-
 fn found(text: Str) -> Text {
   chars = text.char_list()
-  find(chars).map(span => text_of(chars[span.start..span.end])).join("|")
+  find(chars).map(span => Text.from_chars(chars[span.start..span.end])).join("|")
 }
 
 test found {

@@ -1,5 +1,3 @@
-import ./helpers { text_of }
-
 // Shows each copy as "serial<text>", with a ~ in place of a marker that wasn't found.
 fn scan(heard: Str, capacity: Size = 200) -> Text {
   var scanner = Scanner.new(capacity), found = List<Text>()
@@ -15,7 +13,7 @@ fn describe(reception: Reception) -> Text {
   serial = reception.serial().map(number => "{number}") else ""
   start = if reception.has_start { "<" } else { "~" }
   end = if reception.has_end { ">" } else { "~" }
-  "{serial}{start}{text_of(reception.text)}{end}"
+  "{serial}{start}{Text.from_chars(reception.text)}{end}"
 }
 
 const start_7 = "ZCZCZCZC #0007 #0007 #0007\n"

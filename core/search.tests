@@ -1,4 +1,4 @@
-import ./helpers { grid_of, text_of }
+import ./helpers { grid_of }
 
 fn tried(copies: Grid, limit: Size) -> List<Reading> {
   options = options_of(copies)
@@ -12,7 +12,7 @@ fn tried(copies: Grid, limit: Size) -> List<Reading> {
 }
 
 fn texts_tried(sketches: [Str]) -> List<Text> {
-  tried(grid_of(sketches), max_tries).map(reading => text_of(readings.spell(reading)))
+  tried(grid_of(sketches), max_tries).map(reading => Text.from_chars(readings.spell(reading)))
 }
 
 test "the vote comes first, then each copy, and then what goes against the fewest votes" {
@@ -29,7 +29,8 @@ test "what a copy that was cut off lacks is tried last, except as that copy alon
     == [true, false, true, true, true, false, false, false]
 }
 
-// Lists every reading, straight from the ticket's words.
+// Lists every reading the slow way. A reading takes what some copy has at each place, which may be
+// nothing.
 fn all_readings(copies: Grid) -> List<Reading> {
   var found = List<Reading>.filled(1, [])
   for place in 0..copies.width {

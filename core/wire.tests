@@ -1,6 +1,6 @@
-import ./helpers { text_of }
-
-fn before_end(heard: Str) -> Text? { text_of(try before_marker(heard.char_list(), end_marker)) }
+fn before_end(heard: Str) -> Text? {
+  Text.from_chars(try before_marker(heard.char_list(), end_marker))
+}
 
 test before_end {
   "TOWN\nQXQXQXQX"   => some("TOWN")
@@ -18,7 +18,7 @@ test before_end {
 fn serial_and_text(heard: Str) -> (Serial?, Text) {
   chars = heard.char_list()
   (header, text) = split_header(chars)
-  (header.serial(), text_of(text))
+  (header.serial(), Text.from_chars(text))
 }
 
 test serial_and_text {

@@ -1,4 +1,6 @@
-// Compares short forms with a slow model, which cuts the marked text in the ticket's own words.
+// Compares short forms with a slow model that works on the marked text. If that doesn't fit, the
+// model keeps the most words that fit with " >>" after them, and never a part of a quantity. It
+// closes an open bracket, and puts a mismatched bulletin's words in brackets if none is in doubt.
 
 import ../core/bulletin { Bulletin, Quantity, State }
 import ../core/marks { Letter }

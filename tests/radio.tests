@@ -42,6 +42,8 @@ pub fn quantities_of(mended: Bulletin) -> List<(Text, Bool)> {
   })
 }
 
+pub const start_marker = "ZCZCZCZC"
+pub const ending = "\nQXQXQXQX\n"
 pub const rice = "SEND 250 KG RICE TO GALLE."
 
 // Returns a whole copy under #0007, with the undamaged check of the text that was meant.

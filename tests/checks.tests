@@ -298,3 +298,26 @@ test "whatever a copy with the right check has lost, one with just the right tex
     }
   }
 }
+
+test "the lowest and the highest serial number each verify a bulletin of their own" {
+  (lowest, highest) = (frame_with_check(0, rice), frame_with_check(9999, rice))
+  expect lowest.contains("\n=EBDKDDGF\n") and highest.contains("\n=CIODAKNE\n")
+  expect versions_of([lowest, highest, lowest]).map(mended => (mended.id, describe(mended)))
+    == [(1, rice_unconfirmed), (2, rice_unconfirmed), (1, "verified: {rice}")]
+}
+
+test "a verified bulletin that has been forgotten begins again" {
+  heard = [whole(rice), whole(rice), frame(8, "BOIL ALL WELL WATER."), whole(rice)]
+  mended = versions_of(heard, Limits { bulletins: 1 })[3]
+  expect (mended.id, mended.copies, describe(mended)) == (3, 1, rice_unconfirmed)
+}
+
+test "a return before each line break doesn't spoil the check of a text of one line" {
+  expect last_shown(List.filled(2, whole(rice).replace("\n", "\r\n"))) == "verified: {rice}"
+}
+
+test "two copies are verified if each has decoded what the other couldn't" {
+  copies = ["5", "I"].map(lost => garbled(rice, rice.replace(lost, "\u{fffd}")))
+  versions = versions_of(copies)
+  expect versions[0].state == :mismatched and describe(versions[1]) == rice_unconfirmed
+}

@@ -130,3 +130,11 @@ test "so is an amount with its currency and its unit, even if that leaves no wor
   expect grant.short_form(26) == "GALLE GETS Rs 5 million >>"
   expect sent_twice("Rs 25 000 000 million IS SENT.").short_form(16) == ">>"
 }
+
+test "a Sinhala list is cut between its lines" {
+  list = "ගාල්ල 50\nමාතර 20\nකළුතර 10"
+  mended = sent_twice(list)
+  expect mended.short_form(each(16, 18)) == "ගාල්ල 50 >>"
+  expect mended.short_form(each(19, 24)) == "ගාල්ල 50\nමාතර 20 >>"
+  expect mended.short_form(25) == list
+}

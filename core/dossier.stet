@@ -2,6 +2,7 @@
 
 import ./bulletin { Bulletin }
 import ./check { Check }
+import ./faithful
 import ./grid { Grid }
 import ./mend
 import ./readings
@@ -38,7 +39,7 @@ pub spec fn Dossier.follows(self, before: Dossier) -> Bool {
 
 // The bulletin shows its verified text, or else is true to the copies that are kept for it.
 pub spec fn Dossier.vouches_for(self, mended: Bulletin) -> Bool {
-  known = @verified else return mend.is_faithful(mended, @copies)
+  known = @verified else return faithful.is_faithful(mended, @copies)
   known.is_shown_as(mended) and (mended.id, mended.copies) == (@copies.id, @copies.rows.size)
 }
 

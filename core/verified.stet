@@ -4,9 +4,9 @@
 import ./align { Edges }
 import ./bulletin { Bulletin, Quantity }
 import ./check { Check }
+import ./confirmation
 import ./grid { Grid }
 import ./marks { Letter }
-import ./mend
 import ./quantities { Span }
 import ./readings { Reading }
 import ./scanner { Reception }
@@ -62,10 +62,10 @@ pub spec fn Verified.is_shown_as(self, mended: Bulletin) -> Bool {
     and mended.letters.map(letter => letter.value) == @text
     and mended.has_start
     and mended.has_end
-    and mend.has_whole_quantities(mended)
-    and mend.has_no_unchecked_digit(mended)
+    and confirmation.has_whole_quantities(mended)
+    and confirmation.has_no_unchecked_digit(mended)
     and (every at, letter in mended.letters {
-      letter.is_doubtful == mend.is_unconfirmed_at(mended.quantities, at)
+      letter.is_doubtful == confirmation.is_unconfirmed_at(mended.quantities, at)
     })
     and every quantity in mended.quantities {
       if quantity.is_confirmed { @two_have(Span { start: quantity.start, end: quantity.end }) }
@@ -165,7 +165,7 @@ pub fn Verified.bulletin(self, id: Int, copies: Int) -> Bulletin {
     id,
     serial: @serial,
     copies,
-    letters: mend.mark_unconfirmed(letters, found),
+    letters: confirmation.mark_unconfirmed(letters, found),
     quantities: found,
     has_start: true,
     has_end: true,

@@ -1,6 +1,7 @@
-// Decides whether a copy has all of a quantity.
+// Decides whether a copy has all of a quantity, and whether enough lined-up copies do.
 
 import ./check
+import ./grid { Row }
 import ./quantities { Span }
 import ./scanner { Reception }
 
@@ -32,4 +33,39 @@ pub fn has_quantity(heard: Reception, start: Size, words: [Char], is_before_chec
   (start > 0 or heard.has_start)
     and (end < heard.text.size or heard.has_end)
     and quantities.find(text).has(Span { start, end })
+}
+
+pub spec fn two_have_whole(rows: [Row], place: Int, words: [Char]) -> Bool {
+  rows.count(row => has_whole(row, place, words)) >= 2 and has_numbered_witness(rows, place, words)
+}
+
+// If any copy's serial number is readable, then so is that of one which has the words.
+spec fn has_numbered_witness(rows: [Row], place: Int, words: [Char]) -> Bool {
+  rows.all(row => row.reception.serial() is none)
+    or rows.any(row => row.reception.serial() is not none and has_whole(row, place, words))
+}
+
+spec fn has_whole(row: Row, place: Int, words: [Char]) -> Bool {
+  row.positions.get(place) is some(some(start)) and has_whole_at(row.reception, start, words)
+}
+
+// Votes on single characters can piece together a number that no copy had, so two copies have to
+// have all of it. As in a vote, copies with no serial number can't settle a numbered bulletin.
+pub fn is_witnessed(rows: [Row], place: Size, words: [Char], is_before_check: Bool) -> Bool {
+  proved require not words.is_empty() and every row in rows { place < row.positions.size }
+  claim if result { two_have_whole(rows, place, words) }
+
+  var witnesses = 0, is_backed = rows.all(row => not row.is_numbered())
+  for done, row in rows {
+    invariant 0 <= witnesses <= rows[..done].count(each => has_whole(each, place, words))
+    invariant if is_backed { has_numbered_witness(rows, place, words) }
+
+    start = row.positions[place] else continue
+    if has_quantity(row.reception, start, words, is_before_check) {
+      witnesses += 1
+      if row.is_numbered() { is_backed = true }
+    }
+  }
+
+  is_backed and witnesses >= 2
 }

@@ -84,19 +84,23 @@ data Draft {
   // The place in the grid that each letter came from.
   places: List<Size> = [],
 
-  // The positions in `letters` where a character was voted out by a lead of one. Two copies that
-  // lose the M of "5 MG" agree on a thousand times the dose. That happens far more often than two
-  // that get the same wrong character, so it takes a lead of two to rule it out.
-  close_calls: List<Size> = [],
+  // The positions in `letters` that have doubt but no letter to show it. A quantity that touches
+  // one isn't confirmed. There are two kinds:
+  // - A character was voted out by a lead of one. Two copies that lose the M of "5 MG" agree on a
+  //   thousand times the dose. That happens far more often than two that get the same wrong
+  //   character, so it takes a lead of two to rule it out.
+  // - A hidden check begins with a place that's in doubt. That's the space after the last word, and
+  //   a number there may really go on.
+  unseen_doubts: List<Size> = [],
 }
 
-// It has one for each place before `end` that gave no letter, unless that's hidden or lost by at
-// least two.
-spec fn Draft.has_close_calls_of(self, polls: [List<Ballot>], hidden: [Bool], end: Int) -> Bool {
+// It has an unseen doubt for each place before `end` that gave no letter, unless that's hidden or
+// lost by at least two.
+spec fn Draft.notes_close_calls(self, polls: [List<Ballot>], hidden: [Bool], end: Int) -> Bool {
   every place, ballots in polls {
     is_left_out = place < end and hidden.get(place) == false and not @places.has(place)
     if is_left_out and vote.lead_for_nothing(ballots) < 2 {
-      any at in @close_calls {
+      any at in @unseen_doubts {
         at <= @places.size and every i, kept in @places { (kept < place) == (i < at) }
       }
     }
@@ -109,7 +113,7 @@ fn count_votes(copies: Grid, hidden: [Bool]) -> Draft {
   claim faithful.has_only_winners_unmarked(result.letters, copies.rows, result.places)
   claim faithful.keeps_disputed(copies.rows, copies.verdicts(), result.places, hidden, copies.width)
   claim faithful.has_only_agreed_unmarked(result.letters, copies.verdicts(), result.places)
-  claim result.has_close_calls_of(copies.ballots(), hidden, copies.width)
+  claim result.notes_close_calls(copies.ballots(), hidden, copies.width)
 
   verdicts = copies.verdicts()
   stays = stretches.find(copies.rows, verdicts)
@@ -118,7 +122,7 @@ fn count_votes(copies: Grid, hidden: [Bool]) -> Draft {
     invariant faithful.is_drawn_from(draft.letters, copies.rows, draft.places, hidden, place)
     invariant faithful.keeps_disputed(copies.rows, verdicts, draft.places, hidden, place)
     invariant faithful.has_only_agreed_unmarked(draft.letters, verdicts, draft.places)
-    invariant draft.has_close_calls_of(copies.ballots(), hidden, place)
+    invariant draft.notes_close_calls(copies.ballots(), hidden, place)
 
     // So far, each letter that no clear vote settled is marked.
     invariant faithful.has_only_winners_unmarked(draft.letters, copies.rows, draft.places)
@@ -128,28 +132,16 @@ fn count_votes(copies: Grid, hidden: [Bool]) -> Draft {
     }
 
     if hidden[place] {
-      // The line break before a check is the space beside a last quantity, and may be in doubt.
-      is_first = place == 0 or not hidden[place - 1]
-      if is_first and verdict is :doubtful(_) | :narrowly_omitted(_) {
-        draft.close_calls.push(draft.letters.size)
+      begins_check = place == 0 or not hidden[place - 1]
+      if begins_check and verdict is :doubtful(_) | :narrowly_omitted(_) {
+        draft.unseen_doubts.push(draft.letters.size)
       }
-
-      continue
+    } else if verdict.kept_char(stays[place]) is some(value) {
+      draft.letters.push(Letter { value, is_doubtful: verdict is not :agreed(_) })
+      draft.places.push(place)
+    } else if verdict is :narrowly_omitted(_) {
+      draft.unseen_doubts.push(draft.letters.size)
     }
-
-    match verdict {
-      :agreed(value) => draft.letters.push(Letter { value, is_doubtful: false })
-      :doubtful(value) => draft.letters.push(Letter { value, is_doubtful: true })
-      :narrowly_omitted(value) if stays[place] =>
-        draft.letters.push(Letter { value, is_doubtful: true })
-      :narrowly_omitted(_) => {
-        draft.close_calls.push(draft.letters.size)
-        continue
-      }
-      :omitted => continue
-    }
-
-    draft.places.push(place)
   }
 
   draft
@@ -164,5 +156,5 @@ fn Draft.is_settled(self, span: Span) -> Bool {
 
   with_spaces = @letters[max(span.start - 1, 0)..min(span.end + 1, @letters.size)]
   with_spaces.all(letter => not letter.is_doubtful)
-    and not @close_calls.any(at => span.start <= at <= span.end)
+    and not @unseen_doubts.any(at => span.start <= at <= span.end)
 }

@@ -40,11 +40,7 @@ pub fn voted(copies: Grid) -> Reading {
 
   verdicts = copies.verdicts()
   stays = stretches.find(copies.rows, verdicts)
-  List.filled_by(copies.width, place => match verdicts[place] {
-    :agreed(c) | :doubtful(c) => some(c)
-    :narrowly_omitted(c) if stays[place] => some(c)
-    :narrowly_omitted(_) | :omitted => none
-  })
+  List.filled_by(copies.width, place => verdicts[place].kept_char(stays[place]))
 }
 
 // This is a quick test, which spares the bulletins that were sent with no check.

@@ -16,6 +16,16 @@ pub type Verdict = agreed(Char) | doubtful(Char) | narrowly_omitted(Char) | omit
 
 pub fn Verdict.is_voted_out(self) -> Bool { self is :narrowly_omitted(_) | :omitted }
 
+// Returns the character that the place gives the text. One that's narrowly omitted is kept only if
+// it's in a stretch that has to stay.
+pub fn Verdict.kept_char(self, must_stay: Bool) -> Char? {
+  match self {
+    :agreed(c) | :doubtful(c) => some(c)
+    :narrowly_omitted(c) if must_stay => some(c)
+    :narrowly_omitted(_) | :omitted => none
+  }
+}
+
 // How many more of the votes are for nothing than for a character.
 pub spec fn lead_for_nothing(ballots: [Ballot]) -> Int {
   2 * ballots.count(ballot => ballot.choice == none) - ballots.size

@@ -8,7 +8,7 @@ pub data Check { letters: List<Char> }
 
 pub const sign: Char = '='
 const letter_count = 8
-pub const line_size = 1 + letter_count
+const line_size = 1 + letter_count
 
 // It covers the serial number too, so a text can't be verified under another one.
 pub fn Check.of(serial: Serial, text: [Char]) -> Check {
@@ -43,14 +43,18 @@ pub fn split(heard: [Char]) -> ([Char], Check?) {
     result.0 == heard
   }
 
+  start = find_start(heard) else return (heard, none)
+  (trim_end(heard[..start]), Check { letters: heard[start + 1..] })
+}
+
+// If the last line is a readable check, returns the position of its "=".
+pub fn find_start(heard: [Char]) -> Size? {
   start = heard.size - line_size
   is_readable = start >= 0
     and (start == 0 or heard[start - 1] == '\n')
     and heard[start] == sign
     and heard[start + 1..].all(c => c is 'A'..='P')
-  if not is_readable { return (heard, none) }
-
-  (trim_end(heard[..start]), Check { letters: heard[start + 1..] })
+  if is_readable { start } else { none }
 }
 
 // Returns what would be the text if the last line were a check.

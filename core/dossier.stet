@@ -2,10 +2,10 @@
 
 import ./bulletin { Bulletin }
 import ./check { Check }
+import ./check_lines
 import ./faithful
 import ./grid { Grid }
 import ./mend
-import ./readings
 import ./scanner { Reception }
 import ./verified { Verified }
 import ./wire { Serial }
@@ -72,10 +72,8 @@ fn forget_a_copy(edit copies: Grid) {
 
 // Returns its readable checks. Once it's verified, that check stands in for what the vote gives.
 pub fn Dossier.checks(self) -> List<Check> {
-  known = @verified else return readings.checks(@copies)
-  var found = @copies.rows.filter_map(row => row.reception.check())
-  found.push(known.check)
-  found
+  known = @verified else return check_lines.readable_checks(@copies)
+  check_lines.own_checks(@copies) + [known.check]
 }
 
 pub fn Dossier.bulletin(self) -> Bulletin {

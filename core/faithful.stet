@@ -2,10 +2,10 @@
 // in mend.stet, and none of them runs.
 
 import ./bulletin { Bulletin, Quantity }
+import ./check_lines
 import ./confirmation
 import ./grid { Grid, Row }
 import ./marks { Letter }
-import ./readings
 import ./stretches
 import ./vote { Ballot, Verdict }
 import ./wire { Serial }
@@ -31,7 +31,7 @@ pub spec fn is_true_to_votes(mended: Bulletin, copies: Grid) -> Bool {
 
 // `places` gives the place in the grid that each letter came from. A check's places are hidden.
 pub spec fn is_read_at(mended: Bulletin, copies: Grid, places: [Size]) -> Bool {
-  hidden = readings.check_places(copies)
+  hidden = check_lines.hidden_places(copies)
   is_drawn_from(mended.letters, copies.rows, places, hidden, copies.width)
     and has_only_winners_unmarked(mended.letters, copies.rows, places)
     and keeps_disputed(copies.rows, copies.verdicts(), places, hidden, copies.width)
@@ -46,13 +46,13 @@ spec fn is_labeled_as(mended: Bulletin, copies: Grid) -> Bool {
   (mended.id, mended.copies) == (copies.id, copies.rows.size)
     and mended.has_start
       == (copies.rows.any(row => row.reception.has_start)
-        and (not mended.letters.is_empty() or readings.checks(copies).is_empty()))
+        and (not mended.letters.is_empty() or check_lines.readable_checks(copies).is_empty()))
     and mended.has_end == copies.rows.any(row => row.reception.has_end)
     and every serial: Serial { (mended.serial == serial) == copies.has_serial(serial) }
 }
 
 spec fn has_unverified_state(mended: Bulletin, copies: Grid) -> Bool {
-  could_match = mended.serial is not none and not readings.checks(copies).is_empty()
+  could_match = mended.serial is not none and not check_lines.readable_checks(copies).is_empty()
   mended.state == if could_match { :mismatched } else { :unchecked }
 }
 

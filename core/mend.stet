@@ -2,12 +2,12 @@
 // confirmed. faithful.stet says what has to be true of the result.
 
 import ./bulletin { Bulletin, Quantity }
+import ./check_lines
 import ./confirmation
 import ./faithful
 import ./grid { Grid }
 import ./marks { Letter }
 import ./quantities { Span }
-import ./readings
 import ./stretches
 import ./vote { Ballot }
 import ./witness
@@ -30,8 +30,8 @@ pub fn mend(copies: Grid) -> Bulletin {
 fn mend_by_vote(copies: Grid) -> Bulletin {
   claim faithful.is_true_to_votes(result, copies)
 
-  has_check = not readings.checks(copies).is_empty()
-  hidden = readings.check_places(copies)
+  has_check = not check_lines.readable_checks(copies).is_empty()
+  hidden = check_lines.hidden_places(copies)
   draft = count_votes(copies, hidden)
   text = draft.letters.map(letter => letter.value)
   found = quantities.find(text).map(span => Quantity {

@@ -2,6 +2,7 @@
 // Each is described by how it differs from the reading that has the most votes at every place.
 
 import ./check { Check }
+import ./check_lines
 import ./grid { Grid, Row }
 import ./ranking { Change, ChangeSet, are_below }
 import ./readings { Reading, is_choice_at }
@@ -40,7 +41,7 @@ pub fn find_match(copies: Grid, serial: Serial) -> Match? {
       and is_text_for(readings.spell(found.reading), found.text, found.check, copies)
   }
 
-  if not readings.may_have_check(copies) { return none }
+  if not check_lines.may_have_check(copies) { return none }
 
   reading = find_reading(copies, serial) else return find_pair(copies, serial)
   chars = readings.spell(reading)
@@ -175,7 +176,7 @@ fn whole_readings(copies: Grid, changes: [Change]) -> List<ChangeSet> {
   for row in copies.rows {
     invariant every set in found { are_below(set, changes.size) }
 
-    start = check_start(row) else continue
+    start = check_lines.line_break_before_check(row) else continue
     found.push_unique(changes_toward(changes, place => if place < start {
       voted[place]
     } else {
@@ -185,14 +186,6 @@ fn whole_readings(copies: Grid, changes: [Change]) -> List<ChangeSet> {
 
   found.push_unique([])
   found
-}
-
-// Returns the place of the line break before the copy's readable check.
-fn check_start(row: Row) -> Size? {
-  if row.reception.check() is none { return none }
-
-  line_break = row.reception.text.size - check.line_size - 1
-  row.positions.find_where(position => position is some(at) and at == line_break)
 }
 
 fn changes_toward(changes: [Change], choice_at: fn(Size) -> Char?) -> ChangeSet {

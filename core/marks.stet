@@ -6,44 +6,42 @@ import unicode
 pub data Letter { value: Char, is_doubtful: Bool }
 
 // What a person makes of some marked text. A letter is doubtful if it was inside brackets.
-spec data Reading { letters: List<Letter> = [], is_inside: Bool = false, escape: Escape = :no }
+spec data View { letters: List<Letter> = [], is_inside: Bool = false, escape: Escape = :no }
 
 type Escape = no | after_backslash | in_code
 
 // A code such as \u{1b} is read as U+FFFD.
-spec fn Reading.after(self, c: Char) -> Reading {
+spec fn View.after(self, c: Char) -> View {
   match (@escape, c) {
-    (:no, '\\') => Reading { ..self, escape: :after_backslash }
-    (:no, '[') => Reading { ..self, is_inside: true }
-    (:no, ']') => Reading { ..self, is_inside: false }
-    (:after_backslash, 'u') => Reading { ..self, escape: :in_code }
+    (:no, '\\') => View { ..self, escape: :after_backslash }
+    (:no, '[') => View { ..self, is_inside: true }
+    (:no, ']') => View { ..self, is_inside: false }
+    (:after_backslash, 'u') => View { ..self, escape: :in_code }
     (:in_code, '{' | '0'..='9' | 'a'..='f') => self
     (:in_code, '}') => @with_letter('\u{fffd}')
     else => @with_letter(c)
   }
 }
 
-spec fn Reading.with_letter(self, value: Char) -> Reading {
-  Reading { ..self, letters: @letters + [Letter { value, is_doubtful: @is_inside }], escape: :no }
+spec fn View.with_letter(self, value: Char) -> View {
+  View { ..self, letters: @letters + [Letter { value, is_doubtful: @is_inside }], escape: :no }
 }
 
-spec fn reading_of(text: [Char]) -> Reading {
-  last = text.last() else return Reading {}
-  reading_of(text[..text.size - 1]).after(last)
+spec fn view_of(text: [Char]) -> View {
+  last = text.last() else return View {}
+  view_of(text[..text.size - 1]).after(last)
 }
 
 // What a person reads in the text, with three dots for a missing start or end.
-pub spec fn letters_in(text: [Char]) -> [Letter] { reading_of(text).letters }
+pub spec fn letters_in(text: [Char]) -> [Letter] { view_of(text).letters }
 
 // It leaves no bracket open, and doesn't stop in the middle of an escape.
-pub spec fn is_closed(text: [Char]) -> Bool {
-  reading_of(text) == Reading { letters: letters_in(text) }
-}
+pub spec fn is_closed(text: [Char]) -> Bool { view_of(text) == View { letters: letters_in(text) } }
 
 // A person reads just these letters, in order, with three marked dots for a missing start or end.
 // Each doubtful one is marked, and so is the code of a control character.
 pub spec fn reads_as(text: [Char], has_start: Bool, letters: [Letter], has_end: Bool) -> Bool {
-  seen = reading_of(text).letters
+  seen = view_of(text).letters
   start = if has_start { 0 } else { 3 }
   end = start + letters.size
   seen.size == end + (if has_end { 0 } else { 3 }) and every at, shown in seen {
@@ -113,14 +111,13 @@ pub fn widen_doubt(letters: [Letter]) -> List<Letter> {
 }
 
 fn add_letters(edit text: List<Char>, letters: [Letter]) {
-  spec before = reading_of(old text).letters
-  proved require reading_of(text) == Reading { letters: reading_of(text).letters }
-  claim reading_of(text) == Reading { letters: before + letters.map(as_shown) }
+  spec before = view_of(old text).letters
+  proved require view_of(text) == View { letters: view_of(text).letters }
+  claim view_of(text) == View { letters: before + letters.map(as_shown) }
 
   var is_inside = false
   for at, letter in letters {
-    invariant reading_of(text)
-      == Reading { letters: before + letters[..at].map(as_shown), is_inside }
+    invariant view_of(text) == View { letters: before + letters[..at].map(as_shown), is_inside }
 
     // A code is always marked, since its digits aren't a confirmed quantity.
     is_marked = letter.is_doubtful or needs_code(letter.value)
@@ -149,9 +146,9 @@ spec fn shown_char(c: Char) -> Char {
 fn needs_code(c: Char) -> Bool { c is not '\n' | '\t' | '\r' and c.is_unsafe_to_print() }
 
 fn add_escaped(edit text: List<Char>, c: Char) {
-  spec before = reading_of(old text)
-  proved require reading_of(text).escape == :no
-  claim reading_of(text) == before.with_letter(shown_char(c))
+  spec before = view_of(old text)
+  proved require view_of(text).escape == :no
+  claim view_of(text) == before.with_letter(shown_char(c))
 
   if needs_code(c) {
     add(edit text, '\\')
@@ -169,7 +166,7 @@ fn add_escaped(edit text: List<Char>, c: Char) {
 }
 
 fn add(edit text: List<Char>, c: Char) {
-  claim reading_of(text) == reading_of(old text).after(c)
+  claim view_of(text) == view_of(old text).after(c)
 
   text.push(c)
 }

@@ -1,7 +1,8 @@
 // Goes through the sets of changes that can be made to a reading, cheapest first. It makes one pass
 // for each total cost. A queue would save those passes, but wouldn't fit in a small heap.
 
-// Another choice at one place. The higher its cost, the less likely it is.
+// Another choice at one place. The higher its cost, the less likely it is. Costs are floating point
+// because a set's total then can't overflow, which the proof that `push` never panics relies on.
 pub data Change { place: Size, choice: Char?, cost: F64 }
 
 // The indexes of some changes, rising, with at most one change for any place.

@@ -1,5 +1,6 @@
-// Searches the readings of a bulletin's copies for one that matches its check, likeliest first.
-// Each is described by how it differs from the reading that has the most votes at every place.
+// Searches a bulletin's copies for a text that matches a check, in two stages. `find_reading` tries
+// the readings of the lined-up copies, likeliest first, each against its own last line. If none
+// matches, `pair_text_with_check` tries each copy's text against the checks of all the copies.
 
 import ./check { Check }
 import ./check_lines
@@ -11,16 +12,6 @@ import ./wire { Serial }
 
 // Each wrong reading has one chance in 2^32 of matching, so this makes it about one in a million.
 const max_tries = 4096
-
-// The likeliest reading, and every change that can be made to it, cheapest first.
-type Options { likeliest: Reading, changes: List<Change>, copies: ProofOnly<Grid> }
-  claim readings.is_reading_of(@likeliest, @copies) and are_from(@changes, @copies)
-
-spec fn are_from(changes: [Change], copies: Grid) -> Bool {
-  every change in changes {
-    change.place < copies.width and is_choice_at(copies.rows, change.place, change.choice)
-  }
-}
 
 // A text, the check that it matches, and the reading that begins with that text.
 pub data Match { text: List<Char>, check: Check, reading: Reading }
@@ -43,15 +34,30 @@ pub fn find_match(copies: Grid, serial: Serial) -> Match? {
 
   if not check_lines.may_have_check(copies) { return none }
 
-  reading = find_reading(copies, serial) else return find_pair(copies, serial)
+  reading = find_reading(copies, serial) else return pair_text_with_check(copies, serial)
   chars = readings.spell(reading)
   (text, sum) = check.split(chars)
   Match { text, check: try sum, reading }
 }
 
+// Returns a reading whose text matches its own check, if one is found.
+fn find_reading(copies: Grid, serial: Serial) -> Reading? {
+  claim if result is some(reading) {
+    readings.is_reading_of(reading, copies) and check.matches(serial, readings.spell(reading))
+  }
+
+  options = options_of(copies)
+  first = whole_readings(copies, options.changes)
+  found = try ranking.first_match(options.changes, first, max_tries, set => {
+    check.matches(serial, readings.spell(options.apply(set)))
+  })
+
+  options.apply(found)
+}
+
 // Tries each copy's own text against every copy's readable check. No reading need have the two in
 // order, since a check can be lined up with words that its copy has lost.
-fn find_pair(copies: Grid, serial: Serial) -> Match? {
+fn pair_text_with_check(copies: Grid, serial: Serial) -> Match? {
   claim if result is some(found) {
     found.check == Check.of(serial, found.text)
       and readings.is_reading_of(found.reading, copies)
@@ -74,19 +80,15 @@ fn find_pair(copies: Grid, serial: Serial) -> Match? {
   none
 }
 
-// Returns a reading whose text matches its own check, if one is found.
-fn find_reading(copies: Grid, serial: Serial) -> Reading? {
-  claim if result is some(reading) {
-    readings.is_reading_of(reading, copies) and check.matches(serial, readings.spell(reading))
+// The likeliest reading, and every change that can be made to it, cheapest first. Any other
+// reading is described by the changes that lead to it.
+type Options { likeliest: Reading, changes: List<Change>, copies: ProofOnly<Grid> }
+  claim readings.is_reading_of(@likeliest, @copies) and are_from(@changes, @copies)
+
+spec fn are_from(changes: [Change], copies: Grid) -> Bool {
+  every change in changes {
+    change.place < copies.width and is_choice_at(copies.rows, change.place, change.choice)
   }
-
-  options = options_of(copies)
-  first = whole_readings(copies, options.changes)
-  found = try ranking.first_match(options.changes, first, max_tries, set => {
-    check.matches(serial, readings.spell(options.apply(set)))
-  })
-
-  options.apply(found)
 }
 
 fn Options.apply(self, set: [Size]) -> Reading {

@@ -1,6 +1,7 @@
 // The check that a sender may put on the line after a text, such as "=JDOPHFOD".
 
 import crc
+import ./distance
 import ./wire { Serial }
 
 // The hex digits of a CRC-32, highest first, with A to P for 0 to F.
@@ -76,5 +77,5 @@ pub fn matches(serial: Serial, heard: [Char]) -> Bool {
 const max_errors = 3
 
 pub fn Check.resembles(self, other: Check) -> Bool {
-  wire.errors_between(@letters, other.letters) <= max_errors
+  distance.errors_between(@letters, other.letters) <= max_errors
 }

@@ -3,9 +3,10 @@
 part proofs/grid
 
 import ./align { Edges, counts_to, rises_to }
+import ./headers { have_different_serials }
 import ./scanner { Reception }
 import ./vote { Ballot, Verdict }
-import ./wire { Serial, have_different_serials }
+import ./wire { Serial }
 
 // For each place, `positions` says which of the copy's characters is there, if any.
 pub data Row { reception: Reception, positions: List<Size?> }

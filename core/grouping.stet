@@ -4,9 +4,9 @@ import ./align
 import ./check
 import ./dossier { Dossier }
 import ./grid { Grid }
+import ./headers
 import ./scanner { Reception }
 import ./vote
-import ./wire { Header }
 
 // How well a copy fits the bulletin at `index`, whether their headers have a number in common, and
 // whether a tag in a text speaks against it.
@@ -74,8 +74,8 @@ fn verifies_other_text(filed: Dossier, heard: Reception) -> Bool {
 fn has_conflicting_tags(copies: Grid, heard: Reception) -> Bool {
   var header = copy heard.header
   if header.tags.is_empty() {
-    header = wire.first_tags(heard.text)
-    header.tags.retain(tag => not copies.rows.any(row => wire.has_tag(row.reception.text, tag)))
+    header = headers.first_tags(heard.text)
+    header.tags.retain(tag => not copies.rows.any(row => headers.has_tag(row.reception.text, tag)))
   }
 
   if copies.rows.any(row => not row.reception.header.tags.is_empty()) {
@@ -83,8 +83,8 @@ fn has_conflicting_tags(copies: Grid, heard: Reception) -> Bool {
   }
 
   copies.rows.any(row => {
-    var kept = wire.first_tags(row.reception.text)
-    kept.tags.retain(tag => not wire.has_tag(heard.text, tag))
+    var kept = headers.first_tags(row.reception.text)
+    kept.tags.retain(tag => not headers.has_tag(heard.text, tag))
     kept.contradicts(header)
   })
 }

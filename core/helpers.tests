@@ -1,7 +1,8 @@
 import ./dossier { Dossier }
 import ./grid { Grid }
+import ./headers { Header }
 import ./scanner { Reception }
-import ./wire { Header, Serial }
+import ./wire { Serial }
 
 // Makes a copy from a sketch such as "7 7|BOIL WA~". The numbers before a bar are its header's
 // tags, and a ~ shows that the marker on that side wasn't found.

@@ -3,7 +3,9 @@
 import ./align { Edges }
 import ./check { Check }
 import ./counter
-import ./wire { Header, Serial }
+import ./headers { Header, header_span }
+import ./markers
+import ./wire { Serial }
 
 // One copy of a bulletin, as it was received. If its start or its end wasn't found, that side of
 // its text may be cut off, or may run on into static.
@@ -33,7 +35,7 @@ pub fn Reception.edges(self) -> Edges { Edges { has_start: @has_start, has_end: 
 
 // A copy may include the character that took it over the limit.
 pub spec fn Reception.fits_in(self, capacity: Int) -> Bool {
-  @text.size <= capacity + 1 and @header.tags.size <= wire.header_span
+  @text.size <= capacity + 1 and @header.tags.size <= header_span
 }
 
 pub type Capacity = Int where it >= 0
@@ -71,7 +73,7 @@ pub type Scanner {
   // The sendings before that one.
   earlier: ProofOnly<List<Transcript>> = proof_only([]),
 }
-  claim @pending.size <= @capacity and @sending.header.tags.size <= wire.header_span
+  claim @pending.size <= @capacity and @sending.header.tags.size <= header_span
   claim @sending.number == @earlier.size and @sending.matches_transcript()
 
 spec fn Scanner.transcripts(self) -> [Transcript] { @earlier + [@sending.transcript] }
@@ -104,31 +106,31 @@ pub fn Scanner.push(edit self, heard: Char) -> Reception? {
   spec all = old @pending + [heard]
 
   // A readable header's line is its own sending's, so no tag there is part of another header.
-  spec after_header = all[if old @sending.is_open { wire.header_line_size(all) } else { 0 }..]
+  spec after_header = all[if old @sending.is_open { headers.header_line_size(all) } else { 0 }..]
 
   // A sending ends at every marker, and otherwise only at a readable header.
   claim if ends_with_marker(all) { @sending.number == old @sending.number + 1 }
   claim @sending.number == old @sending.number
     or ends_with_marker(all)
-    or any serial: Serial { wire.ends_with_serial(after_header, serial) }
+    or any serial: Serial { headers.ends_with_serial(after_header, serial) }
 
   // A number at the edge of a copy only counts as whole if a marker was really found there.
   claim if result is some(piece) {
     piece.has_start == old @sending.is_open
-      and piece.has_end == (wire.before_marker(all, wire.end_marker) is not none)
+      and piece.has_end == (markers.before_marker(all, wire.end_marker) is not none)
   }
 
   claim if @sending.is_open {
     (old @sending.is_open and @sending.number == old @sending.number)
-      or wire.before_marker(all, wire.start_marker) is not none
-      or any serial: Serial { wire.ends_with_serial(all, serial) }
+      or markers.before_marker(all, wire.start_marker) is not none
+      or any serial: Serial { headers.ends_with_serial(all, serial) }
   }
 
   // No readable header goes unnoticed, even if its marker was lost.
-  claim if not ends_with_marker(all) and @capacity >= 2 * wire.header_span {
+  claim if not ends_with_marker(all) and @capacity >= 2 * header_span {
     every serial: Serial {
-      if wire.ends_with_serial(after_header, serial) {
-        @sending.is_open and wire.begins_with_serial(@pending, serial)
+      if headers.ends_with_serial(after_header, serial) {
+        @sending.is_open and headers.begins_with_serial(@pending, serial)
       }
     }
   }
@@ -169,8 +171,8 @@ pub fn Scanner.flush(edit self) -> Reception? {
 }
 
 spec fn ends_with_marker(heard: [Char]) -> Bool {
-  wire.before_marker(heard, wire.start_marker) is not none
-    or wire.before_marker(heard, wire.end_marker) is not none
+  markers.before_marker(heard, wire.start_marker) is not none
+    or markers.before_marker(heard, wire.end_marker) is not none
 }
 
 // A place to divide the pending characters. Those between its two positions are dropped.
@@ -180,11 +182,11 @@ fn find_cut(pending: [Char], is_open: Bool, capacity: Capacity) -> Cut? {
   claim if pending.size > capacity { result is some(cut) and cut.rest_start >= 1 }
   claim if result is some(cut) { 0 <= cut.copy_end <= cut.rest_start <= pending.size }
 
-  if wire.before_marker(pending, wire.end_marker) is some(before) {
+  if markers.before_marker(pending, wire.end_marker) is some(before) {
     return Cut { copy_end: before.size, rest_start: pending.size, is_end_marker: true }
   }
 
-  if wire.before_marker(pending, wire.start_marker) is some(before) {
+  if markers.before_marker(pending, wire.start_marker) is some(before) {
     return Cut { copy_end: before.size, rest_start: pending.size, begins_copy: true }
   }
 
@@ -201,16 +203,16 @@ fn find_cut(pending: [Char], is_open: Bool, capacity: Capacity) -> Cut? {
 
 // Finds a readable header that has just arrived without a marker before it.
 fn find_bare_header(pending: [Char], is_open: Bool) -> Int? {
-  (_, first) = try wire.repeated_tag(pending)
+  (_, first) = try headers.repeated_tag(pending)
   if not is_open { return first }
 
   // A tag with a wrong digit may happen to match a number that the text mentions.
-  start = wire.header_line_size(pending)
-  (serial, at) = try wire.repeated_tag(pending[start..])
+  start = headers.header_line_size(pending)
+  (serial, at) = try headers.repeated_tag(pending[start..])
 
   // A text may repeat its own number within reach of the last tag, even if that tag is damaged.
-  (header, _) = wire.split_header(pending)
-  is_near = start + at < wire.header_span or pending.size <= wire.last_tag_start + wire.header_span
+  (header, _) = headers.split_header(pending)
+  is_near = start + at < header_span or pending.size <= headers.last_tag_start + header_span
   if is_near and header.serial() == serial { none } else { start + at }
 }
 
@@ -239,7 +241,7 @@ fn Sending.read_piece(edit self, pending: [Char], cut: Cut) -> Reception? {
   spec before = old @transcript
   claim @transcript.opening + @transcript.rest
     == before.opening + before.rest + pending[..cut.rest_start]
-  claim @header.tags.size <= max(old @header.tags.size, wire.header_span)
+  claim @header.tags.size <= max(old @header.tags.size, header_span)
   claim if result is some(piece) {
     (piece.sending, piece.header) == (@number, @header)
       and (piece.has_start, piece.has_end) == (old @is_open, cut.is_end_marker)
@@ -261,13 +263,18 @@ fn Sending.read_piece(edit self, pending: [Char], cut: Cut) -> Reception? {
     }
   )
 
-  rest = if replace(edit @is_just_after_end, false) { wire.after_end_marker(heard) } else { heard }
-  (header, text) = if has_start { wire.split_header(heard) } else { (copy @header, rest) }
+  rest = if replace(edit @is_just_after_end, false) {
+    markers.after_end_marker(heard)
+  } else {
+    heard
+  }
+
+  (header, text) = if has_start { headers.split_header(heard) } else { (copy @header, rest) }
   @header = header
-  is_all_header = heard.size <= wire.header_span and not heard.has('\n')
+  is_all_header = heard.size <= header_span and not heard.has('\n')
   if not has_end and (not has_start or is_all_header) { return none }
 
-  size = if has_end { text.size } else { wire.size_before_broken_end(text) }
+  size = if has_end { text.size } else { markers.size_before_broken_end(text) }
   first = try text[..size].find_where(c => not c.is_space())
   last = try text[..size].find_last_where(c => not c.is_space())
   spec start = heard.size - text.size + first

@@ -1,4 +1,12 @@
-// Reads the serial number in a header that may be damaged, and finds where the header ends.
+// Reads the serial number in a damaged header, and finds a header whose marker was lost.
+//
+// Damage can hide where a header ends, so each rule that depends on that has its own answer:
+// - The text begins after the header. `split_header` takes the line break or the third tag as the
+//   end, and failing both, it leaves all that it can in the text.
+// - A header's tag never makes a new header with a number that the text mentions.
+//   `header_line_size` takes the line break as the end, and only if the header is readable.
+// - A text may mention its own number. `repeats_own_number` allows for the furthest that the
+//   header's tags could reach, wherever it really ended.
 
 import ./markers { max_marker_errors }
 import ./wire { Serial, tag_size, tags_sent }
@@ -8,7 +16,7 @@ import ./wire { Serial, tag_size, tags_sent }
 pub const header_span = max_marker_errors + tags_sent * (1 + tag_size) + 1 + 2
 
 // Where the last tag of an undamaged header begins, counting from that same point.
-pub const last_tag_start = max_marker_errors + tags_sent * (1 + tag_size) - tag_size
+const last_tag_start = max_marker_errors + tags_sent * (1 + tag_size) - tag_size
 
 // The numbers of the tags that arrived in a valid form. Any one of them may have a wrong digit.
 pub data Header { tags: List<Serial> = [] }
@@ -179,9 +187,30 @@ pub fn has_tag(text: [Char], serial: Serial) -> Bool {
   false
 }
 
+// Returns where a readable header begins, if its second tag has just arrived. `has_own_header` says
+// that `heard` begins with a header already, whose tags mustn't be taken for a new one's.
+pub fn find_bare_header(heard: [Char], has_own_header: Bool) -> Int? {
+  // This runs for every character, and few of them end a tag.
+  if tag_at(heard, heard.size - tag_size) is none { return none }
+
+  // A tag with a wrong digit may happen to match a number that the text mentions.
+  skipped = if has_own_header { header_line_size(heard) } else { 0 }
+  (serial, at) = try repeated_tag(heard[skipped..])
+  start = skipped + at
+  if has_own_header and repeats_own_number(heard, serial, start) { none } else { start }
+}
+
+// Whether the two tags, one at `first` and one at the end, have the number of the header that
+// `heard` begins with, and are too near to be another sending's. Either the first may be the
+// header's own, or the second is within reach of the header's last tag, even if that's damaged.
+fn repeats_own_number(heard: [Char], serial: Serial, first: Int) -> Bool {
+  is_near = first < header_span or heard.size <= last_tag_start + header_span
+  is_near and read_tags(heard).0.serial() == serial
+}
+
 // If `heard` ends with the second of two matching tags, returns their number and where the first
 // one begins. That shows a header even when its marker was destroyed.
-pub fn repeated_tag(heard: [Char]) -> (Serial, Int)? {
+fn repeated_tag(heard: [Char]) -> (Serial, Int)? {
   claim every serial: Serial { ends_with_serial(heard, serial) == (result?.0 == serial) }
   claim if result is some((serial, at)) {
     max(0, heard.size - header_span) <= at < heard.size and begins_with_serial(heard[at..], serial)

@@ -190,7 +190,7 @@ fn find_cut(pending: [Char], is_open: Bool, capacity: Capacity) -> Cut? {
     return Cut { copy_end: before.size, rest_start: pending.size, begins_copy: true }
   }
 
-  if find_bare_header(pending, is_open) is some(at) and pending.size - at <= capacity {
+  if headers.find_bare_header(pending, is_open) is some(at) and pending.size - at <= capacity {
     return Cut { copy_end: at, rest_start: at, begins_copy: true }
   }
 
@@ -199,21 +199,6 @@ fn find_cut(pending: [Char], is_open: Bool, capacity: Capacity) -> Cut? {
   // Between copies, keep the latest characters, which may be a copy whose start was missed.
   end = if is_open { pending.size } else { 1 }
   Cut { copy_end: end, rest_start: end }
-}
-
-// Finds a readable header that has just arrived without a marker before it.
-fn find_bare_header(pending: [Char], is_open: Bool) -> Int? {
-  (_, first) = try headers.repeated_tag(pending)
-  if not is_open { return first }
-
-  // A tag with a wrong digit may happen to match a number that the text mentions.
-  start = headers.header_line_size(pending)
-  (serial, at) = try headers.repeated_tag(pending[start..])
-
-  // A text may repeat its own number within reach of the last tag, even if that tag is damaged.
-  (header, _) = headers.split_header(pending)
-  is_near = start + at < header_span or pending.size <= headers.last_tag_start + header_span
-  if is_near and header.serial() == serial { none } else { start + at }
 }
 
 // The sending that's under way. Only a marker or a readable header begins another.

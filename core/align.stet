@@ -8,15 +8,11 @@
 // A character that couldn't be decoded earns nothing and costs nothing, so the others are lined up
 // as if it weren't there. It's paired with a place wherever that's no worse.
 
+import ./edges { Edges }
 import ./vote { Ballot }
 
 // A place, a position in the copy's text, or both if they're paired.
 pub data Step { place: Size?, at: Size? }
-
-// Whether a text's start and end were heard. If one wasn't, the text may be cut off on that side.
-pub data Edges { has_start: Bool = true, has_end: Bool = true }
-
-pub fn Edges.is_cut_off(self) -> Bool { not (@has_start and @has_end) }
 
 // The reward for a match, and the penalty for a wrong, missing or spurious character. It's large so
 // that it can be split among a place's ballots.

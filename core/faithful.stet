@@ -45,9 +45,9 @@ pub spec fn is_read_at(mended: Bulletin, copies: Grid, places: [Size]) -> Bool {
 spec fn is_labeled_as(mended: Bulletin, copies: Grid) -> Bool {
   (mended.id, mended.copies) == (copies.id, copies.rows.size)
     and mended.has_start
-      == (copies.rows.any(row => row.reception.has_start)
+      == (copies.rows.any(row => row.reception.edges.has_start)
         and (not mended.letters.is_empty() or check_lines.readable_checks(copies).is_empty()))
-    and mended.has_end == copies.rows.any(row => row.reception.has_end)
+    and mended.has_end == copies.rows.any(row => row.reception.edges.has_end)
     and every serial: Serial { (mended.serial == serial) == copies.has_serial(serial) }
 }
 

@@ -2,7 +2,8 @@
 
 part proofs/grid
 
-import ./align { Edges, counts_to, rises_to }
+import ./align { counts_to, rises_to }
+import ./edges { Edges }
 import ./headers { have_different_serials }
 import ./scanner { Reception }
 import ./vote { Ballot, Verdict }
@@ -55,8 +56,8 @@ pub spec fn Row.plainly_lacks(self, place: Int) -> Bool {
 
 pub spec fn Row.is_heard_at(self, place: Int) -> Bool {
   @is_present_at(place)
-    or (place == -1 and @reception.has_start)
-    or (place == @positions.size and @reception.has_end)
+    or (place == -1 and @reception.edges.has_start)
+    or (place == @positions.size and @reception.edges.has_end)
 }
 
 pub spec fn Grid.receptions(self) -> [Reception] { @rows.map(row => row.reception) }
@@ -89,8 +90,8 @@ pub fn Grid.serial(self) -> Serial? {
 
 pub fn Grid.edges(self) -> Edges {
   Edges {
-    has_start: @rows.any(row => row.reception.has_start),
-    has_end: @rows.any(row => row.reception.has_end),
+    has_start: @rows.any(row => row.reception.edges.has_start),
+    has_end: @rows.any(row => row.reception.edges.has_end),
   }
 }
 
@@ -116,7 +117,7 @@ pub fn Grid.add(edit self, take reception: Reception) {
 
 // Whole copies come first, and then the others, longest first.
 fn Row.turn(self) -> Int {
-  if @reception.edges().is_cut_off() { -@reception.text.size } else { Int.min_value() }
+  if @reception.edges.is_cut_off() { -@reception.text.size } else { Int.min_value() }
 }
 
 fn Grid.insert(edit self, index: Size, take reception: Reception) {
@@ -124,7 +125,7 @@ fn Grid.insert(edit self, index: Size, take reception: Reception) {
   spec before = (old self).receptions()
   claim @receptions() == before[..index] + [old reception] + before[index..]
 
-  steps = align.align(reception.text, reception.edges(), @ballots(), @edges())
+  steps = align.align(reception.text, reception.edges, @ballots(), @edges())
   rearrange(edit @rows, steps.map(step => step.place), proof_only(@width))
   @rows.insert(index, Row { reception, positions: steps.map(step => step.at) })
   @width = steps.size
@@ -235,7 +236,7 @@ fn Row.cast_votes(self, edit polls: List<List<Ballot>>, verdicts: [Verdict]?) {
   blank = Ballot {
     choice: none,
     is_numbered: @is_numbered(),
-    is_cut_off: @reception.edges().is_cut_off(),
+    is_cut_off: @reception.edges.is_cut_off(),
   }
 
   var start = 0
@@ -293,8 +294,8 @@ fn Row.abstains_at(self, gap: Gap, verdicts: [Verdict]?) -> Bool {
 }
 
 fn Row.is_cut_off_at(self, gap: Gap) -> Bool {
-  (gap.start == 0 and not @reception.has_start)
-    or (gap.end == @positions.size and not @reception.has_end)
+  (gap.start == 0 and not @reception.edges.has_start)
+    or (gap.end == @positions.size and not @reception.edges.has_end)
 }
 
 // A gap of this many places is more likely one fade than so many separate losses.

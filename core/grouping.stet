@@ -98,7 +98,7 @@ fn compare(copies: Grid, heard: Reception) -> Overlap {
   var places = copies.ballots()
   places.retain(vote.has_readable)
   size = places.count(ballots => not vote.decide(ballots).is_voted_out())
-  matches = align.align(text, heard.edges(), places, copies.edges()).count(step => {
+  matches = align.align(text, heard.edges, places, copies.edges()).count(step => {
     step.place is some(place)
       and step.at is some(at)
       and places[place].any(ballot => ballot.choice == text[at])

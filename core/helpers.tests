@@ -1,4 +1,5 @@
 import ./dossier { Dossier }
+import ./edges { Edges }
 import ./grid { Grid }
 import ./headers { Header }
 import ./scanner { Reception }
@@ -13,8 +14,7 @@ pub fn reception_of(sketch: Str, sending: Int = 0) -> Reception {
     text: text.trim_chars("~").char_list(),
     sending,
     header: Header { tags: tags.words().filter_map(tag => Serial.of(try tag.to_int())) },
-    has_start: not text.starts_with("~"),
-    has_end: not text.ends_with("~"),
+    edges: Edges { has_start: not text.starts_with("~"), has_end: not text.ends_with("~") },
   }
 }
 

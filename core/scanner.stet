@@ -1,8 +1,8 @@
 // Cuts the radio's stream of characters into copies of bulletins.
 
-import ./align { Edges }
 import ./check { Check }
 import ./counter
+import ./edges { Edges }
 import ./headers { Header, header_span }
 import ./markers
 import ./wire { Serial }
@@ -18,20 +18,17 @@ pub data Reception {
 
   // The header of that sending, even if this is a later piece of it.
   header: Header = Header {},
-  has_start: Bool = true,
-  has_end: Bool = true,
+  edges: Edges = Edges {},
 }
 
 // A later piece may really be from another bulletin, if the markers between them were lost. So its
 // header keeps it away from other numbers, but doesn't give it one.
 pub fn Reception.serial(self) -> Serial? {
-  if @has_start { @header.serial() } else { none }
+  if @edges.has_start { @header.serial() } else { none }
 }
 
 // Returns its last line, if that's a readable check. The line is still part of `text`.
 pub fn Reception.check(self) -> Check? { check.split(@text).1 }
-
-pub fn Reception.edges(self) -> Edges { Edges { has_start: @has_start, has_end: @has_end } }
 
 // A copy may include the character that took it over the limit.
 pub spec fn Reception.fits_in(self, capacity: Int) -> Bool {
@@ -51,7 +48,7 @@ spec data Transcript { opening: List<Char> = [], rest: List<Char> = [] }
 // The copy is an unbroken stretch of this sending, and has the header that it began with.
 spec fn Transcript.has_piece(self, piece: Reception) -> Bool {
   not piece.text.is_empty()
-    and is_stretch_of(piece.text, if piece.has_start { @opening } else { @rest })
+    and is_stretch_of(piece.text, if piece.edges.has_start { @opening } else { @rest })
     and piece.header.is_read_from(@opening)
 }
 
@@ -116,8 +113,8 @@ pub fn Scanner.push(edit self, heard: Char) -> Reception? {
 
   // A number at the edge of a copy only counts as whole if a marker was really found there.
   claim if result is some(piece) {
-    piece.has_start == old @sending.is_open
-      and piece.has_end == (markers.before_marker(all, wire.end_marker) is not none)
+    piece.edges.has_start == old @sending.is_open
+      and piece.edges.has_end == (markers.before_marker(all, wire.end_marker) is not none)
   }
 
   claim if @sending.is_open {
@@ -155,7 +152,7 @@ pub fn Scanner.push(edit self, heard: Char) -> Reception? {
 pub fn Scanner.flush(edit self) -> Reception? {
   claim @pending.is_empty() and @sending.number == old @sending.number and not @sending.is_open
   claim if result is some(piece) {
-    piece.has_start == old @sending.is_open and not piece.has_end
+    piece.edges.has_start == old @sending.is_open and not piece.edges.has_end
   }
 
   claim @pushed() == (old self).pushed()
@@ -229,7 +226,7 @@ fn Sending.read_piece(edit self, pending: [Char], cut: Cut) -> Reception? {
   claim @header.tags.size <= max(old @header.tags.size, header_span)
   claim if result is some(piece) {
     (piece.sending, piece.header) == (@number, @header)
-      and (piece.has_start, piece.has_end) == (old @is_open, cut.is_end_marker)
+      and (piece.edges.has_start, piece.edges.has_end) == (old @is_open, cut.is_end_marker)
       and piece.text.size <= cut.copy_end
       and @transcript.has_piece(piece)
   }
@@ -266,5 +263,6 @@ fn Sending.read_piece(edit self, pending: [Char], cut: Cut) -> Reception? {
   prove is_stretch_at(text[first..last + 1], heard, start)
   prove has_start
     or is_stretch_at(text[first..last + 1], @transcript.rest, before.rest.size + start)
-  Reception { text: text[first..last + 1], sending: @number, header, has_start, has_end }
+  edges = Edges { has_start, has_end }
+  Reception { text: text[first..last + 1], sending: @number, header, edges }
 }

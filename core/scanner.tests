@@ -11,8 +11,8 @@ fn scan(heard: Str, capacity: Size = 200) -> Text {
 
 fn describe(reception: Reception) -> Text {
   serial = reception.serial().map(number => "{number}") else ""
-  start = if reception.has_start { "<" } else { "~" }
-  end = if reception.has_end { ">" } else { "~" }
+  start = if reception.edges.has_start { "<" } else { "~" }
+  end = if reception.edges.has_end { ">" } else { "~" }
   "{serial}{start}{Text.from_chars(reception.text)}{end}"
 }
 

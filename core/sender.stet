@@ -48,7 +48,7 @@ fn arrives_whole(sent: Str, body: [Char], sum: Check?, capacity: Capacity) -> Bo
   var listener = Scanner.new(capacity)
   for c in sent.chars {
     if listener.push(c) is some(heard) {
-      return heard.has_start and heard.has_end and check.split(heard.text) == (body, sum)
+      return not heard.edges.is_cut_off() and check.split(heard.text) == (body, sum)
     }
   }
 

@@ -82,8 +82,8 @@ fn disputed_places(row: Row, verdicts: [Verdict]) -> List<Bool> {
 fn lacks_nothing_beside(row: Row, start: Size, end: Size) -> Bool {
   proved require start <= end <= row.positions.size
 
-  heard = row.reception
-  has_before = if start == 0 { heard.has_start } else { row.positions[start - 1] is not none }
-  has_after = if end == row.positions.size { heard.has_end } else { row.positions[end] is not none }
+  edges = row.reception.edges
+  has_before = if start == 0 { edges.has_start } else { row.positions[start - 1] is not none }
+  has_after = if end == row.positions.size { edges.has_end } else { row.positions[end] is not none }
   has_before and has_after
 }

@@ -1,10 +1,11 @@
 // A text that has matched a check. It's kept apart from the copies, so that it lasts when they're
 // outvoted or forgotten.
 
-import ./align { Edges }
+import ./align
 import ./bulletin { Bulletin, Quantity }
 import ./check { Check }
 import ./confirmation
+import ./edges { Edges }
 import ./grid { Grid }
 import ./marks { Letter }
 import ./quantities { Span }
@@ -144,7 +145,7 @@ fn line_up(heard: Reception, sent: [Char]) -> List<Size?> {
 
   places = sent.map(c => List.filled(1, Ballot { choice: c, is_numbered: true }))
   var positions = List<Size?>.filled(sent.size, none)
-  for step in align.align(heard.text, heard.edges(), places, Edges {}) {
+  for step in align.align(heard.text, heard.edges, places, Edges {}) {
     if step.place is some(place) { positions[place] = step.at }
   }
 

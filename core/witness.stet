@@ -12,8 +12,8 @@ pub spec fn has_whole_at(heard: Reception, start: Int, words: [Char]) -> Bool {
   0 <= start <= end <= heard.text.size
     and heard.text[start..end] == words
     and quantities.is_whole(heard.text, start, end)
-    and (start > 0 or heard.has_start)
-    and (end < heard.text.size or heard.has_end)
+    and (start > 0 or heard.edges.has_start)
+    and (end < heard.text.size or heard.edges.has_end)
 }
 
 // Whether the copy has these words as one of its own quantities, beginning at `start`. "2150" and
@@ -30,8 +30,8 @@ pub fn has_quantity(heard: Reception, start: Size, words: [Char], is_before_chec
   line_end = heard.text[end..].find('\n').map(size => end + size) else heard.text.size
   is_last_line = is_before_check or check.split(heard.text).0.size <= line_end
   text = if is_last_line { heard.text[..line_end] } else { heard.text[..] }
-  (start > 0 or heard.has_start)
-    and (end < heard.text.size or heard.has_end)
+  (start > 0 or heard.edges.has_start)
+    and (end < heard.text.size or heard.edges.has_end)
     and quantities.find(text).has(Span { start, end })
 }
 

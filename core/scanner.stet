@@ -103,7 +103,8 @@ pub fn Scanner.push(edit self, heard: Char) -> Reception? {
   spec all = old @pending + [heard]
 
   // A readable header's line is its own sending's, so no tag there is part of another header.
-  spec after_header = all[if old @sending.is_open { headers.header_line_size(all) } else { 0 }..]
+  spec after_header =
+    all[if (old @sending).is_open() { headers.header_line_size(all) } else { 0 }..]
 
   // A sending ends at every marker, and otherwise only at a readable header.
   claim if ends_with_marker(all) { @sending.number == old @sending.number + 1 }
@@ -113,12 +114,12 @@ pub fn Scanner.push(edit self, heard: Char) -> Reception? {
 
   // A number at the edge of a copy only counts as whole if a marker was really found there.
   claim if result is some(piece) {
-    piece.edges.has_start == old @sending.is_open
+    piece.edges.has_start == (old @sending).is_open()
       and piece.edges.has_end == (markers.before_marker(all, wire.end_marker) is not none)
   }
 
-  claim if @sending.is_open {
-    (old @sending.is_open and @sending.number == old @sending.number)
+  claim if @sending.is_open() {
+    ((old @sending).is_open() and @sending.number == old @sending.number)
       or markers.before_marker(all, wire.start_marker) is not none
       or any serial: Serial { headers.ends_with_serial(all, serial) }
   }
@@ -127,22 +128,18 @@ pub fn Scanner.push(edit self, heard: Char) -> Reception? {
   claim if not ends_with_marker(all) and @capacity >= 2 * header_span {
     every serial: Serial {
       if headers.ends_with_serial(after_header, serial) {
-        @sending.is_open and headers.begins_with_serial(@pending, serial)
+        @sending.is_open() and headers.begins_with_serial(@pending, serial)
       }
     }
   }
 
   @pending.push(heard)
-  cut = find_cut(@pending, @sending.is_open, @capacity) else return none
+  cut = find_cut(@pending, @sending.is_open(), @capacity) else return none
   reception = @sending.read_piece(@pending, cut)
   @pending.remove_range(0, cut.rest_start)
-  if cut.is_end_marker or cut.begins_copy {
+  if cut.boundary is not :unmarked {
     @earlier = proof_only(@earlier + [@sending.transcript])
-    @sending = Sending {
-      number: counter.next(@sending.number),
-      is_open: cut.begins_copy,
-      is_just_after_end: cut.is_end_marker,
-    }
+    @sending = Sending { number: counter.next(@sending.number), last_cut: cut.boundary }
   }
 
   reception
@@ -150,9 +147,9 @@ pub fn Scanner.push(edit self, heard: Char) -> Reception? {
 
 // Ends the copy that's under way, whose end marker isn't going to come.
 pub fn Scanner.flush(edit self) -> Reception? {
-  claim @pending.is_empty() and @sending.number == old @sending.number and not @sending.is_open
+  claim @pending.is_empty() and @sending.number == old @sending.number and not @sending.is_open()
   claim if result is some(piece) {
-    piece.edges.has_start == old @sending.is_open and not piece.edges.has_end
+    piece.edges.has_start == (old @sending).is_open() and not piece.edges.has_end
   }
 
   claim @pushed() == (old self).pushed()
@@ -161,7 +158,7 @@ pub fn Scanner.flush(edit self) -> Reception? {
     if (old self).has_heard(piece) { @has_heard(piece) }
   }
 
-  cut = Cut { copy_end: @pending.size, rest_start: @pending.size }
+  cut = Cut { copy_end: @pending.size, rest_start: @pending.size, boundary: :unmarked }
   reception = @sending.read_piece(@pending, cut)
   @pending.clear()
   reception
@@ -172,30 +169,34 @@ spec fn ends_with_marker(heard: [Char]) -> Bool {
     or markers.before_marker(heard, wire.end_marker) is not none
 }
 
+// What's found at a cut. A start is a start marker or a readable header, and an end is an end
+// marker. The size limit and `flush` make cuts that are unmarked.
+type Boundary = start | end | unmarked
+
 // A place to divide the pending characters. Those between its two positions are dropped.
-data Cut { copy_end: Int, rest_start: Int, is_end_marker: Bool = false, begins_copy: Bool = false }
+data Cut { copy_end: Int, rest_start: Int, boundary: Boundary }
 
 fn find_cut(pending: [Char], is_open: Bool, capacity: Capacity) -> Cut? {
   claim if pending.size > capacity { result is some(cut) and cut.rest_start >= 1 }
   claim if result is some(cut) { 0 <= cut.copy_end <= cut.rest_start <= pending.size }
 
   if markers.before_marker(pending, wire.end_marker) is some(before) {
-    return Cut { copy_end: before.size, rest_start: pending.size, is_end_marker: true }
+    return Cut { copy_end: before.size, rest_start: pending.size, boundary: :end }
   }
 
   if markers.before_marker(pending, wire.start_marker) is some(before) {
-    return Cut { copy_end: before.size, rest_start: pending.size, begins_copy: true }
+    return Cut { copy_end: before.size, rest_start: pending.size, boundary: :start }
   }
 
   if headers.find_bare_header(pending, is_open) is some(at) and pending.size - at <= capacity {
-    return Cut { copy_end: at, rest_start: at, begins_copy: true }
+    return Cut { copy_end: at, rest_start: at, boundary: :start }
   }
 
   if pending.size <= capacity { return none }
 
   // Between copies, keep the latest characters, which may be a copy whose start was missed.
   end = if is_open { pending.size } else { 1 }
-  Cut { copy_end: end, rest_start: end }
+  Cut { copy_end: end, rest_start: end, boundary: :unmarked }
 }
 
 // The sending that's under way. Only a marker or a readable header begins another.
@@ -203,30 +204,31 @@ data Sending {
   number: Int,
   header: Header = Header {},
 
-  // Whether its start was heard, and no piece of it has been read since.
-  is_open: Bool = false,
-
-  // Whether an end marker began it, and no piece of it has been read since.
-  is_just_after_end: Bool = false,
+  // What came just before the pending characters.
+  last_cut: Boundary = :unmarked,
   transcript: ProofOnly<Transcript> = proof_only(Transcript {}),
 }
 
+// Whether its start was heard, and no piece of it has been read since.
+fn Sending.is_open(self) -> Bool { @last_cut is :start }
+
 spec fn Sending.matches_transcript(self) -> Bool {
-  @header.is_read_from(@transcript.opening) and if @is_open { @transcript == Transcript {} }
+  @header.is_read_from(@transcript.opening) and if @is_open() { @transcript == Transcript {} }
 }
 
 // Reads what comes before the cut. Returns none for static, which has neither a start nor an end,
 // and for a header with no text.
 fn Sending.read_piece(edit self, pending: [Char], cut: Cut) -> Reception? {
   proved require @matches_transcript() and 0 <= cut.copy_end <= cut.rest_start <= pending.size
-  claim @matches_transcript() and @number == old @number and not @is_open
+  claim @matches_transcript() and @number == old @number and not @is_open()
   spec before = old @transcript
   claim @transcript.opening + @transcript.rest
     == before.opening + before.rest + pending[..cut.rest_start]
   claim @header.tags.size <= max(old @header.tags.size, header_span)
   claim if result is some(piece) {
     (piece.sending, piece.header) == (@number, @header)
-      and (piece.edges.has_start, piece.edges.has_end) == (old @is_open, cut.is_end_marker)
+      and (piece.edges.has_start, piece.edges.has_end)
+        == ((old self).is_open(), cut.boundary is :end)
       and piece.text.size <= cut.copy_end
       and @transcript.has_piece(piece)
   }
@@ -236,7 +238,8 @@ fn Sending.read_piece(edit self, pending: [Char], cut: Cut) -> Reception? {
   }
 
   heard = pending[..cut.copy_end]
-  (has_start, has_end) = (replace(edit @is_open, false), cut.is_end_marker)
+  opened_by = replace(edit @last_cut, :unmarked)
+  (has_start, has_end) = (opened_by is :start, cut.boundary is :end)
   @transcript = proof_only(
     if has_start {
       Transcript { opening: heard, rest: pending[cut.copy_end..cut.rest_start] }
@@ -245,13 +248,12 @@ fn Sending.read_piece(edit self, pending: [Char], cut: Cut) -> Reception? {
     }
   )
 
-  rest = if replace(edit @is_just_after_end, false) {
-    markers.after_end_marker(heard)
-  } else {
-    heard
+  (header, text) = match opened_by {
+    :start => headers.split_header(heard)
+    :end => (copy @header, markers.after_end_marker(heard))
+    :unmarked => (copy @header, heard)
   }
 
-  (header, text) = if has_start { headers.split_header(heard) } else { (copy @header, rest) }
   @header = header
   is_all_header = heard.size <= header_span and not heard.has('\n')
   if not has_end and (not has_start or is_all_header) { return none }

@@ -38,7 +38,7 @@ pub type Receiver { scanner: Scanner, shelf: Shelf, limits: ProofOnly<Limits> }
 
 // It uses just these limits, and all that it holds is within them.
 spec fn Receiver.keeps_to(self, limits: Limits) -> Bool {
-  @scanner.pending.size <= @scanner.capacity == limits.copy_size
+  @scanner.pending.size <= @scanner.copy_size == limits.copy_size
     and @shelf.bulletins.size <= @shelf.max_bulletins == limits.bulletins
     and @shelf.max_copies == limits.copies
     and every filed in @shelf.bulletins {

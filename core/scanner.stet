@@ -31,11 +31,9 @@ pub fn Reception.serial(self) -> Serial? {
 pub fn Reception.check(self) -> Check? { check.split(@text).1 }
 
 // A copy may include the character that took it over the limit.
-pub spec fn Reception.fits_in(self, capacity: Int) -> Bool {
-  @text.size <= capacity + 1 and @header.tags.size <= header_span
+pub spec fn Reception.fits_in(self, copy_size: Int) -> Bool {
+  @text.size <= copy_size + 1 and @header.tags.size <= header_span
 }
-
-pub type Capacity = Int where it >= 0
 
 // A copy's markers and header alone take nearly 40 characters.
 pub type CopySizeLimit = Int where it >= 64
@@ -61,7 +59,7 @@ spec fn is_stretch_at(part: [Char], whole: [Char], start: Int) -> Bool {
 }
 
 pub type Scanner {
-  pub readonly capacity: Capacity,
+  pub readonly copy_size: CopySizeLimit,
 
   // What has been heard since the last cut.
   pub readonly pending: List<Char> = [],
@@ -70,7 +68,7 @@ pub type Scanner {
   // The sendings before that one.
   earlier: ProofOnly<List<Transcript>> = proof_only([]),
 }
-  claim @pending.size <= @capacity and @sending.header.tags.size <= header_span
+  claim @pending.size <= @copy_size and @sending.header.tags.size <= header_span
   claim @sending.number == @earlier.size and @sending.matches_transcript()
 
 spec fn Scanner.transcripts(self) -> [Transcript] { @earlier + [@sending.transcript] }
@@ -85,17 +83,17 @@ pub spec fn Scanner.has_heard(self, piece: Reception) -> Bool {
   0 <= piece.sending < @transcripts().size and @transcripts()[piece.sending].has_piece(piece)
 }
 
-// Holds at most `capacity` characters. A longer copy is cut there.
-pub fn Scanner.new(capacity: Capacity) -> Scanner {
+// Holds at most `copy_size` characters. A longer copy is cut there.
+pub fn Scanner.new(copy_size: CopySizeLimit) -> Scanner {
   claim result.pushed().is_empty()
 
-  Scanner { capacity }
+  Scanner { copy_size }
 }
 
 // Returns the copy that this character brings to an end, if there is one.
 pub fn Scanner.push(edit self, heard: Char) -> Reception? {
   claim @pushed() == (old self).pushed() + [heard]
-  claim if result is some(piece) { @has_heard(piece) and piece.fits_in(@capacity) }
+  claim if result is some(piece) { @has_heard(piece) and piece.fits_in(@copy_size) }
   claim every piece: Reception {
     if (old self).has_heard(piece) { @has_heard(piece) }
   }
@@ -125,7 +123,7 @@ pub fn Scanner.push(edit self, heard: Char) -> Reception? {
   }
 
   // No readable header goes unnoticed, even if its marker was lost.
-  claim if not ends_with_marker(all) and @capacity >= 2 * header_span {
+  claim if not ends_with_marker(all) {
     every serial: Serial {
       if headers.ends_with_serial(after_header, serial) {
         @sending.is_open() and headers.begins_with_serial(@pending, serial)
@@ -134,7 +132,7 @@ pub fn Scanner.push(edit self, heard: Char) -> Reception? {
   }
 
   @pending.push(heard)
-  cut = find_cut(@pending, @sending.is_open(), @capacity) else return none
+  cut = find_cut(@pending, @sending.is_open(), @copy_size) else return none
   reception = @sending.read_piece(@pending, cut)
   @pending.remove_range(0, cut.rest_start)
   if cut.boundary is not :unmarked {
@@ -153,7 +151,7 @@ pub fn Scanner.flush(edit self) -> Reception? {
   }
 
   claim @pushed() == (old self).pushed()
-  claim if result is some(piece) { @has_heard(piece) and piece.fits_in(@capacity) }
+  claim if result is some(piece) { @has_heard(piece) and piece.fits_in(@copy_size) }
   claim every piece: Reception {
     if (old self).has_heard(piece) { @has_heard(piece) }
   }
@@ -176,8 +174,8 @@ type Boundary = start | end | unmarked
 // A place to divide the pending characters. Those between its two positions are dropped.
 data Cut { copy_end: Int, rest_start: Int, boundary: Boundary }
 
-fn find_cut(pending: [Char], is_open: Bool, capacity: Capacity) -> Cut? {
-  claim if pending.size > capacity { result is some(cut) and cut.rest_start >= 1 }
+fn find_cut(pending: [Char], is_open: Bool, copy_size: CopySizeLimit) -> Cut? {
+  claim if pending.size > copy_size { result is some(cut) and cut.rest_start >= 1 }
   claim if result is some(cut) { 0 <= cut.copy_end <= cut.rest_start <= pending.size }
 
   if markers.before_marker(pending, wire.end_marker) is some(before) {
@@ -188,11 +186,11 @@ fn find_cut(pending: [Char], is_open: Bool, capacity: Capacity) -> Cut? {
     return Cut { copy_end: before.size, rest_start: pending.size, boundary: :start }
   }
 
-  if headers.find_bare_header(pending, is_open) is some(at) and pending.size - at <= capacity {
+  if headers.find_bare_header(pending, is_open) is some(at) {
     return Cut { copy_end: at, rest_start: at, boundary: :start }
   }
 
-  if pending.size <= capacity { return none }
+  if pending.size <= copy_size { return none }
 
   // Between copies, keep the latest characters, which may be a copy whose start was missed.
   end = if is_open { pending.size } else { 1 }

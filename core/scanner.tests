@@ -1,6 +1,6 @@
 // Shows each copy as "serial<text>", with a ~ in place of a marker that wasn't found.
-fn scan(heard: Str, capacity: Size = 200) -> Text {
-  var scanner = Scanner.new(capacity), found = List<Text>()
+fn scan(heard: Str, copy_size: CopySizeLimit = 200) -> Text {
+  var scanner = Scanner.new(copy_size), found = List<Text>()
   for c in heard.chars {
     if scanner.push(c) is some(reception) { found.push(describe(reception)) }
   }
@@ -42,8 +42,9 @@ test "a copy whose start was lost is found by its end" {
 }
 
 test "a later piece keeps letters that only look like the rest of a marker" {
-  expect scan("{start_7}GO{ending}{start_7}STOP CARS QX 1 AND 2{ending}", 30)
-    == "7<GO> 7<STOP CARS~ ~QX 1 AND 2>"
+  first_piece = "STOP ALL OF THE LORRIES, BUSES AND THE CARS"
+  expect scan("{start_7}GO{ending}{start_7}{first_piece} QX 1 AND 2{ending}", 64)
+    == "7<GO> 7<{first_piece}~ ~QX 1 AND 2>"
 }
 
 test "a readable header begins a copy even without its marker" {
@@ -62,11 +63,13 @@ test "static, and markers with no text, aren't copies" {
 }
 
 test "an overlong copy comes in two pieces, and long static is forgotten" {
-  expect scan("{start_7}BOIL ALL DRINKING WATER{ending}", 30) == "7<BOIL ALL D~ ~RINKING WATER>"
-  expect scan("{"x".repeat(100)}{start_7}GO{ending}", 30) == "7<GO>"
+  first_piece = "USE NO WELL IN THE TOWN UNTIL YOU BOIL ALL D"
+  expect scan("{start_7}{first_piece}RINKING WATER{ending}", 64)
+    == "7<{first_piece}~ ~RINKING WATER>"
+  expect scan("{"x".repeat(220)}{start_7}GO{ending}", 64) == "7<GO>"
 }
 
 test "a copy whose start was lost is whole, however much static came before it" {
-  static = "x".repeat(each(0..70))
-  expect scan("{static}BOIL WATER{ending}", 30).ends_with("BOIL WATER>")
+  static = "x".repeat(each(0..150))
+  expect scan("{static}BOIL WATER{ending}", 64).ends_with("BOIL WATER>")
 }

@@ -2,7 +2,7 @@
 
 import unicode
 import ./check { Check }
-import ./scanner { Capacity, CopySizeLimit, Scanner }
+import ./scanner { CopySizeLimit, Scanner }
 import ./wire { Serial }
 
 // A text looks like a marker if a receiver would take part of it for the start or the end of a
@@ -30,6 +30,8 @@ export fn frame_with_check(
   prepare(serial, text, copy_size, has_check: true)
 }
 
+const no_limit: CopySizeLimit = Int.max_value()
+
 fn prepare(serial: Serial, text: Str, copy_size: CopySizeLimit, has_check: Bool) -> Text {
   body = unicode.trim(text).char_list()
   if body.is_empty() { fail Unsendable.blank }
@@ -38,14 +40,14 @@ fn prepare(serial: Serial, text: Str, copy_size: CopySizeLimit, has_check: Bool)
   sum: Check? = if has_check { Check.of(serial, body) } else { none }
   lines = if sum is some(sent) { sent.after(body) } else { copy body }
   framed = wire.wrap(serial, Text.from_chars(lines))
-  if not arrives_whole(framed, body, sum, framed.size) { fail Unsendable.looks_like_marker }
+  if not arrives_whole(framed, body, sum, no_limit) { fail Unsendable.looks_like_marker }
   if not arrives_whole(framed, body, sum, copy_size) { fail Unsendable.too_long }
   framed
 }
 
 // Tries it on a receiver's own scanner, so that the two can't disagree about what fits.
-fn arrives_whole(sent: Str, body: [Char], sum: Check?, capacity: Capacity) -> Bool {
-  var listener = Scanner.new(capacity)
+fn arrives_whole(sent: Str, body: [Char], sum: Check?, copy_size: CopySizeLimit) -> Bool {
+  var listener = Scanner.new(copy_size)
   for c in sent.chars {
     if listener.push(c) is some(heard) {
       return not heard.edges.is_cut_off() and check.split(heard.text) == (body, sum)

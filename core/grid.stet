@@ -101,24 +101,36 @@ pub fn Grid.add(edit self, take reception: Reception) {
 
   @insert(@rows.size, reception)
 
-  // The earlier copies were lined up with less to go on, so each in turn gets another try. One that
-  // was cut off waits for those that reach further, or their words could be put in the middle of
-  // its own, where it would vote against them.
-  var turns = List.filled_by(@rows.size, index => (@rows[index].turn(), index))
-  turns.sort()
-
+  // The earlier copies were lined up with less to go on, so each in turn gets another try.
   spec all = @receptions()
-  for (_, index) in turns {
+  for index in realignment_order(@rows) {
     invariant @receptions() == all
 
     @insert(index, @remove(index))
   }
 }
 
-// Whole copies come first, and then the others, longest first.
-fn Row.turn(self) -> Int {
-  if @reception.edges.is_cut_off() { -@reception.text.size } else { Int.min_value() }
+// Returns the indexes of the whole copies, oldest first, and then of the others, longest first. One
+// that was cut off waits for those that reach further, or their words could be put in the middle of
+// its own, where it would vote against them.
+fn realignment_order(rows: [Row]) -> List<Size> {
+  claim every index in result { index < rows.size }
+
+  var whole = List<Size>(), cut_off = List<Fragment>()
+  for index, row in rows {
+    if row.reception.edges.is_cut_off() {
+      cut_off.push(Fragment { index, size: row.reception.text.size })
+    } else {
+      whole.push(index)
+    }
+  }
+
+  cut_off.sort_by(fragment => -fragment.size)
+  whole + cut_off.map(fragment => fragment.index)
 }
+
+// The row of a copy that was cut off, and the size of its text.
+data Fragment { index: Size, size: Size }
 
 fn Grid.insert(edit self, index: Size, take reception: Reception) {
   proved require @accepts(reception) and index <= @rows.size

@@ -2,30 +2,14 @@
 //
 // This is Needleman-Wunsch alignment with one more move, a jump, which passes over any number of
 // characters and places for a fixed penalty. Fades and bursts of static are jumped, so their
-// characters aren't paired with whatever they happen to match. A jump at a lost start or end costs
-// less, so a copy that was cut off stays in one piece, and isn't stretched to reach the edge.
-//
-// A character that couldn't be decoded earns nothing and costs nothing, so the others are lined up
-// as if it weren't there. It's paired with a place wherever that's no worse.
+// characters aren't paired with whatever they happen to match. scoring.stet has the prices.
 
 import ./edges { Edges }
+import ./scoring { Prices, jump_penalty, point }
 import ./vote { Ballot }
 
 // A place, a position in the copy's text, or both if they're paired.
 pub data Step { place: Size?, at: Size? }
-
-// The reward for a match, and the penalty for a wrong, missing or spurious character. It's large so
-// that it can be split among a place's ballots.
-const point = 1000
-const jump_penalty = 5 * point
-
-// Being cut off is a likelier story than having lost even one character just before the edge.
-const cut_off_penalty = point * 9 / 10
-
-// The penalty for a jump that touches an edge, which one of the two sides may not have heard.
-fn edge_penalty(is_heard_by_both: Bool) -> Int {
-  if is_heard_by_both { jump_penalty } else { cut_off_penalty }
-}
 
 // The numbers rise, and are all below `size`.
 pub spec fn rises_to(slots: [Size?], size: Int) -> Bool {
@@ -60,7 +44,7 @@ pub fn align(text: [Char], heard: Edges, places: [List<Ballot>], known: Edges) -
     if step.at is some(at) { at < text.size }
   }
 
-  (choices, ends_in_jump) = choose_moves(text, heard, places, known)
+  (choices, ends_in_jump) = choose_moves(text, places, Prices { heard, known })
   var steps = List<Step>(), place = places.size, at = text.size, is_jumping = ends_in_jump
   var move = Move.switch
   while place > 0 or at > 0 {
@@ -151,18 +135,13 @@ fn Best.offer(edit self, score: Int, move: Move) {
 // It also says whether the best alignment ends in a jump.
 fn choose_moves(
   text: [Char],
-  heard: Edges,
   places: [List<Ballot>],
-  known: Edges,
+  prices: Prices,
 ) -> (List<List<Choice>>, Bool) {
   claim result.0.size == places.size + 1
   claim every place, row in result.0 { row.size == text.size + 1 and leads_back(row, place) }
 
-  // Static at a lost start or end has to stay beside its own text. If a jump left it on the far
-  // side of the words that were cut off, they'd look like a gap in the middle of that copy.
-  jumps_places_first = not heard.has_start or (heard.has_end and not known.has_end)
-
-  is_cut_off = heard.is_cut_off()
+  jumps_places_first = prices.jumps_places_first()
   var choices = List<List<Choice>>()
 
   // These hold the current row's scores before `at`, and the previous row's from there on.
@@ -175,7 +154,7 @@ fn choose_moves(
     }
 
     ballots: [Ballot] = if place > 0 { places[place - 1] } else { [] }
-    missing = missing_penalty(ballots, is_cut_off)
+    missing = prices.missing_penalty(ballots)
     var row =
       List.filled(text.size + 1, Choice { walking: :switch, tied: :switch, jumping: :switch })
     var diagonal = 0
@@ -187,15 +166,15 @@ fn choose_moves(
         is_in_reach(walking[column], reach) and is_in_reach(jumping[column], reach)
       }
 
-      spurious = if at > 0 and text[at - 1] == vote.unreadable { 0 } else { point }
+      spurious = if at > 0 { scoring.spurious_penalty(text[at - 1]) } else { 0 }
       var walk = Best {}, jump = Best {}
       if place == 0 and at == 0 {
         walk.score = 0
-        jump.score = -edge_penalty(heard.has_start and known.has_start)
+        jump.score = -prices.start_jump_penalty()
       }
 
       if place > 0 and at > 0 {
-        walk.offer(diagonal + pair_score(text[at - 1], ballots, is_cut_off), :pair)
+        walk.offer(diagonal + prices.pair_score(text[at - 1], ballots), :pair)
       }
 
       // The first offer wins a tie, and so is the jump's last move.
@@ -227,34 +206,6 @@ fn choose_moves(
     choices.push(row)
   }
 
-  refund = jump_penalty - edge_penalty(heard.has_end and known.has_end)
+  refund = jump_penalty - prices.end_jump_penalty()
   (choices, jumping[text.size] + refund > walking[text.size])
-}
-
-// A match earns more the more copies it's with, but always at least half a point. Otherwise copies
-// of a phrase would each jump to places of their own, and each be voted out there by the rest.
-fn pair_score(c: Char, ballots: [Ballot], is_cut_off: Bool) -> Int {
-  claim -point <= result <= point
-
-  if c == vote.unreadable { return -missing_penalty(ballots, is_cut_off) }
-
-  same = ballots.count(ballot => ballot.choice == c)
-  if same == 0 { return -point }
-
-  // A copy that was cut off has no far edge to hold it in place. If popular matches earned more, it
-  // would pass over a line that only one copy has, and so vote against words that it never reached.
-  if is_cut_off { point } else { point * (ballots.size + same) / (2 * ballots.size) }
-}
-
-// It costs little to lack a character that most of the earlier copies lack too.
-fn missing_penalty(ballots: [Ballot], is_cut_off: Bool) -> Int {
-  claim 0 <= result <= point
-
-  // The static where another copy was cut off mustn't push a whole copy's words out of line.
-  is_static = ballots.any(ballot => ballot.choice is none)
-    and ballots.all(ballot => ballot.choice is none or ballot.is_cut_off)
-  if is_static and not is_cut_off { return 0 }
-
-  heard = ballots.count(ballot => ballot.choice is not none)
-  if vote.has_readable(ballots) { point * heard / ballots.size } else { 0 }
 }

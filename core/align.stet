@@ -95,6 +95,9 @@ type Move = pair | pass_place | pass_char | switch
 // one. If `walking` is a pair and a pass is just as good, `tied` is that pass.
 data Choice { walking: Move, tied: Move, jumping: Move }
 
+// The table's first cell keeps this, since no move leads there.
+const no_choice = Choice { walking: :switch, tied: :switch, jumping: :switch }
+
 // On a tie, a gap is kept in one piece. Otherwise "DO GO" would have its first O paired with the
 // one in the NOT of "DO NOT GO", and the T would be voted out as a single spurious character.
 fn Choice.move(self, is_jumping: Bool, following: Move) -> Move {
@@ -122,15 +125,6 @@ spec fn is_possible(move: Move, place: Int, at: Int) -> Bool {
   }
 }
 
-// One jump can pass over everything, and no place earns more than a point.
-spec fn is_in_reach(score: Int, places: Int) -> Bool { -jump_penalty <= score <= point * places }
-
-data Best { score: Int = Int.min_value(), move: Move = :switch }
-
-fn Best.offer(edit self, score: Int, move: Move) {
-  if score > @score { (@score, @move) = (score, move) }
-}
-
 // Returns a table with a row for each prefix of the places, and a column for each one of the text.
 // It also says whether the best alignment ends in a jump.
 fn choose_moves(
@@ -141,71 +135,135 @@ fn choose_moves(
   claim result.0.size == places.size + 1
   claim every place, row in result.0 { row.size == text.size + 1 and leads_back(row, place) }
 
-  jumps_places_first = prices.jumps_places_first()
-  var choices = List<List<Choice>>()
+  var scores = List<Scores>(), choices = List<List<Choice>>()
+  choices.push(first_row(edit scores, text, prices))
+  for done, ballots in places {
+    invariant choices.size == done + 1 and scores.size == text.size + 1
+    invariant every place, row in choices { row.size == text.size + 1 and leads_back(row, place) }
+    invariant every cell in scores { cell.are_in_reach(done) }
 
-  // These hold the current row's scores before `at`, and the previous row's from there on.
-  var walking = List.filled(text.size + 1, 0), jumping = List.filled(text.size + 1, 0)
-  for place in 0..places.size + 1 {
-    invariant choices.size == place and walking.size == jumping.size == text.size + 1
-    invariant every done, row in choices { row.size == text.size + 1 and leads_back(row, done) }
-    invariant every at in 0..=text.size {
-      is_in_reach(walking[at], max(place - 1, 0)) and is_in_reach(jumping[at], max(place - 1, 0))
-    }
-
-    ballots: [Ballot] = if place > 0 { places[place - 1] } else { [] }
-    missing = prices.missing_penalty(ballots)
-    var row =
-      List.filled(text.size + 1, Choice { walking: :switch, tied: :switch, jumping: :switch })
-    var diagonal = 0
-    for at in 0..text.size + 1 {
-      invariant row.size == walking.size == jumping.size == text.size + 1
-      invariant leads_back(row[..at], place) and is_in_reach(diagonal, max(place - 1, 0))
-      invariant every column in 0..=text.size {
-        reach = if column < at { place } else { max(place - 1, 0) }
-        is_in_reach(walking[column], reach) and is_in_reach(jumping[column], reach)
-      }
-
-      spurious = if at > 0 { scoring.spurious_penalty(text[at - 1]) } else { 0 }
-      var walk = Best {}, jump = Best {}
-      if place == 0 and at == 0 {
-        walk.score = 0
-        jump.score = -prices.start_jump_penalty()
-      }
-
-      if place > 0 and at > 0 {
-        walk.offer(diagonal + prices.pair_score(text[at - 1], ballots), :pair)
-      }
-
-      // The first offer wins a tie, and so is the jump's last move.
-      if at > 0 and jumps_places_first { jump.offer(jumping[at - 1], :pass_char) }
-      if place > 0 {
-        walk.offer(walking[at] - missing, :pass_place)
-        jump.offer(jumping[at], :pass_place)
-      }
-
-      if at > 0 {
-        walk.offer(walking[at - 1] - spurious, :pass_char)
-        jump.offer(jumping[at - 1], :pass_char)
-      }
-
-      jump.offer(walk.score - jump_penalty, :switch)
-      walk.offer(jump.score, :switch)
-
-      var tied = walk.move
-      if walk.move is :pair {
-        if walking[at] - missing == walk.score { tied = :pass_place }
-        if walking[at - 1] - spurious == walk.score { tied = :pass_char }
-      }
-
-      diagonal = walking[at]
-      (walking[at], jumping[at]) = (walk.score, jump.score)
-      row[at] = Choice { walking: walk.move, tied, jumping: jump.move }
-    }
-
-    choices.push(row)
+    choices.push(next_row(edit scores, text, ballots, prices, proof_only(done)))
   }
 
+  last = scores[text.size]
   refund = jump_penalty - prices.end_jump_penalty()
-  (choices, jumping[text.size] + refund > walking[text.size])
+  (choices, last.jumping + refund > last.walking)
+}
+
+// The scores of the best ways to align two prefixes, outside a jump and in the middle of one.
+data Scores { walking: Int, jumping: Int }
+
+spec fn Scores.are_in_reach(self, places: Int) -> Bool {
+  is_in_reach(@walking, places) and is_in_reach(@jumping, places)
+}
+
+// One jump can pass over everything, and no place earns more than a point.
+spec fn is_in_reach(score: Int, places: Int) -> Bool { -jump_penalty <= score <= point * places }
+
+// A jump has been paid for already, so only a walk pays to pass a place or a character.
+fn Scores.after_pass(self, penalty: Int) -> Scores {
+  Scores { ..self, walking: @walking - penalty }
+}
+
+// Returns the choices for the row that has no places, and fills in its scores.
+fn first_row(edit scores: List<Scores>, text: [Char], prices: Prices) -> List<Choice> {
+  proved require scores.is_empty()
+  claim result.size == scores.size == text.size + 1 and leads_back(result, 0)
+  claim every cell in scores { cell.are_in_reach(0) }
+
+  var row = List.filled(text.size + 1, no_choice)
+  scores.push(Scores { walking: 0, jumping: -prices.start_jump_penalty() })
+  for at, c in text {
+    invariant row.size == text.size + 1 and scores.size == at + 1 and leads_back(row[..at + 1], 0)
+    invariant every cell in scores { cell.are_in_reach(0) }
+
+    (best, choice) = scores[at].after_pass(scoring.spurious_penalty(c)).reached_only_by(:pass_char)
+    scores.push(best)
+    row[at + 1] = choice
+  }
+
+  row
+}
+
+// Returns the choices for the row with one more place, which has these ballots. It turns the
+// previous row's scores into this row's, from left to right.
+fn next_row(
+  edit scores: List<Scores>,
+  text: [Char],
+  ballots: [Ballot],
+  prices: Prices,
+  done: ProofOnly<Size>,
+) -> List<Choice> {
+  proved require scores.size == text.size + 1 and every cell in scores { cell.are_in_reach(done) }
+  claim result.size == scores.size == text.size + 1 and leads_back(result, done + 1)
+  claim every cell in scores { cell.are_in_reach(done + 1) }
+
+  missing = prices.missing_penalty(ballots)
+  var row = List.filled(text.size + 1, no_choice), diagonal = scores[0].walking
+  (scores[0], row[0]) = scores[0].after_pass(missing).reached_only_by(:pass_place)
+  for at, c in text {
+    invariant row.size == scores.size == text.size + 1
+    invariant leads_back(row[..at + 1], done + 1) and is_in_reach(diagonal, done)
+    invariant every column, cell in scores {
+      cell.are_in_reach(if column <= at { done + 1 } else { done })
+    }
+
+    offers = Offers {
+      pair: diagonal + prices.pair_score(c, ballots),
+      pass_place: scores[at + 1].after_pass(missing),
+      pass_char: scores[at].after_pass(scoring.spurious_penalty(c)),
+    }
+
+    diagonal = scores[at + 1].walking
+    (scores[at + 1], row[at + 1]) = offers.choose(prices.jumps_places_first())
+  }
+
+  row
+}
+
+// A cell in the first row or column has just one way in.
+fn Scores.reached_only_by(self, move: Move) -> (Scores, Choice) {
+  settle(Best { score: @walking, move }, Best { score: @jumping, move })
+}
+
+// What each way into any other cell would score.
+data Offers { pair: Int, pass_place: Scores, pass_char: Scores }
+
+// Picks the best moves, and breaks the ties between them.
+fn Offers.choose(self, jumps_places_first: Bool) -> (Scores, Choice) {
+  walk = Best { score: @pair, move: :pair }
+    .or_better(Best { score: @pass_place.walking, move: :pass_place })
+    .or_better(Best { score: @pass_char.walking, move: :pass_char })
+
+  // These are a jump's last move, which is a character if its places come first.
+  by_place = Best { score: @pass_place.jumping, move: :pass_place }
+  by_char = Best { score: @pass_char.jumping, move: :pass_char }
+  jump = if jumps_places_first { by_char.or_better(by_place) } else { by_place.or_better(by_char) }
+
+  (scores, choice) = settle(walk, jump)
+  (scores, Choice { ..choice, tied: @tied_with(choice.walking) })
+}
+
+// If a pair won and a pass is just as good, returns that pass. Otherwise it returns the winner.
+fn Offers.tied_with(self, winner: Move) -> Move {
+  if winner is not :pair { return winner }
+  if @pass_char.walking == @pair { return :pass_char }
+  if @pass_place.walking == @pair { :pass_place } else { :pair }
+}
+
+// Completes a cell, where the walk may also begin a jump, or the jump may end.
+fn settle(walk: Best, jump: Best) -> (Scores, Choice) {
+  jumping = jump.or_better(Best { score: walk.score - jump_penalty, move: :switch })
+  walking = walk.or_better(Best { score: jumping.score, move: :switch })
+  (
+    Scores { walking: walking.score, jumping: jumping.score },
+    Choice { walking: walking.move, tied: walking.move, jumping: jumping.move },
+  )
+}
+
+data Best { score: Int, move: Move }
+
+// On a tie, it keeps the first.
+fn Best.or_better(self, other: Best) -> Best {
+  if other.score > @score { other } else { self }
 }

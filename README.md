@@ -1,26 +1,84 @@
 # Mender
-A library, called from C, that mends text bulletins which were sent by radio several times each. You
-push it decoded characters, some wrong, missing or spurious. It finds the copies, groups them, lines
-them up and votes. After each copy you get a better version, with what's still in doubt marked. If
-the sender adds a check, you're told when the bulletin is right. It takes any Unicode text,
-including Sinhala and Tamil.
+Mender is a library that mends text bulletins which arrive garbled over the radio. It was written
+for a flood relief project, which sends each bulletin several times when the phone lines are down.
 
-## Try it
-    stet release mender.stet --lib c -o out
-    cc -O2 -iquote out hosts/c/listen.c out/mender_rt.c out/libmender.a -pthread -o out/listen
-    out/listen < hosts/c/sample.txt
+Your C program runs the radio, and pushes each character that it decodes into a *receiver*. Some of
+those characters are wrong, missing or spurious. The receiver finds the *copies* of each bulletin,
+lines them up and takes a vote at each *place*. After every copy it gives you a better version of
+that bulletin, with brackets around whatever is still in doubt. If the sender adds a *check*, the
+receiver can also tell you when the text is right. Bulletins can be in any script, including Sinhala
+and Tamil.
 
-Here are the first and third versions of one bulletin in that sample, and both versions of another
-that was sent with a check. Brackets mark doubt.
+## Send and receive a bulletin
+This program, [hosts/c/example.c](hosts/c/example.c), frames a bulletin under the serial number 7,
+and prints what goes on the air. It then passes that to a receiver three times, with a different
+wrong character each time.
 
-    == #0417, copies: 1, quantities confirmed: 0 of 2, unchecked
-    [KALU GANGA AT RATNAPVRA IS 9.4 M AND RISNG. SEND 250 KG RICE TO THE TEMPLE.]
-    == #0417, copies: 3, quantities confirmed: 2 of 2, unchecked
-    KALU GANGA AT RATNAPURA IS 9.4 M AND RISING. SEND 250 KG RICE TO THE TEMPLE.
-    == #0419, copies: 1, quantities confirmed: 0 of 1, mismatched
-    [SEND 12 BOATS TO GAxLE.]
-    == #0419, copies: 2, quantities confirmed: 1 of 1, verified
-    SEND 12 BOATS TO GALLE.
+```c
+#include <stdio.h>
+#include <string.h>
+#include "mender.h"
+
+// Stands in for the radio. It pushes one copy with a wrong character, and prints what comes out.
+static void transmit(mender_Text copy, size_t wrong_at, mender_Receiver *receiver) {
+  for (size_t at = 0; at < copy.size; at++) {
+    // `push` takes code points. This text is ASCII, so each byte is one.
+    uint32_t code = at == wrong_at ? 'x' : (uint8_t)copy.data[at];
+    mender_BulletinOrNone result = mender_Receiver_push(receiver, code);
+    if (!result.is_some) continue;
+
+    bool is_verified = result.value.state == mender_State_verified;
+    mender_Text text = mender_Bulletin_marked_text(&result.value);
+    printf("%s: %.*s\n", is_verified ? "verified" : "not verified", (int)text.size, text.data);
+    mender_drop_Text(&text);
+    mender_drop_Bulletin(&result.value);
+  }
+}
+
+int main(void) {
+  mender_Limits limits = mender_Limits_standard();
+  const char *words = "SEND 250 KG RICE TO GALLE.";
+  mender_TextOrUnsendable copy =
+      mender_frame_with_check(7, (mender_Str){words, strlen(words)}, limits.copy_size);
+  if (copy.kind != mender_TextOrUnsendable_ok) return 1;
+  fwrite(copy.ok.data, 1, copy.ok.size, stdout);
+
+  mender_Receiver receiver;
+  mender_Receiver_new(&limits, &receiver);
+  transmit(copy.ok, 33, &receiver);
+  transmit(copy.ok, 40, &receiver);
+  transmit(copy.ok, 49, &receiver);
+  mender_drop_Receiver(&receiver);
+  mender_drop_Text(&copy.ok);
+}
+```
+
+Build the library and run the example from the top of the project:
+
+```sh
+stet release mender.stet --lib c -o out
+cc -O2 -iquote out hosts/c/example.c out/mender_rt.c out/libmender.a -pthread -o out/example
+out/example
+```
+
+It prints this:
+
+```text
+ZCZCZCZC #0007 #0007 #0007
+SEND 250 KG RICE TO GALLE.
+=JDOPHFOD
+QXQXQXQX
+not verified: [SEND 2x0 KG RICE TO GALLE.]
+verified: SEND [250 KG] RICE TO GALLE.
+verified: SEND 250 KG RICE TO GALLE.
+```
+
+The first copy doesn't match its check, so all of it is in doubt. The first two hold every right
+character between them, so the text is verified. The quantity stays in brackets until the third,
+because it takes two copies that have all of it to confirm it.
+
+For a real receiving program, start from [hosts/c/listen.c](hosts/c/listen.c), which decodes UTF-8
+from its standard input. Build it in the same way, and give it hosts/c/sample.txt to try it.
 
 ## Calling it
 Start from [hosts/c/listen.c](hosts/c/listen.c). The generated out/mender.h documents every field.

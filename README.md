@@ -279,8 +279,8 @@ The compiler proves these statements for everything that could ever be pushed.
 
 **For the receiver:**
 - It never keeps more bulletins, copies or waiting characters than your limits allow. A copy has at
-  most one character over `copy_size`, and no text is longer than the copies that it came from, taken
-  together.
+  most one character over `copy_size`, and no text is longer than the copies that it came from,
+  taken together.
 - `push`, `flush`, `marked_text` and `short_form` always end and never panic, so long as there's
   enough memory and a 64-bit count of markers or bulletins doesn't run out.
 
